@@ -1,0 +1,93 @@
+// What the backstage program supplies before the show: dancers, helpers, costumes and dances.
+
+// A length of time, or a reading of the caller's clock.
+pub type Seconds = u32
+
+// A moment on the caller's clock, in seconds. One that's expected may lie beyond any reading.
+pub type Time = Int
+
+// Each id is a position in one of the Recital's lists.
+pub type DancerId = Int
+pub type HelperId = Int
+pub type CostumeId = Int
+pub type DanceId = Int
+
+pub data Dancer {
+  name: Text,
+  // The least time that she gets between two dances in different costumes.
+  min_change: Seconds,
+}
+
+pub data Helper { name: Text }
+
+pub data Costume {
+  name: Text,
+  // Where a child and her helper go to put it on.
+  station: Text,
+  // How long it usually takes to get into.
+  dressing_time: Seconds,
+  needs_helper: Bool = false,
+}
+
+// One child's place in a dance, and what she wears for it.
+pub data Role { dancer: DancerId, costume: CostumeId }
+
+pub data Dance {
+  title: Text,
+  // How long it usually takes, including the entrance and the applause.
+  length: Seconds,
+  cast: List<Role>,
+  is_pinned: Bool = false,
+}
+
+pub data Recital {
+  dancers: List<Dancer>,
+  helpers: List<Helper>,
+  costumes: List<Costume>,
+  // In the printed order.
+  dances: List<Dance>,
+}
+
+pub data BadRole { dance: DanceId, role: Role }
+
+// Why a recital can't be run.
+pub type BadRecital =
+  | no_length(DanceId)
+  | no_such_dancer(BadRole)
+  | no_such_costume(BadRole)
+  | cast_twice(BadRole)
+  | no_helpers_for(CostumeId)
+
+BadRecital is Shown {
+  fn text(self) -> Text {
+    match self {
+      :no_length(dance) => "dance {dance} has no length"
+      :no_such_dancer(bad) => "dance {bad.dance} casts unknown dancer {bad.role.dancer}"
+      :no_such_costume(bad) => "dance {bad.dance} uses unknown costume {bad.role.costume}"
+      :cast_twice(bad) => "dance {bad.dance} casts dancer {bad.role.dancer} twice"
+      :no_helpers_for(costume) => "costume {costume} needs a helper, and there are none"
+    }
+  }
+}
+
+pub fn Recital.has_dancer(self, dancer: DancerId) -> Bool { 0 <= dancer < @dancers.size }
+pub fn Recital.has_costume(self, costume: CostumeId) -> Bool { 0 <= costume < @costumes.size }
+
+pub fn Recital.validate(self) fails BadRecital {
+  for id, dance in @dances {
+    if dance.length == 0 { fail :no_length(id) }
+
+    var seen = Set<DancerId>()
+    for role in dance.cast {
+      bad = BadRole { dance: id, role }
+      if not @has_dancer(role.dancer) { fail :no_such_dancer(bad) }
+      if not @has_costume(role.costume) { fail :no_such_costume(bad) }
+      if seen.has(role.dancer) { fail :cast_twice(bad) }
+      seen.add(role.dancer)
+    }
+  }
+
+  if @helpers.is_empty() and @costumes.find_where(costume => costume.needs_helper) is some(id) {
+    fail :no_helpers_for(id)
+  }
+}
