@@ -1,0 +1,41 @@
+// The order of the dances, and the only two ways in which it changes.
+import ./recital { DanceId, Recital }
+
+pub type RunningOrder {
+  pub readonly dances: List<DanceId>,
+  // Indexed by DanceId.
+  pub readonly is_cut: List<Bool>,
+}
+  // Every dance is in the order exactly once unless it's cut, and nothing else is.
+  claim every dance in 0..@is_cut.size {
+    @dances.count(other => other == dance) == if @is_cut[dance] { 0 } else { 1 }
+  }
+  claim every dance in @dances { 0 <= dance < @is_cut.size }
+
+// Starts with the printed order.
+pub fn RunningOrder.new(recital: Recital) -> RunningOrder {
+  claim result.is_cut.size == recital.dances.size and not result.is_cut.has(true)
+
+  var dances = List<DanceId>()
+  for id in 0..recital.dances.size {
+    invariant every dance in dances { 0 <= dance < id }
+    invariant every dance in 0..id { dances.count(other => other == dance) == 1 }
+
+    dances.push(id)
+  }
+
+  RunningOrder { dances, is_cut: List.filled(recital.dances.size, false) }
+}
+
+pub fn RunningOrder.swap(edit self, first: Int, second: Int) {
+  require 0 <= first < second < @dances.size
+
+  @dances.swap(first, second)
+}
+
+pub fn RunningOrder.cut(edit self, position: Int) {
+  require 0 <= position < @dances.size
+
+  dance = @dances.remove(position)
+  @is_cut[dance] = true
+}
