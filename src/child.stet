@@ -1,5 +1,5 @@
 // Where one child is, and what she has on.
-import ./recital { CostumeId, DanceId, DancerId, HelperId, Time }
+import ./recital { CostumeId, DanceId, DancerId, HelperId, Recital, Role, Time }
 
 // A costume change that's under way, at the costume's station.
 pub data Change {
@@ -22,13 +22,19 @@ pub type Status =
   | waiting
   | called(Call)
 
+// When a child came off the stage, and in what.
+pub data Exit { at: Time, costume: CostumeId }
+
 pub data Child {
   status: Status = :missing,
   // This is none in her own clothes, and from the moment that she's called to change.
   wearing: CostumeId? = none,
+  last_exit: Exit? = none,
 }
 
 pub fn Child.is_here(self) -> Bool { @status is :waiting | :called(_) }
+
+pub fn Child.is_on_stage(self) -> Bool { @status is :called(call) and call.task is :go_on }
 
 pub fn Child.call(self) -> Call? {
   if @status is :called(call) { call } else { none }
@@ -42,4 +48,16 @@ pub fn Child.helper(self) -> HelperId? { (try @call()).helper() }
 
 pub fn Call.helper(self) -> HelperId? {
   if @task is :dress(change) { change.helper } else { none }
+}
+
+// When her minimum changing time is up, or none if this role doesn't follow a change.
+pub fn Child.earliest_entrance(self, recital: Recital, role: Role) -> Time? {
+  exit = try @last_exit
+  if exit.costume == role.costume { return none }
+  exit.at + recital.dancers[role.dancer].min_change
+}
+
+pub fn Child.is_ready(self, recital: Recital, role: Role, now: Time) -> Bool {
+  if @earliest_entrance(recital, role) is some(earliest) and now < earliest { return false }
+  @is_here() and @wearing == role.costume and @change() is none
 }

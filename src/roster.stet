@@ -1,6 +1,6 @@
 // Who is here, and where each child and helper has been called.
-import ./child { Call, Child, Status }
-import ./recital { CostumeId, DancerId, HelperId, Recital }
+import ./child { Call, Child, Exit, Status }
+import ./recital { CostumeId, DanceId, DancerId, HelperId, Recital, Role, Time }
 
 pub type Duty = away | free | helping(DancerId)
 
@@ -53,11 +53,15 @@ pub fn Roster.check_in(edit self, dancer: DancerId, wearing: CostumeId?) {
 }
 
 // She stays excused if she was, since that's the stage manager's decision.
-pub fn Roster.mark_missing(edit self, dancer: DancerId) {
+pub fn Roster.mark_missing(edit self, dancer: DancerId, now: Time) {
+  @bring_off(dancer, now)
   if @children[dancer].is_here() { @set_status(dancer, :missing) }
 }
 
-pub fn Roster.excuse(edit self, dancer: DancerId) { @set_status(dancer, :excused) }
+pub fn Roster.excuse(edit self, dancer: DancerId, now: Time) {
+  @bring_off(dancer, now)
+  @set_status(dancer, :excused)
+}
 
 pub fn Roster.check_in_helper(edit self, helper: HelperId) {
   if @helpers[helper] is :away { @helpers[helper] = :free }
@@ -70,6 +74,7 @@ pub fn Roster.check_out_helper(edit self, helper: HelperId) {
 
 // Replaces any call that the child had.
 pub fn Roster.issue(edit self, call: Call) {
+  proved require call.task is not :go_on  // Only send_on may put a child on stage.
   proved require if call.helper() is some(helper) {
     @helpers.get(helper) == :free or @helpers.get(helper) == :helping(call.dancer)
   }
@@ -87,6 +92,60 @@ pub fn Roster.withdraw_call(edit self, dancer: DancerId) {
 pub fn Roster.finish_change(edit self, dancer: DancerId, costume: CostumeId) {
   if @children[dancer].change()?.costume == costume { @withdraw_call(dancer) }
   @children[dancer].wearing = costume
+}
+
+// The first child that a dance is waiting for, putting one who isn't here ahead of the others.
+pub fn Roster.waiting_for(self, recital: Recital, dance: DanceId, now: Time) -> DancerId? {
+  if @absentee(recital, dance) is some(dancer) { return dancer }
+
+  recital.dances[dance].cast.first_where(role => {
+    child = @children[role.dancer]
+    child.status is not :excused and not child.is_ready(recital, role, now)
+  })?.dancer
+}
+
+// A child whose absence stops a dance. One who's excused does so only if the whole cast is, so that
+// the music never plays to an empty stage.
+pub fn Roster.absentee(self, recital: Recital, dance: DanceId) -> DancerId? {
+  cast = recital.dances[dance].cast
+  if cast.all(role => @children[role.dancer].status is :excused) { return cast.first()?.dancer }
+  cast.first_where(role => @children[role.dancer].status is :missing)?.dancer
+}
+
+// She's here, she's in the right costume, and she has had her minimum changing time.
+spec fn is_fit_to_go_on(child: Child, recital: Recital, role: Role, now: Time) -> Bool {
+  child.status is not :missing
+    and child.status is not :excused
+    and child.wearing == role.costume
+    and if child.last_exit is some(exit) and exit.costume != role.costume {
+      recital.dancers.get(role.dancer) is some(dancer) and now - exit.at >= dancer.min_change
+    } else {
+      true
+    }
+}
+
+// Calls on everyone in the cast who's ready.
+pub fn Roster.send_on(edit self, recital: Recital, dance: DanceId, now: Time) {
+  for role in recital.dances[dance].cast {
+    if @children[role.dancer].is_ready(recital, role, now) {
+      @send_child_on(recital, dance, role, now)
+    }
+  }
+}
+
+fn Roster.send_child_on(edit self, recital: Recital, dance: DanceId, role: Role, now: Time) {
+  proved require @children.get(role.dancer) is some(child)
+    and is_fit_to_go_on(child, recital, role, now)
+
+  @set_status(role.dancer, :called(Call { dancer: role.dancer, dance, task: :go_on }))
+}
+
+// Starts a child's changing time, if she's on stage.
+pub fn Roster.bring_off(edit self, dancer: DancerId, now: Time) {
+  if not @children[dancer].is_on_stage() { return }
+  costume = @children[dancer].wearing else panic("a child on stage is in costume")
+  @withdraw_call(dancer)
+  @children[dancer].last_exit = Exit { at: now, costume }
 }
 
 // Every status is set here, so that the helpers' duties keep in step.

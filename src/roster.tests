@@ -1,5 +1,5 @@
 import ./child { Change }
-import ./samples { ava, pat, red, studio, tutu }
+import ./samples { ava, bea, blue, dance, pat, red, studio, tutu }
 
 const into_tutu = Call {
   dancer: ava,
@@ -35,7 +35,7 @@ test "a second check-in, or a late report of another costume, leaves a change al
 
 test "a child who goes missing frees her helper" {
   var roster = pat_dressing_ava()
-  roster.mark_missing(ava)
+  roster.mark_missing(ava, 0)
   expect roster.calls().is_empty() and roster.free_helper() == pat
 }
 
@@ -47,9 +47,47 @@ test "a helper who leaves takes the call with her" {
 
 test "an excused child stays excused until she checks in" {
   var roster = pat_dressing_ava()
-  roster.excuse(ava)
-  roster.mark_missing(ava)
+  roster.excuse(ava, 0)
+  roster.mark_missing(ava, 0)
   expect roster.children[ava].status is :excused
   roster.check_in(ava, none)
   expect roster.children[ava].status is :waiting
+}
+
+test "a dance waits first for who's missing, and then for who isn't dressed" {
+  recital = studio([dance([(ava, tutu), (bea, red)])])
+  var roster = pat_dressing_ava()
+  expect roster.waiting_for(recital, 0, 0) == bea
+  roster.check_in(bea, red)
+  expect roster.waiting_for(recital, 0, 0) == ava
+  roster.finish_change(ava, tutu)
+  expect roster.waiting_for(recital, 0, 0) is none
+}
+
+test "a dance goes on without an excused child, but not without anyone" {
+  recital = studio([dance([(ava, red), (bea, red)]), dance([(ava, red)]), dance([])])
+  var roster = Roster.new(recital)
+  for dancer in [ava, bea] { roster.check_in(dancer, red) }
+  roster.excuse(ava, 0)
+  expect [0, 1, 2].map(id => roster.waiting_for(recital, id, 0)) == [none, some(ava), none]
+
+  roster.send_on(recital, 0, 0)
+  expect roster.calls() == [Call { dancer: bea, dance: 0, task: :go_on }]
+}
+
+test "the minimum changing time runs from a child's exit, even one in mid-dance" {
+  recital = studio([dance([(ava, red)]), dance([(ava, blue)]), dance([(ava, red)])])
+  var roster = Roster.new(recital)
+  roster.check_in(ava, red)
+  roster.send_on(recital, 0, 0)
+  if each(true, false) {
+    roster.bring_off(ava, 100)
+  } else {
+    roster.mark_missing(ava, 100)
+    roster.check_in(ava, red)
+  }
+
+  expect roster.waiting_for(recital, 2, 100) is none
+  roster.finish_change(ava, blue)
+  expect roster.waiting_for(recital, 1, 159) == ava and roster.waiting_for(recital, 1, 160) is none
 }
