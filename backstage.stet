@@ -1,16 +1,79 @@
 // Calls a dance recital from backstage: who to dress, line up and send on, and what to do when
 // someone won't be ready. The caller keeps the screens and the clock.
 
-import ./src/recital { BadRecital, Recital }
+import ./src/child { Call }
+import ./src/events { Decision, Refusal, Report }
+import ./src/floor { Floor }
+import ./src/recital { BadRecital, DanceId, Recital, Seconds }
+import ./src/roster { calls_nobody_twice }
+import ./src/stage { Activity }
 
 // One performance of a recital.
-pub type Show { recital: Recital }
+pub type Show { recital: Recital, floor: Floor }
+  claim @floor.order.is_cut.size == @recital.dances.size
 
-// Copies the recital, so the caller needn't keep it.
+pub data StageView {
+  activity: Activity,
+  is_held: Bool,
+  // The position in the running order of the next dance to go on.
+  next_position: Int,
+  is_over: Bool,
+}
+
+// Begins with nobody checked in and the show held. It copies the recital, so you needn't keep that.
 export fn Show.new(recital: Recital) -> Show fails BadRecital {
+  claim if succeeds { not result.floor.order.is_cut.has(true) }
+
   recital.validate()
-  Show { recital }
+  Show { recital, floor: Floor.new(recital) }
+}
+
+// Takes in what has just happened, and updates the calls. `now` may never go back.
+export fn Show.report(edit self, now: Seconds, report: Report) fails Refusal {
+  claim if fails { identical(self, old self) }
+  claim identical(@floor.order, old @floor.order)
+
+  var draft = @floor
+  events.apply_report(edit draft, @recital, now, report)
+  @floor = draft
+}
+
+// Carries out the stage manager's decision, and updates the calls. `now` may never go back.
+export fn Show.decide(edit self, now: Seconds, decision: Decision) fails Refusal {
+  claim if fails { identical(self, old self) }
+
+  var draft = @floor
+  events.apply_decision(edit draft, @recital, now, decision)
+  @floor = draft
+}
+
+// Every call that stands now, in order of dancer. A child who has none waits in the green room.
+export fn Show.calls(self) -> List<Call> {
+  claim calls_nobody_twice(result)
+
+  @floor.roster.calls()
+}
+
+// The whole running order, including the dances that are over.
+export fn Show.running_order(self) -> List<DanceId> {
+  claim every dance in 0..@recital.dances.size {
+    result.count(other => other == dance) == if @floor.order.is_cut[dance] { 0 } else { 1 }
+  }
+
+  @floor.order.dances
+}
+
+export fn Show.stage(self) -> StageView {
+  StageView {
+    activity: @floor.stage.activity,
+    is_held: @floor.stage.is_held,
+    next_position: @floor.stage.started(),
+    is_over: @floor.stage.activity is :empty and @floor.upcoming().is_empty(),
+  }
 }
 
 // Says in English what's wrong with a recital.
 export fn explain_bad_recital(problem: BadRecital) -> Text { "{problem}" }
+
+// Says in English why a report or a decision was refused.
+export fn explain_refusal(refusal: Refusal) -> Text { "{refusal}" }

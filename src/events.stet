@@ -1,0 +1,97 @@
+// What the backstage program can report and the stage manager can decide, and what each does.
+import ./floor { Floor }
+import ./recital { CostumeId, DanceId, DancerId, HelperId, Recital, Time }
+
+pub data CheckIn {
+  dancer: DancerId,
+  // The costume that she arrives in, if any.
+  wearing: CostumeId? = none,
+}
+
+pub type Report =
+  // Nothing has happened, but time has passed.
+  | tick
+  | checked_in(CheckIn)
+  | went_missing(DancerId)
+  | dance_ended(DanceId)
+
+pub type Decision =
+  // Opens the show, or ends a hold.
+  | go
+  // Lets what's on stage finish, and then sends nothing on.
+  | hold
+  // Lets a child's dances go on without her, until she next checks in.
+  | excuse(DancerId)
+
+pub type Refusal =
+  // This holds the latest time that the library was given.
+  | clock_went_back(Time)
+  | no_such_dancer(DancerId)
+  | no_such_costume(CostumeId)
+  | not_on_stage(DanceId)
+
+Refusal is Shown {
+  fn text(self) -> Text {
+    match self {
+      :clock_went_back(latest) => "the clock has already reached {latest}"
+      :no_such_dancer(dancer) => "there's no dancer {dancer}"
+      :no_such_costume(costume) => "there's no costume {costume}"
+      :not_on_stage(dance) => "dance {dance} isn't on stage"
+    }
+  }
+}
+
+// This may fail after moving the clock, so give it a draft.
+pub fn apply_report(edit floor: Floor, recital: Recital, now: Time, report: Report) fails Refusal {
+  set_clock(edit floor, now)
+  match report {
+    :tick => {}
+    :checked_in(arrival) => {
+      check_dancer(recital, arrival.dancer)
+      if arrival.wearing is some(costume) { check_costume(recital, costume) }
+      floor.roster.check_in(arrival.dancer, arrival.wearing)
+    }
+    :went_missing(dancer) => {
+      check_dancer(recital, dancer)
+      floor.roster.mark_missing(dancer, now)
+    }
+    :dance_ended(dance) => {
+      if not (floor.stage.activity is :dance(on) and on.dance == dance) {
+        fail :not_on_stage(dance)
+      }
+
+      floor.end_dance(recital, dance)
+    }
+  }
+
+  floor.advance(recital)
+}
+
+// This may fail after moving the clock, so give it a draft.
+pub fn apply_decision(edit floor: Floor, recital: Recital, now: Time, decision: Decision)
+    fails Refusal {
+  set_clock(edit floor, now)
+  match decision {
+    :go => floor.stage.is_held = false
+    :hold => floor.stage.is_held = true
+    :excuse(dancer) => {
+      check_dancer(recital, dancer)
+      floor.roster.excuse(dancer, now)
+    }
+  }
+
+  floor.advance(recital)
+}
+
+fn set_clock(edit floor: Floor, now: Time) fails Refusal {
+  if now < floor.now { fail :clock_went_back(floor.now) }
+  floor.now = now
+}
+
+fn check_dancer(recital: Recital, dancer: DancerId) fails Refusal {
+  if not recital.has_dancer(dancer) { fail :no_such_dancer(dancer) }
+}
+
+fn check_costume(recital: Recital, costume: CostumeId) fails Refusal {
+  if not recital.has_costume(costume) { fail :no_such_costume(costume) }
+}

@@ -1,0 +1,37 @@
+// Everything that changes during a show, and the step that moves the show along.
+import ./dispatch
+import ./recital { DanceId, Recital, Time }
+import ./roster { Roster }
+import ./running_order { RunningOrder }
+import ./stage { Stage }
+
+pub data Floor { now: Time, order: RunningOrder, roster: Roster, stage: Stage }
+
+pub fn Floor.new(recital: Recital) -> Floor {
+  Floor {
+    now: 0,
+    order: RunningOrder.new(recital),
+    roster: Roster.new(recital),
+    stage: Stage.new(),
+  }
+}
+
+// The dances that haven't gone on yet.
+pub fn Floor.upcoming(self) -> [DanceId] { @order.dances[@stage.started()..] }
+
+// Sends the next dance on if it can go, and brings the other calls up to date.
+pub fn Floor.advance(edit self, recital: Recital) {
+  if @stage.is_open()
+      and @upcoming().first() is some(next)
+      and @roster.waiting_for(recital, next, @now) is none {
+    @stage.begin_dance(next, recital.dances[next].length, @now)
+    @roster.send_on(recital, next, @now)
+  }
+
+  dispatch.update_calls(edit @roster, recital, @order.dances[@stage.started()..])
+}
+
+pub fn Floor.end_dance(edit self, recital: Recital, dance: DanceId) {
+  @stage.end_dance(@now)
+  for role in recital.dances[dance].cast { @roster.bring_off(role.dancer, @now) }
+}

@@ -1,0 +1,47 @@
+// What's happening on the stage, and when the earlier dances really ended.
+import ./recital { DanceId, Seconds, Time }
+
+pub data Performance {
+  dance: DanceId,
+  // When it should end. It goes on until its ending is reported.
+  due: Time,
+}
+
+pub type Activity = empty | dance(Performance)
+
+pub type Stage {
+  pub readonly activity: Activity = :empty,
+  // While this is set, nothing new begins.
+  pub is_held: Bool = true,
+  endings: List<Time> = [],
+}
+
+pub fn Stage.new() -> Stage { Stage {} }
+
+// How many dances have gone on, which is also the next one's position in the running order.
+pub fn Stage.started(self) -> Int {
+  @endings.size + if @activity is :dance(_) { 1 } else { 0 }
+}
+
+pub fn Stage.is_open(self) -> Bool { @activity is :empty and not @is_held }
+
+// When the next dance could go on, supposing that a hold or an overrun ends now.
+pub fn Stage.free_at(self, now: Time) -> Time {
+  match @activity {
+    :empty => now
+    :dance(performance) => max(now, performance.due)
+  }
+}
+
+pub fn Stage.begin_dance(edit self, dance: DanceId, length: Seconds, now: Time) {
+  require @is_open()
+
+  @activity = :dance(Performance { dance, due: now + length })
+}
+
+pub fn Stage.end_dance(edit self, now: Time) {
+  require @activity is :dance(_)
+
+  @endings.push(now)
+  @activity = :empty
+}

@@ -1,0 +1,30 @@
+// Short ways to set up a Show and to name its calls.
+import /backstage { Show }
+import /src/child { Call }
+import /src/events { CheckIn, Report }
+import /src/recital { Dance }
+import /src/samples { studio }
+
+pub fn arrives(dancer: Int, wearing: Int? = none) -> Report {
+  :checked_in(CheckIn { dancer, wearing })
+}
+
+pub fn go_on(dancer: Int, dance: Int) -> Call { Call { dancer, dance, task: :go_on } }
+pub fn line_up(dancer: Int, dance: Int) -> Call { Call { dancer, dance, task: :line_up } }
+
+// A held show at time 0. Everyone but the missing is here, in her first costume.
+pub fn dressed_show(dances: [Dance], missing: [Int] = []) -> Show {
+  var show = Show.new(studio(dances))
+  for role in dances.flat_map(dance => dance.cast) {
+    if not missing.has(role.dancer) { show.report(0, arrives(role.dancer, role.costume)) }
+  }
+
+  show
+}
+
+// The same, once the stage manager has said go.
+pub fn open_show(dances: [Dance], missing: [Int] = []) -> Show {
+  var show = dressed_show(dances, missing)
+  show.decide(0, :go)
+  show
+}
