@@ -1,25 +1,127 @@
-// Decides who dresses and who lines up. A child is only ever called for her own next dance.
-import ./child { Call }
-import ./recital { DanceId, Recital }
+// Decides who dresses and who lines up. A child is only ever called for her own next dance, and
+// helpers go to the earliest dances first.
+import ./child { Call, Change, Exit }
+import ./recital { DanceId, Recital, Role, Time }
 import ./roster { Roster }
 
 // The casts of this many dances stand by.
 const standby_dances = 2
 
-pub fn update_calls(edit roster: Roster, recital: Recital, upcoming: [DanceId]) {
-  for dancer in 0..roster.children.size {
-    if not roster.children[dancer].is_on_stage() { roster.withdraw_call(dancer) }
-  }
+// A role in a dance that hasn't gone on. Its times suppose that the stage never waits.
+data Entrance {
+  dance: DanceId,
+  role: Role,
+  // How many dances go on before this one.
+  ahead: Int,
+  at: Time,
+  // How she'll come off her previous dance, or none if that's already over.
+  after: Exit?,
+}
 
-  var has_earlier_dance = List.filled(roster.children.size, false)
-  for dance in upcoming.first_items(standby_dances) {
-    for role in recital.dances[dance].cast {
-      if replace(edit has_earlier_dance[role.dancer], true) { continue }
+// A change that can't begin yet, and will hold up its dance unless it has a helper in time.
+data Reservation { ahead: Int, needed_by: Time }
 
-      child = roster.children[role.dancer]
-      if child.status is :waiting and child.wearing == role.costume {
-        roster.issue(Call { dancer: role.dancer, dance, task: :line_up })
-      }
+pub fn update_calls(
+  edit roster: Roster,
+  recital: Recital,
+  upcoming: [DanceId],
+  now: Time,
+  stage_free_at: Time,
+) {
+  entrances = plan_entrances(roster, recital, upcoming, stage_free_at)
+  withdraw_outdated_calls(edit roster, entrances)
+
+  var reservations = List<Reservation>()
+  for entrance in entrances {
+    child = roster.children[entrance.role.dancer]
+    if not child.is_here() { continue }
+    if reservation_for(recital, entrance) is some(reservation) { reservations.push(reservation) }
+    if entrance.after is not none or child.status is not :waiting { continue }
+
+    if child.wearing != entrance.role.costume {
+      call_to_dress(edit roster, recital, entrance, reservations, now)
+    } else if entrance.ahead < standby_dances {
+      roster.issue(Call { dancer: entrance.role.dancer, dance: entrance.dance, task: :line_up })
     }
   }
+}
+
+fn plan_entrances(
+  roster: Roster,
+  recital: Recital,
+  upcoming: [DanceId],
+  stage_free_at: Time,
+) -> List<Entrance> {
+  var exits: List<Exit?> = roster.children.map(child => {
+    if child.is_on_stage() { Exit { at: stage_free_at, costume: try child.wearing } } else { none }
+  })
+
+  var entrances = List<Entrance>(), at = stage_free_at
+  for ahead, dance in upcoming {
+    end = at + recital.dances[dance].length
+    for role in recital.dances[dance].cast {
+      entrances.push(Entrance { dance, role, ahead, at, after: exits[role.dancer] })
+      exits[role.dancer] = Exit { at: end, costume: role.costume }
+    }
+
+    at = end
+  }
+
+  entrances
+}
+
+// Leaves only the children who are on stage, or changing into the costume that they need next.
+fn withdraw_outdated_calls(edit roster: Roster, entrances: [Entrance]) {
+  var next_entrances: List<Entrance?> = List.filled(roster.children.size, none)
+  for entrance in entrances {
+    if entrance.after is none { next_entrances[entrance.role.dancer] = entrance }
+  }
+
+  for dancer, next in next_entrances {
+    child = roster.children[dancer]
+    if child.change() is some(change)
+        and next is some(entrance)
+        and entrance.role.costume == change.costume {
+      // After a swap or a cut, the same costume may be for another dance.
+      roster.issue(Call { dancer, dance: entrance.dance, task: :dress(change) })
+    } else if not child.is_on_stage() {
+      roster.withdraw_call(dancer)
+    }
+  }
+}
+
+fn reservation_for(recital: Recital, entrance: Entrance) -> Reservation? {
+  exit = try entrance.after
+  costume = recital.costumes[entrance.role.costume]
+  if exit.costume == entrance.role.costume or not costume.needs_helper { return none }
+  Reservation {
+    ahead: entrance.ahead,
+    needed_by: max(exit.at, entrance.at - costume.dressing_time),
+  }
+}
+
+// Leaves the child waiting if she needs a helper and none can be spared.
+fn call_to_dress(
+  edit roster: Roster,
+  recital: Recital,
+  entrance: Entrance,
+  reservations: [Reservation],
+  now: Time,
+) {
+  costume = recital.costumes[entrance.role.costume]
+  var change = Change {
+    costume: entrance.role.costume,
+    helper: none,
+    due: now + costume.dressing_time,
+  }
+
+  if costume.needs_helper {
+    helper = roster.free_helper() else return
+    reserved =
+      reservations.count(other => other.ahead < entrance.ahead and other.needed_by < change.due)
+    if roster.helpers.count(duty => duty is :free) <= reserved { return }
+    change.helper = helper
+  }
+
+  roster.issue(Call { dancer: entrance.role.dancer, dance: entrance.dance, task: :dress(change) })
 }

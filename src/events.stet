@@ -8,11 +8,16 @@ pub data CheckIn {
   wearing: CostumeId? = none,
 }
 
+pub data Dressed { dancer: DancerId, costume: CostumeId }
+
 pub type Report =
   // Nothing has happened, but time has passed.
   | tick
   | checked_in(CheckIn)
   | went_missing(DancerId)
+  | helper_checked_in(HelperId)
+  | helper_left(HelperId)
+  | change_finished(Dressed)
   | dance_ended(DanceId)
 
 pub type Decision =
@@ -27,7 +32,10 @@ pub type Refusal =
   // This holds the latest time that the library was given.
   | clock_went_back(Time)
   | no_such_dancer(DancerId)
+  | no_such_helper(HelperId)
   | no_such_costume(CostumeId)
+  | not_checked_in(DancerId)
+  | still_dancing(DancerId)
   | not_on_stage(DanceId)
 
 Refusal is Shown {
@@ -35,7 +43,10 @@ Refusal is Shown {
     match self {
       :clock_went_back(latest) => "the clock has already reached {latest}"
       :no_such_dancer(dancer) => "there's no dancer {dancer}"
+      :no_such_helper(helper) => "there's no helper {helper}"
       :no_such_costume(costume) => "there's no costume {costume}"
+      :not_checked_in(dancer) => "dancer {dancer} isn't checked in"
+      :still_dancing(dancer) => "dancer {dancer} is on stage"
       :not_on_stage(dance) => "dance {dance} isn't on stage"
     }
   }
@@ -54,6 +65,21 @@ pub fn apply_report(edit floor: Floor, recital: Recital, now: Time, report: Repo
     :went_missing(dancer) => {
       check_dancer(recital, dancer)
       floor.roster.mark_missing(dancer, now)
+    }
+    :helper_checked_in(helper) => {
+      check_helper(recital, helper)
+      floor.roster.check_in_helper(helper)
+    }
+    :helper_left(helper) => {
+      check_helper(recital, helper)
+      floor.roster.check_out_helper(helper)
+    }
+    :change_finished(Dressed { dancer, costume }) => {
+      check_dancer(recital, dancer)
+      check_costume(recital, costume)
+      if not floor.roster.children[dancer].is_here() { fail :not_checked_in(dancer) }
+      if floor.roster.children[dancer].is_on_stage() { fail :still_dancing(dancer) }
+      floor.roster.finish_change(dancer, costume)
     }
     :dance_ended(dance) => {
       if not (floor.stage.activity is :dance(on) and on.dance == dance) {
@@ -90,6 +116,10 @@ fn set_clock(edit floor: Floor, now: Time) fails Refusal {
 
 fn check_dancer(recital: Recital, dancer: DancerId) fails Refusal {
   if not recital.has_dancer(dancer) { fail :no_such_dancer(dancer) }
+}
+
+fn check_helper(recital: Recital, helper: HelperId) fails Refusal {
+  if not recital.has_helper(helper) { fail :no_such_helper(helper) }
 }
 
 fn check_costume(recital: Recital, costume: CostumeId) fails Refusal {

@@ -28,7 +28,13 @@ pub fn Floor.advance(edit self, recital: Recital) {
     @roster.send_on(recital, next, @now)
   }
 
-  dispatch.update_calls(edit @roster, recital, @order.dances[@stage.started()..])
+  dispatch.update_calls(
+    edit @roster,
+    recital,
+    @order.dances[@stage.started()..],
+    @now,
+    @stage.free_at(@now),
+  )
 }
 
 pub fn Floor.end_dance(edit self, recital: Recital, dance: DanceId) {

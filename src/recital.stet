@@ -71,6 +71,7 @@ BadRecital is Shown {
 }
 
 pub fn Recital.has_dancer(self, dancer: DancerId) -> Bool { 0 <= dancer < @dancers.size }
+pub fn Recital.has_helper(self, helper: HelperId) -> Bool { 0 <= helper < @helpers.size }
 pub fn Recital.has_costume(self, costume: CostumeId) -> Bool { 0 <= costume < @costumes.size }
 
 pub fn Recital.validate(self) fails BadRecital {

@@ -1,12 +1,20 @@
 // Short ways to set up a Show and to name its calls.
 import /backstage { Show }
-import /src/child { Call }
-import /src/events { CheckIn, Report }
+import /src/child { Call, Change }
+import /src/events { CheckIn, Dressed, Report }
 import /src/recital { Dance }
 import /src/samples { studio }
 
 pub fn arrives(dancer: Int, wearing: Int? = none) -> Report {
   :checked_in(CheckIn { dancer, wearing })
+}
+
+pub fn dressed(dancer: Int, costume: Int) -> Report {
+  :change_finished(Dressed { dancer, costume })
+}
+
+pub fn dress(dancer: Int, dance: Int, costume: Int, due: Int, helper: Int? = none) -> Call {
+  Call { dancer, dance, task: :dress(Change { costume, helper, due }) }
 }
 
 pub fn go_on(dancer: Int, dance: Int) -> Call { Call { dancer, dance, task: :go_on } }
