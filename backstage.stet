@@ -1,12 +1,15 @@
 // Calls a dance recital from backstage: who to dress, line up and send on, and what to do when
 // someone won't be ready. The caller keeps the screens and the clock.
 
+import ./src/changing_time { preserves_changing_times }
 import ./src/child { Call }
-import ./src/events { Decision, Refusal, Report }
+import ./src/events { Decision, Report }
 import ./src/floor { Floor }
 import ./src/recital { BadRecital, DanceId, Recital, Seconds }
+import ./src/refusal { Refusal }
 import ./src/roster { calls_nobody_twice }
 import ./src/stage { Activity }
+import ./src/swaps { leaves_pinned_in_place }
 
 // One performance of a recital.
 pub type Show { recital: Recital, floor: Floor }
@@ -40,7 +43,24 @@ export fn Show.report(edit self, now: Seconds, report: Report) fails Refusal {
 
 // Carries out the stage manager's decision, and updates the calls. `now` may never go back.
 export fn Show.decide(edit self, now: Seconds, decision: Decision) fails Refusal {
+  spec before = old @floor.order
+
   claim if fails { identical(self, old self) }
+  claim identical(@recital, old @recital)
+  claim if decision is not :swap(_) | :cut(_) { identical(@floor.order, before) }
+  claim every dance, is_cut in @floor.order.is_cut {
+    is_cut == (before.is_cut[dance] or (succeeds and decision == :cut(dance)))
+  }
+
+  claim if succeeds and decision is :swap(_) {
+    leaves_pinned_in_place(@recital, before.dances, @floor.order.dances)
+      and preserves_changing_times(
+        @recital,
+        (old @floor.stage).timeline(now),
+        before.dances,
+        @floor.order.dances,
+      )
+  }
 
   var draft = @floor
   events.apply_decision(edit draft, @recital, now, decision)

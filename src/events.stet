@@ -1,6 +1,8 @@
 // What the backstage program can report and the stage manager can decide, and what each does.
 import ./floor { Floor }
 import ./recital { CostumeId, DanceId, DancerId, HelperId, Recital, Time }
+import ./refusal { Refusal }
+import ./swaps { Swap }
 
 pub data CheckIn {
   dancer: DancerId,
@@ -27,30 +29,10 @@ pub type Decision =
   | hold
   // Lets a child's dances go on without her, until she next checks in.
   | excuse(DancerId)
-
-pub type Refusal =
-  // This holds the latest time that the library was given.
-  | clock_went_back(Time)
-  | no_such_dancer(DancerId)
-  | no_such_helper(HelperId)
-  | no_such_costume(CostumeId)
-  | not_checked_in(DancerId)
-  | still_dancing(DancerId)
-  | not_on_stage(DanceId)
-
-Refusal is Shown {
-  fn text(self) -> Text {
-    match self {
-      :clock_went_back(latest) => "the clock has already reached {latest}"
-      :no_such_dancer(dancer) => "there's no dancer {dancer}"
-      :no_such_helper(helper) => "there's no helper {helper}"
-      :no_such_costume(costume) => "there's no costume {costume}"
-      :not_checked_in(dancer) => "dancer {dancer} isn't checked in"
-      :still_dancing(dancer) => "dancer {dancer} is on stage"
-      :not_on_stage(dance) => "dance {dance} isn't on stage"
-    }
-  }
-}
+  // Approves a proposed swap, or makes one of the stage manager's own.
+  | swap(Swap)
+  // Drops a dance that hasn't gone on, for good.
+  | cut(DanceId)
 
 // This may fail after moving the clock, so give it a draft.
 pub fn apply_report(edit floor: Floor, recital: Recital, now: Time, report: Report) fails Refusal {
@@ -104,6 +86,11 @@ pub fn apply_decision(edit floor: Floor, recital: Recital, now: Time, decision: 
       check_dancer(recital, dancer)
       floor.roster.excuse(dancer, now)
     }
+    :swap(swap) => {
+      (first, second) = swaps.check_swap(swap, floor, recital)
+      floor.order.swap(first, second)
+    }
+    :cut(dance) => floor.order.cut(floor.upcoming_position(dance))
   }
 
   floor.advance(recital)

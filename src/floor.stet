@@ -1,6 +1,7 @@
 // Everything that changes during a show, and the step that moves the show along.
 import ./dispatch
 import ./recital { DanceId, Recital, Time }
+import ./refusal { Refusal }
 import ./roster { Roster }
 import ./running_order { RunningOrder }
 import ./stage { Stage }
@@ -18,6 +19,13 @@ pub fn Floor.new(recital: Recital) -> Floor {
 
 // The dances that haven't gone on yet.
 pub fn Floor.upcoming(self) -> [DanceId] { @order.dances[@stage.started()..] }
+
+// Where a dance that hasn't gone on is in the whole running order.
+pub fn Floor.upcoming_position(self, dance: DanceId) -> Int fails Refusal {
+  position = @order.dances.find(dance) else fail :not_upcoming(dance)
+  if position < @stage.started() { fail :not_upcoming(dance) }
+  position
+}
 
 // Sends the next dance on if it can go, and brings the other calls up to date.
 pub fn Floor.advance(edit self, recital: Recital) {

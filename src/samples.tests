@@ -22,6 +22,8 @@ pub fn dance(roles: [(Int, Int)], length: Seconds = 100) -> Dance {
   Dance { title: "", length, cast: roles.map(((dancer, costume)) => Role { dancer, costume }) }
 }
 
+pub fn pinned(number: Dance) -> Dance { Dance { ..number, is_pinned: true } }
+
 // Every dancer's minimum changing time is 60 seconds.
 pub fn studio(dances: [Dance]) -> Recital {
   Recital {

@@ -16,6 +16,13 @@ pub type Stage {
   endings: List<Time> = [],
 }
 
+pub data Timeline {
+  // When each dance that has gone on ended, or is expected to.
+  endings: List<Time>,
+  // When the next could go on.
+  free_at: Time,
+}
+
 pub fn Stage.new() -> Stage { Stage {} }
 
 // How many dances have gone on, which is also the next one's position in the running order.
@@ -31,6 +38,12 @@ pub fn Stage.free_at(self, now: Time) -> Time {
     :empty => now
     :dance(performance) => max(now, performance.due)
   }
+}
+
+pub fn Stage.timeline(self, now: Time) -> Timeline {
+  var endings = @endings
+  if @activity is :dance(performance) { endings.push(max(now, performance.due)) }
+  Timeline { endings, free_at: @free_at(now) }
 }
 
 pub fn Stage.begin_dance(edit self, dance: DanceId, length: Seconds, now: Time) {

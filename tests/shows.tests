@@ -4,6 +4,7 @@ import /src/child { Call, Change }
 import /src/events { CheckIn, Dressed, Report }
 import /src/recital { Dance }
 import /src/samples { studio }
+import /src/swaps { Swap }
 
 pub fn arrives(dancer: Int, wearing: Int? = none) -> Report {
   :checked_in(CheckIn { dancer, wearing })
@@ -19,6 +20,8 @@ pub fn dress(dancer: Int, dance: Int, costume: Int, due: Int, helper: Int? = non
 
 pub fn go_on(dancer: Int, dance: Int) -> Call { Call { dancer, dance, task: :go_on } }
 pub fn line_up(dancer: Int, dance: Int) -> Call { Call { dancer, dance, task: :line_up } }
+
+pub fn trade(postpone: Int, bring_forward: Int) -> Swap { Swap { postpone, bring_forward } }
 
 // A held show at time 0. Everyone but the missing is here, in her first costume.
 pub fn dressed_show(dances: [Dance], missing: [Int] = []) -> Show {

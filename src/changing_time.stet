@@ -1,0 +1,165 @@
+// Whether a swap leaves every child the time that she needs to change.
+import ./recital { DanceId, Recital, Role, Time }
+import ./stage { Timeline }
+
+// Every costume change that's still to come in `after` has the dancer's minimum and the costume's
+// dressing time. The only exception is one that was just as short, or shorter, in `before`.
+pub spec fn preserves_changing_times(
+  recital: Recital,
+  timeline: Timeline,
+  before: [DanceId],
+  after: [DanceId],
+) -> Bool {
+  every later in timeline.endings.size..after.size {
+    every earlier in 0..later {
+      gap = time_between(recital, timeline, after, earlier, later)
+      is_enough(recital, after[earlier], after[later], gap)
+        or had_no_more(recital, timeline, before, after[earlier], after[later], gap)
+    }
+  }
+}
+
+spec fn is_enough(recital: Recital, from: DanceId, to: DanceId, gap: Int) -> Bool {
+  every off in cast_of(recital, from) {
+    every on in cast_of(recital, to) {
+      if off.dancer == on.dancer and off.costume != on.costume {
+        recital.dancers.get(on.dancer) is some(dancer)
+          and gap >= dancer.min_change
+          and recital.costumes.get(on.costume) is some(costume)
+          and gap >= costume.dressing_time
+      }
+    }
+  }
+}
+
+spec fn had_no_more(
+  recital: Recital,
+  timeline: Timeline,
+  order: [DanceId],
+  from: DanceId,
+  to: DanceId,
+  gap: Int,
+) -> Bool {
+  any later in timeline.endings.size..order.size {
+    any earlier in 0..later {
+      order[earlier] == from
+        and order[later] == to
+        and time_between(recital, timeline, order, earlier, later) <= gap
+    }
+  }
+}
+
+// From the end of the dance at one position to the start of one that hasn't gone on.
+spec fn time_between(
+  recital: Recital,
+  timeline: Timeline,
+  order: [DanceId],
+  earlier: Int,
+  later: Int,
+) -> Int {
+  end = timeline.endings.get(earlier) else start_of(recital, timeline, order, earlier + 1)
+  start_of(recital, timeline, order, later) - end
+}
+
+spec fn start_of(recital: Recital, timeline: Timeline, order: [DanceId], position: Int) -> Int {
+  if position <= timeline.endings.size { return timeline.free_at }
+  start_of(recital, timeline, order, position - 1) + length_at(recital, order, position - 1)
+}
+
+spec fn length_at(recital: Recital, order: [DanceId], position: Int) -> Int {
+  if order.get(position) is some(id) and recital.dances.get(id) is some(dance) {
+    dance.length
+  } else {
+    0
+  }
+}
+
+spec fn cast_of(recital: Recital, id: DanceId) -> [Role] {
+  if recital.dances.get(id) is some(dance) { dance.cast } else { [] }
+}
+
+// Whether the dances at two positions can trade places without rushing a child.
+pub fn allows_swap(
+  recital: Recital,
+  timeline: Timeline,
+  before: [DanceId],
+  first: Int,
+  second: Int,
+) -> Bool {
+  require timeline.endings.size <= first < second < before.size
+  claim if result {
+    preserves_changing_times(recital, timeline, before, before.swapped(first, second))
+  }
+
+  var after = copy before
+  after.swap(first, second)
+  old_slots = plan_slots(recital, timeline, before)
+  slots = plan_slots(recital, timeline, after)
+
+  for later in timeline.endings.size..after.size {
+    for earlier in 0..later {
+      gap = slots[later].start - slots[earlier].end
+      was_earlier = position_before_swap(earlier, first, second)
+      was_later = position_before_swap(later, first, second)
+      is_no_shorter =
+        was_earlier < was_later and gap >= old_slots[was_later].start - old_slots[was_earlier].end
+      if not is_no_shorter and rushes_someone(recital, after[earlier], after[later], gap) {
+        return false
+      }
+    }
+  }
+
+  true
+}
+
+fn position_before_swap(position: Int, first: Int, second: Int) -> Int {
+  if position == first { second } else if position == second { first } else { position }
+}
+
+fn rushes_someone(recital: Recital, from: DanceId, to: DanceId, gap: Int) -> Bool {
+  claim result == not is_enough(recital, from, to, gap)
+
+  recital.dances[to].cast.any(on => {
+    needed = max(recital.dancers[on.dancer].min_change, recital.costumes[on.costume].dressing_time)
+    gap < needed
+      and recital.dances[from].cast.any(
+        off => off.dancer == on.dancer and off.costume != on.costume
+      )
+  })
+}
+
+// Only `end` means anything for a dance that has gone on.
+data Slot { start: Time, end: Time }
+
+// The times of each position in the order, if the stage never waits.
+fn plan_slots(recital: Recital, timeline: Timeline, order: [DanceId]) -> List<Slot> {
+  claim result.size == order.size
+  claim every at, slot in result { is_slot_at(recital, timeline, order, at, slot) }
+
+  var slots = List<Slot>(), start = timeline.free_at
+  for position, dance in order {
+    invariant slots.size == position and start == start_of(recital, timeline, order, position)
+    invariant every at, slot in slots { is_slot_at(recital, timeline, order, at, slot) }
+
+    if timeline.endings.get(position) is some(end) {
+      slots.push(Slot { start, end })
+    } else {
+      end = start + recital.dances[dance].length
+      slots.push(Slot { start, end })
+      start = end
+    }
+  }
+
+  slots
+}
+
+spec fn is_slot_at(
+  recital: Recital,
+  timeline: Timeline,
+  order: [DanceId],
+  at: Int,
+  slot: Slot,
+) -> Bool {
+  slot.start == start_of(recital, timeline, order, at)
+    and slot.end == (timeline.endings.get(at) else start_of(recital, timeline, order, at + 1))
+}

@@ -1,0 +1,36 @@
+// Why a report or a decision was refused.
+import ./recital { CostumeId, DanceId, DancerId, HelperId, Time }
+
+pub type Refusal =
+  // This holds the latest time that the library was given.
+  | clock_went_back(Time)
+  | no_such_dancer(DancerId)
+  | no_such_helper(HelperId)
+  | no_such_costume(CostumeId)
+  | not_checked_in(DancerId)
+  | still_dancing(DancerId)
+  | not_on_stage(DanceId)
+  // It has gone on, it was cut, or there's no such dance.
+  | not_upcoming(DanceId)
+  // The dance to postpone isn't before the other, as when a swap is approved twice.
+  | not_in_that_order
+  | pinned(DanceId)
+  | too_little_changing_time
+
+Refusal is Shown {
+  fn text(self) -> Text {
+    match self {
+      :clock_went_back(latest) => "the clock has already reached {latest}"
+      :no_such_dancer(dancer) => "there's no dancer {dancer}"
+      :no_such_helper(helper) => "there's no helper {helper}"
+      :no_such_costume(costume) => "there's no costume {costume}"
+      :not_checked_in(dancer) => "dancer {dancer} isn't checked in"
+      :still_dancing(dancer) => "dancer {dancer} is on stage"
+      :not_on_stage(dance) => "dance {dance} isn't on stage"
+      :not_upcoming(dance) => "dance {dance} isn't still to come"
+      :not_in_that_order => "the dance to postpone isn't before the one to bring forward"
+      :pinned(dance) => "dance {dance} is pinned"
+      :too_little_changing_time => "a child would have too little time to change"
+    }
+  }
+}

@@ -1,0 +1,43 @@
+// Which swaps are allowed. The same check is made when one is proposed and when it's approved.
+import ./changing_time { preserves_changing_times }
+import ./floor { Floor }
+import ./recital { DanceId, Recital }
+import ./refusal { Refusal }
+
+// Two dances trade places. Since it names which goes later, approving it twice can't undo it.
+pub data Swap { postpone: DanceId, bring_forward: DanceId }
+
+pub spec fn leaves_pinned_in_place(recital: Recital, before: [DanceId], after: [DanceId]) -> Bool {
+  every position, id in before {
+    if recital.dances.get(id) is some(dance) and dance.is_pinned { after.get(position) == id }
+  }
+}
+
+// Both dances are still to come, and trading them rushes no child and moves no pinned number.
+pub spec fn is_harmless(swap: Swap, floor: Floor, recital: Recital) -> Bool {
+  before = floor.order.dances
+  first = before.find(swap.postpone) else return false
+  second = before.find(swap.bring_forward) else return false
+  after = before.swapped(first, second)
+  floor.stage.started() <= first < second
+    and leaves_pinned_in_place(recital, before, after)
+    and preserves_changing_times(recital, floor.stage.timeline(floor.now), before, after)
+}
+
+// Returns the two dances' positions.
+pub fn check_swap(swap: Swap, floor: Floor, recital: Recital) -> (Int, Int) fails Refusal {
+  claim if succeeds { is_harmless(swap, floor, recital) }
+
+  first = floor.upcoming_position(swap.postpone)
+  second = floor.upcoming_position(swap.bring_forward)
+  if first >= second { fail :not_in_that_order }
+  if recital.dances[swap.postpone].is_pinned { fail :pinned(swap.postpone) }
+  if recital.dances[swap.bring_forward].is_pinned { fail :pinned(swap.bring_forward) }
+
+  timeline = floor.stage.timeline(floor.now)
+  if not changing_time.allows_swap(recital, timeline, floor.order.dances, first, second) {
+    fail :too_little_changing_time
+  }
+
+  (first, second)
+}
