@@ -18,6 +18,8 @@ pub type Show { recital: Recital, floor: Floor }
 pub data StageView {
   activity: Activity,
   is_held: Bool,
+  // The length of an announcement that's approved and hasn't begun.
+  next_announcement: Seconds?,
   // The position in the running order of the next dance to go on.
   next_position: Int,
   is_over: Bool,
@@ -87,6 +89,7 @@ export fn Show.stage(self) -> StageView {
   StageView {
     activity: @floor.stage.activity,
     is_held: @floor.stage.is_held,
+    next_announcement: @floor.stage.next_announcement,
     next_position: @floor.stage.started(),
     is_over: @floor.stage.activity is :empty and @floor.upcoming().is_empty(),
   }

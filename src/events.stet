@@ -1,6 +1,6 @@
 // What the backstage program can report and the stage manager can decide, and what each does.
 import ./floor { Floor }
-import ./recital { CostumeId, DanceId, DancerId, HelperId, Recital, Time }
+import ./recital { CostumeId, DanceId, DancerId, HelperId, Recital, Seconds, Time }
 import ./refusal { Refusal }
 import ./swaps { Swap }
 
@@ -31,6 +31,10 @@ pub type Decision =
   | excuse(DancerId)
   // Approves a proposed swap, or makes one of the stage manager's own.
   | swap(Swap)
+  // Approves an announcement of this length, ahead of the next dance.
+  | announce(Seconds)
+  // Ends an announcement early, or drops one that hasn't begun.
+  | end_announcement
   // Drops a dance that hasn't gone on, for good.
   | cut(DanceId)
 
@@ -90,6 +94,11 @@ pub fn apply_decision(edit floor: Floor, recital: Recital, now: Time, decision: 
       (first, second) = swaps.check_swap(swap, floor, recital)
       floor.order.swap(first, second)
     }
+    :announce(length) => {
+      if floor.stage.has_announcement() { fail :already_announcing }
+      floor.stage.queue_announcement(length)
+    }
+    :end_announcement => floor.stage.drop_announcement()
     :cut(dance) => floor.order.cut(floor.upcoming_position(dance))
   }
 

@@ -29,6 +29,7 @@ pub fn Floor.upcoming_position(self, dance: DanceId) -> Int fails Refusal {
 
 // Sends the next dance on if it can go, and brings the other calls up to date.
 pub fn Floor.advance(edit self, recital: Recital) {
+  @stage.run_announcement(@now)
   if @stage.is_open()
       and @upcoming().first() is some(next)
       and @roster.waiting_for(recital, next, @now) is none {

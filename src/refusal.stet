@@ -16,6 +16,7 @@ pub type Refusal =
   | not_in_that_order
   | pinned(DanceId)
   | too_little_changing_time
+  | already_announcing
 
 Refusal is Shown {
   fn text(self) -> Text {
@@ -31,6 +32,7 @@ Refusal is Shown {
       :not_in_that_order => "the dance to postpone isn't before the one to bring forward"
       :pinned(dance) => "dance {dance} is pinned"
       :too_little_changing_time => "a child would have too little time to change"
+      :already_announcing => "an announcement has already been approved"
     }
   }
 }

@@ -7,12 +7,18 @@ pub data Performance {
   due: Time,
 }
 
-pub type Activity = empty | dance(Performance)
+pub type Activity =
+  | empty
+  | dance(Performance)
+  // This holds the time at which it ends by itself.
+  | announcement(Time)
 
 pub type Stage {
   pub readonly activity: Activity = :empty,
   // While this is set, nothing new begins.
   pub is_held: Bool = true,
+  // The length of an announcement that's approved, and goes ahead of the next dance.
+  pub readonly next_announcement: Seconds? = none,
   endings: List<Time> = [],
 }
 
@@ -34,10 +40,13 @@ pub fn Stage.is_open(self) -> Bool { @activity is :empty and not @is_held }
 
 // When the next dance could go on, supposing that a hold or an overrun ends now.
 pub fn Stage.free_at(self, now: Time) -> Time {
-  match @activity {
+  activity_ends = match @activity {
     :empty => now
     :dance(performance) => max(now, performance.due)
+    :announcement(end) => max(now, end)
   }
+
+  activity_ends + (@next_announcement else 0)
 }
 
 pub fn Stage.timeline(self, now: Time) -> Timeline {
@@ -57,4 +66,25 @@ pub fn Stage.end_dance(edit self, now: Time) {
 
   @endings.push(now)
   @activity = :empty
+}
+
+pub fn Stage.has_announcement(self) -> Bool {
+  @activity is :announcement(_) or @next_announcement is not none
+}
+
+pub fn Stage.queue_announcement(edit self, length: Seconds) { @next_announcement = length }
+
+pub fn Stage.drop_announcement(edit self) {
+  @next_announcement = none
+  if @activity is :announcement(_) { @activity = :empty }
+}
+
+// Begins an announcement if the stage is open for it, and ends one whose time is up.
+pub fn Stage.run_announcement(edit self, now: Time) {
+  if @is_open() and @next_announcement is some(length) {
+    @activity = :announcement(now + length)
+    @next_announcement = none
+  }
+
+  if @activity is :announcement(end) and end <= now { @activity = :empty }
 }
