@@ -5,6 +5,7 @@ import ./src/changing_time { preserves_changing_times }
 import ./src/child { Call }
 import ./src/events { Decision, Report }
 import ./src/floor { Floor }
+import ./src/forecast { Forecast, play_forward }
 import ./src/recital { BadRecital, DanceId, Recital, Seconds }
 import ./src/refusal { Refusal }
 import ./src/roster { calls_nobody_twice }
@@ -75,6 +76,9 @@ export fn Show.calls(self) -> List<Call> {
 
   @floor.roster.calls()
 }
+
+// When the next few dances should go on, and who will hold them up.
+export fn Show.forecast(self) -> Forecast { play_forward(@floor, @recital) }
 
 // The whole running order, including the dances that are over.
 export fn Show.running_order(self) -> List<DanceId> {

@@ -1,0 +1,119 @@
+// Predicts the next few dances by playing the show forward on a copy of the floor. That uses the
+// real dispatcher, so it sees a queue for the helpers as well as a plain lack of time.
+import ./child { Change }
+import ./floor { Floor }
+import ./recital { DanceId, DancerId, Recital, Time }
+
+const forecast_dances = 8
+
+// An overdue change is expected to need at least this many seconds more.
+const least_overrun = 30
+
+pub type Cause =
+  | missing
+  // She needs a helper, and none is here.
+  | no_helper
+  // This holds how many more seconds the stage would stand empty.
+  | changing(Int)
+
+// A dance that won't be ready, and a child that it's waiting for.
+pub data Trouble { dance: DanceId, dancer: DancerId, cause: Cause }
+
+pub data Start { dance: DanceId, at: Time, trouble: Trouble? }
+
+pub data Forecast {
+  // The next few dances, in order.
+  starts: List<Start>,
+  // Why the one after those can't go on at all as things stand, if that's so.
+  stuck: Trouble?,
+}
+
+// How many seconds the stage stands empty before this dance.
+pub fn Start.wait(self) -> Int {
+  if @trouble is some(trouble) and trouble.cause is :changing(wait) { wait } else { 0 }
+}
+
+// Supposes that any hold ends now, that everything takes its usual time, and that nobody arrives.
+pub fn play_forward(take floor: Floor, recital: Recital) -> Forecast {
+  present = floor.now
+  floor.stage.is_held = false
+
+  var starts = List<Start>()
+  while starts.size < forecast_dances and not floor.upcoming().is_empty() {
+    start = play_to_next_start(edit floor, recital, present) catch stuck {
+      return Forecast { starts, stuck }
+    }
+
+    starts.push(start)
+  }
+
+  Forecast { starts, stuck: none }
+}
+
+fn play_to_next_start(edit floor: Floor, recital: Recital, present: Time) -> Start fails Trouble {
+  position = floor.stage.started()
+  dance = floor.order.dances[position]
+  free_at = floor.stage.free_at(floor.now)
+
+  var trouble: Trouble? = none
+  loop {
+    floor.advance(recital)
+    if floor.stage.started() > position { return Start { dance, at: floor.now, trouble } }
+    if floor.roster.absentee(recital, dance) is some(dancer) {
+      fail Trouble { dance, dancer, cause: :missing }
+    }
+
+    next = next_event(floor, recital, dance, present)
+    if floor.stage.is_open() {
+      dancer =
+        floor.roster.waiting_for(recital, dance, floor.now) else panic("a ready dance goes on")
+      ready_at = next else fail Trouble { dance, dancer, cause: :no_helper }
+      if ready_at > free_at {
+        trouble = Trouble { dance, dancer, cause: :changing(ready_at - free_at) }
+      }
+    }
+
+    floor.now = next else panic("a busy stage comes free")
+    finish_what_is_due(edit floor, recital, present)
+  }
+}
+
+// The next time that the stage comes free, a change is finished, or a minimum changing time is up.
+fn next_event(floor: Floor, recital: Recital, dance: DanceId, present: Time) -> Time? {
+  var times =
+    floor.roster.children.filter_map(child => expected_finish(try child.change(), present))
+  match floor.stage.activity {
+    :empty => {}
+    :dance(performance) => times.push(max(floor.now, performance.due))
+    :announcement(end) => times.push(end)
+  }
+
+  for role in recital.dances[dance].cast {
+    earliest = floor.roster.children[role.dancer].earliest_entrance(recital, role) else continue
+    if earliest > floor.now { times.push(earliest) }
+  }
+
+  times.min()
+}
+
+fn finish_what_is_due(edit floor: Floor, recital: Recital, present: Time) {
+  for dancer in 0..floor.roster.children.size {
+    change = floor.roster.children[dancer].change() else continue
+    if expected_finish(change, present) <= floor.now {
+      floor.roster.finish_change(dancer, change.costume)
+    }
+  }
+
+  if floor.stage.activity is :dance(performance) and performance.due <= floor.now {
+    floor.end_dance(recital, performance.dance)
+  }
+}
+
+// A change that's overdue has hit a snag, so it's expected to run over by as much again.
+fn expected_finish(change: Change, present: Time) -> Time {
+  if change.due >= present {
+    change.due
+  } else {
+    present + max(least_overrun, present - change.due)
+  }
+}
