@@ -6,11 +6,12 @@ import ./src/child { Call }
 import ./src/events { Decision, Report }
 import ./src/floor { Floor }
 import ./src/forecast { Forecast, play_forward }
+import ./src/proposal { Proposal, Remedy, propose }
 import ./src/recital { BadRecital, DanceId, Recital, Seconds }
 import ./src/refusal { Refusal }
 import ./src/roster { calls_nobody_twice }
 import ./src/stage { Activity }
-import ./src/swaps { leaves_pinned_in_place }
+import ./src/swaps { is_harmless, leaves_pinned_in_place }
 
 // One performance of a recital.
 pub type Show { recital: Recital, floor: Floor }
@@ -75,6 +76,24 @@ export fn Show.calls(self) -> List<Call> {
   claim calls_nobody_twice(result)
 
   @floor.roster.calls()
+}
+
+// What the stage manager could do about a dance that won't be ready. Nothing happens until she
+// approves it.
+export fn Show.proposal(self) -> Proposal? {
+  claim if result is some(proposal) and proposal.remedy is :swap(swap) {
+    is_harmless(swap, @floor, @recital)
+  }
+
+  propose(@floor, @recital)
+}
+
+// The decision that approves a proposal's remedy.
+export fn approval(remedy: Remedy) -> Decision {
+  match remedy {
+    :swap(swap) => :swap(swap)
+    :announce(length) => :announce(length)
+  }
 }
 
 // When the next few dances should go on, and who will hold them up.

@@ -31,6 +31,8 @@ pub type Decision =
   | excuse(DancerId)
   // Approves a proposed swap, or makes one of the stage manager's own.
   | swap(Swap)
+  // Turns a swap down, so that it isn't proposed again.
+  | decline(Swap)
   // Approves an announcement of this length, ahead of the next dance.
   | announce(Seconds)
   // Ends an announcement early, or drops one that hasn't begun.
@@ -93,6 +95,10 @@ pub fn apply_decision(edit floor: Floor, recital: Recital, now: Time, decision: 
     :swap(swap) => {
       (first, second) = swaps.check_swap(swap, floor, recital)
       floor.order.swap(first, second)
+    }
+    :decline(swap) => {
+      for dance in [swap.postpone, swap.bring_forward] { _ = floor.upcoming_position(dance) }
+      floor.declined.add(swap)
     }
     :announce(length) => {
       if floor.stage.has_announcement() { fail :already_announcing }

@@ -5,8 +5,16 @@ import ./refusal { Refusal }
 import ./roster { Roster }
 import ./running_order { RunningOrder }
 import ./stage { Stage }
+import ./swaps { Swap }
 
-pub data Floor { now: Time, order: RunningOrder, roster: Roster, stage: Stage }
+pub data Floor {
+  now: Time,
+  order: RunningOrder,
+  roster: Roster,
+  stage: Stage,
+  // The swaps that the stage manager has turned down.
+  declined: Set<Swap> = Set(),
+}
 
 pub fn Floor.new(recital: Recital) -> Floor {
   Floor {

@@ -1,0 +1,109 @@
+// Chooses what to propose when a dance won't be ready.
+import ./floor { Floor }
+import ./forecast { Cause, Forecast, Start, Trouble, play_forward }
+import ./recital { Recital, Seconds }
+import ./swaps { Swap, check_swap, is_harmless }
+
+// Trouble further off than this many dances may well sort itself out.
+const watched_dances = 3
+
+// The most places that a proposal moves a dance.
+const swap_reach = 3
+
+// These are in seconds. A wait that the shortest announcement covers isn't worth a swap.
+const shortest_announcement = 15
+const longest_announcement = 120
+const announcement_while_searching = 60
+
+pub type Remedy = swap(Swap) | announce(Seconds)
+
+pub data Proposal { trouble: Trouble, remedy: Remedy }
+
+// Deals with the earliest trouble that something can be done about.
+pub fn propose(floor: Floor, recital: Recital) -> Proposal? {
+  outlook = play_forward(floor, recital)
+  for ahead in 0..watched_dances {
+    trouble = trouble_at(outlook, ahead) else continue
+    if is_worth_a_swap(trouble.cause) and best_swap(floor, recital, outlook, ahead) is some(swap) {
+      return Proposal { trouble, remedy: :swap(swap) }
+    }
+
+    if ahead == 0 and not floor.stage.has_announcement() {
+      return Proposal { trouble, remedy: :announce(announcement_for(trouble.cause)) }
+    }
+  }
+
+  none
+}
+
+fn trouble_at(outlook: Forecast, ahead: Int) -> Trouble? {
+  if ahead == outlook.starts.size { outlook.stuck } else { (try outlook.starts.get(ahead)).trouble }
+}
+
+fn is_worth_a_swap(cause: Cause) -> Bool {
+  match cause {
+    :missing | :no_helper => true
+    :changing(wait) => wait > shortest_announcement
+  }
+}
+
+fn announcement_for(cause: Cause) -> Seconds {
+  match cause {
+    :missing | :no_helper => announcement_while_searching
+    :changing(wait) => u32(wait.clamp(shortest_announcement, longest_announcement))
+  }
+}
+
+data Candidate { swap: Swap, distance: Int, outlook: Forecast }
+
+// Tries moving each dance up to the troubled one, since that one may be pinned. The best swap
+// leaves the stage empty least, then gives someone who's missing longest to turn up, and then is
+// nearest.
+fn best_swap(floor: Floor, recital: Recital, current: Forecast, troubled: Int) -> Swap? {
+  claim if result is some(swap) { is_harmless(swap, floor, recital) }
+
+  upcoming = floor.upcoming()
+  var candidates = List<Candidate>()
+  for first in reverse 0..=troubled {
+    invariant every candidate in candidates { is_harmless(candidate.swap, floor, recital) }
+
+    for second in first + 1..min(first + swap_reach + 1, upcoming.size) {
+      invariant every candidate in candidates { is_harmless(candidate.swap, floor, recital) }
+
+      swap = Swap { postpone: upcoming[first], bring_forward: upcoming[second] }
+      if floor.declined.has(swap) { continue }
+      outlook = forecast_after(swap, floor, recital) else continue
+      if is_improvement(outlook, current, troubled) {
+        candidates.push(Candidate { swap, distance: second - first, outlook })
+      }
+    }
+  }
+
+  candidates.min_by(
+    option => (total_wait(option.outlook.starts), -option.outlook.starts.size, option.distance)
+  )?.swap
+}
+
+// Returns none if the swap isn't allowed.
+fn forecast_after(swap: Swap, floor: Floor, recital: Recital) -> Forecast? {
+  claim if result is not none { is_harmless(swap, floor, recital) }
+
+  (first, second) = check_swap(swap, floor, recital) catch _ { return none }
+  var swapped = floor
+  swapped.order.swap(first, second)
+  play_forward(swapped, recital)
+}
+
+// A swap has to ease the trouble at hand, and not just move it to a later dance.
+fn is_improvement(outlook: Forecast, current: Forecast, troubled: Int) -> Bool {
+  if outlook.starts.size <= troubled { return false }
+  if current.starts.size == troubled { return true }
+  if total_wait(outlook.starts[..troubled + 1]) >= total_wait(current.starts[..troubled + 1]) {
+    return false
+  }
+
+  if outlook.starts.size != current.starts.size { return outlook.starts.size > current.starts.size }
+  total_wait(outlook.starts) < total_wait(current.starts)
+}
+
+fn total_wait(starts: [Start]) -> Int { starts.sum(start => start.wait()) }
