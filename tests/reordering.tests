@@ -71,6 +71,18 @@ test "a change that's already too tight may stay so, but can't get tighter or tu
   show.decide(0, :swap(trade(1, 4)))
 }
 
+test "a swap may lengthen a tight change without curing it" {
+  var show = dressed_show([
+    dance([(ava, red)]),
+    dance([(ava, red)], 40),
+    dance([(ava, blue)]),
+    dance([]),
+    dance([], 40),
+  ])
+  show.decide(0, :swap(trade(1, 4)))
+  expect show.forecast().starts[2].wait() == 20
+}
+
 test "a cut calls off a change, unless the child's next dance has the same costume" {
   var show = open_show([
     dance([(ava, red)]),

@@ -1,0 +1,300 @@
+// Runs random recitals through a chaotic evening. An observer keeps her own notes, from the reports
+// and the calls alone, and checks the rules after every step.
+import random { Rng }
+import ./shows { arrives, dressed, trade }
+import /backstage { Show, StageView, approval }
+import /src/events { Decision, Report }
+import /src/recital { Costume, Dance, Dancer, Helper, Recital, Role }
+import /src/swaps { Swap }
+
+const dancer_count = 8
+const costume_count = 3
+
+fn random_recital(edit rng: Rng, helper_count: Size) -> Recital {
+  dancers =
+    List.filled_by(dancer_count, _ => Dancer { name: "", min_change: u32(rng.below(5) * 30) })
+  costumes = List.filled_by(costume_count, _ => Costume {
+    name: "",
+    station: "",
+    dressing_time: u32(rng.below(5) * 25),
+    needs_helper: rng.below(2) == 0,
+  })
+
+  dances = List.filled_by(1 + rng.below(14), _ => random_dance(edit rng))
+  Recital { dancers, helpers: List.filled(helper_count, Helper { name: "" }), costumes, dances }
+}
+
+fn random_dance(edit rng: Rng) -> Dance {
+  var cast = List<Role>()
+  for dancer in 0..dancer_count {
+    if rng.below(4) == 0 {
+      cast.push(Role { dancer, costume: rng.below(costume_count) })
+    }
+  }
+
+  Dance { title: "", length: u32(20 + rng.below(8) * 20), cast, is_pinned: rng.below(6) == 0 }
+}
+
+data Sighting {
+  is_here: Bool = false,
+  is_excused: Bool = false,
+  wearing: Int? = none,
+  // The costume that she last danced in, and the last time that she was seen on stage.
+  danced: (Int, Int)? = none,
+}
+
+data Evening {
+  recital: Recital,
+  show: Show,
+  children: List<Sighting>,
+  now: Int = 0,
+  helpers_here: Set<Int> = Set(),
+  cut: List<Int> = [],
+  // Each dance that has gone on, and when.
+  starts: List<(Int, Int)> = [],
+  endings: List<Int> = [],
+  swap_count: Int = 0,
+}
+
+// Most children and all of the helpers check in, and the show opens.
+fn Evening.new(edit rng: Rng, helper_count: Size) -> Evening {
+  recital = random_recital(edit rng, helper_count)
+  var evening = Evening {
+    recital,
+    show: Show.new(recital),
+    children: List.filled(dancer_count, Sighting {}),
+  }
+
+  for helper in 0..helper_count { evening.report(:helper_checked_in(helper)) }
+  for dancer in 0..dancer_count {
+    if rng.below(6) > 0 { evening.report(arrives(dancer)) }
+  }
+
+  evening.decide(:go)
+  evening
+}
+
+fn Evening.report(edit self, report: Report) {
+  before = @show
+  @show.report(u32(@now), report) catch _ { return }
+  expect @show.running_order() == before.running_order()
+
+  match report {
+    :checked_in(arrival) => {
+      edit child = @children[arrival.dancer]
+      if not child.is_here { child.wearing = arrival.wearing }
+      child.is_here = true
+      child.is_excused = false
+    }
+    :went_missing(dancer) => @children[dancer].is_here = false
+    :helper_checked_in(helper) => @helpers_here.add(helper)
+    :helper_left(helper) => @helpers_here.retain(other => other != helper)
+    :change_finished(change) => @children[change.dancer].wearing = change.costume
+    :dance_ended(_) => @endings.push(@now)
+    :tick => {}
+  }
+
+  @observe(before)
+}
+
+fn Evening.decide(edit self, decision: Decision) {
+  before = @show
+  @show.decide(u32(@now), decision) catch _ { return }
+  if decision is :swap(_) { @observe_swap(before) }
+  if decision is :cut(dance) { @cut.push(dance) }
+  if decision is :excuse(dancer) {
+    @children[dancer].is_here = false
+    @children[dancer].is_excused = true
+  }
+
+  @observe(before)
+}
+
+fn Evening.observe(edit self, before: Show) {
+  for call in before.calls().filter(call => call.task is :go_on) {
+    @children[call.dancer].danced = (@children[call.dancer].wearing else panic("undressed"), @now)
+  }
+
+  if @show.stage().next_position > @starts.size { @observe_entrance() }
+
+  calls = @show.calls()
+  helpers = calls.filter_map(call => call.helper())
+  expect Set.of(calls.map(call => call.dancer)).size == calls.size
+  expect Set.of(helpers).size == helpers.size
+  expect calls.all(call => @children[call.dancer].is_here and not @cut.has(call.dance))
+  expect helpers.all(helper => @helpers_here.has(helper))
+  expect (@show.running_order() + @cut).sorted() == List.filled_by(@recital.dances.size, id => id)
+}
+
+fn Evening.observe_entrance(edit self) {
+  dance = @show.running_order()[@starts.size]
+  @starts.push((dance, @now))
+
+  cast = @recital.dances[dance].cast.filter(role => not @children[role.dancer].is_excused)
+  on_stage = @show.calls().filter(call => call.task is :go_on)
+  expect on_stage.map(call => call.dancer) == cast.map(role => role.dancer)
+  for role in cast {
+    child = @children[role.dancer]
+    expect child.is_here and child.wearing == role.costume
+    if child.danced is some((costume, came_off)) and costume != role.costume {
+      expect @now - came_off >= @recital.dancers[role.dancer].min_change
+    }
+  }
+}
+
+fn Evening.observe_swap(edit self, before: Show) {
+  @swap_count += 1
+  for position, dance in before.running_order() {
+    if @recital.dances[dance].is_pinned { expect @show.running_order()[position] == dance }
+  }
+
+  // A change that's too short must replace one at least as short, between the same two dances. The
+  // child may have had a third dance between them, which the swap moved away.
+  order = before.running_order()
+  earlier_shortfalls = @shortfalls(order, before.stage())
+  for short in @shortfalls(@show.running_order(), before.stage()) {
+    expect earlier_shortfalls.any(was => {
+      was.role == short.role
+        and was.seconds >= short.seconds
+        and position_in(order, short.from) <= position_in(order, was.from)
+        and position_in(order, was.to) <= position_in(order, short.to)
+    })
+  }
+}
+
+fn position_in(order: [Int], dance: Int) -> Int { order.find(dance) else panic("a dance is lost") }
+
+// A coming change between two dances, and how many seconds too short it is.
+data Shortfall { role: Role, from: Int, to: Int, seconds: Int }
+
+fn Evening.shortfalls(self, order: [Int], stage: StageView) -> List<Shortfall> {
+  var shortfalls = List<Shortfall>(), last_dances = Map<Int, (Int, Int, Int)>()
+  var clock = if stage.activity is :announcement(end) { max(end, @now) } else { @now }
+  for position, id in order {
+    dance = @recital.dances[id]
+    if position == @starts.size { clock += stage.next_announcement else 0 }
+    start = @starts.get(position)?.1 else clock
+    end = @endings.get(position) else max(@now, start + dance.length)
+    clock = max(clock, end)
+
+    for role in dance.cast {
+      needed =
+        max(@recital.dancers[role.dancer].min_change, @recital.costumes[role.costume].dressing_time)
+      if position >= @starts.size
+          and last_dances.get(role.dancer) is some((from, costume, came_off))
+          and costume != role.costume {
+        seconds = came_off + needed - start
+        if seconds > 0 { shortfalls.push(Shortfall { role, from, to: id, seconds }) }
+      }
+
+      last_dances[role.dancer] = (id, role.costume, end)
+    }
+  }
+
+  shortfalls
+}
+
+// Moves the clock on, and reports whatever should be over by then.
+fn Evening.pass_time(edit self, seconds: Int) {
+  @now += seconds
+  @report(:tick)
+  if @show.stage().activity is :dance(on) and on.due <= @now { @report(:dance_ended(on.dance)) }
+  for call in @show.calls() {
+    if call.task is :dress(change) and change.due <= @now {
+      @report(dressed(call.dancer, change.costume))
+    }
+  }
+}
+
+// Each proposal has to be accepted, and they mustn't go round in circles.
+fn Evening.approve_everything(edit self) {
+  @report(:tick)
+  for _ in 0..20 {
+    proposal = @show.proposal() else return
+    var trial = copy @show
+    trial.decide(u32(@now), approval(proposal.remedy))
+    if proposal.remedy is :swap(swap) { expect 1 <= @distance(swap) <= 3 }
+    @decide(approval(proposal.remedy))
+  }
+
+  panic("the proposals never settle")
+}
+
+fn Evening.distance(self, swap: Swap) -> Int {
+  order = @show.running_order()
+  position_in(order, swap.bring_forward) - position_in(order, swap.postpone)
+}
+
+// The ids run one past each end of their lists.
+fn Evening.do_anything(edit self, edit rng: Rng) {
+  dancer = rng.below(dancer_count + 2) - 1
+  helper = rng.below(@recital.helpers.size + 2) - 1
+  costume = rng.below(costume_count + 2) - 1
+  dance = rng.below(@recital.dances.size + 2) - 1
+  swap = trade(dance, rng.below(@recital.dances.size))
+
+  match rng.below(28) {
+    0 | 1 => @report(arrives(dancer))
+    2 | 3 => @report(arrives(dancer, costume))
+    4 => @report(:went_missing(dancer))
+    5 | 6 => @report(:helper_checked_in(helper))
+    7 => @report(:helper_left(helper))
+    8 => @report(dressed(dancer, costume))
+    9 => @report(:dance_ended(dance))
+    10 | 11 => @decide(:go)
+    12 => @decide(if rng.below(2) == 0 { :hold } else { :cut(dance) })
+    13 => @decide(:excuse(dancer))
+    14 => @decide(:swap(swap))
+    15 => @decide(:decline(swap))
+    16 => @decide(:announce(u32(rng.below(3) * 20)))
+    17 => @decide(:end_announcement)
+    18 => @now += rng.below(200)
+    19..=21 => @approve_everything()
+    else => @pass_time(rng.below(60))
+  }
+}
+
+fn Evening.gather_everyone(edit self) {
+  for helper in 0..@recital.helpers.size { @report(:helper_checked_in(helper)) }
+  for dancer in 0..dancer_count { @report(arrives(dancer)) }
+  @decide(:go)
+}
+
+fn chaotic_evening(seed: Int) -> Evening {
+  var rng = random.new(seed)
+  var evening = Evening.new(edit rng, 1 + rng.below(3))
+  for _ in 0..150 { evening.do_anything(edit rng) }
+
+  evening.gather_everyone()
+  deadline = evening.now + 20_000
+  while not evening.show.stage().is_over {
+    expect evening.now < deadline
+    evening.approve_everything()
+    evening.pass_time(35)
+  }
+
+  evening
+}
+
+test "the rules hold through any evening, and the show can always be finished" {
+  evening = chaotic_evening(each(0..1000))
+  expect evening.starts.map(start => start.0) == evening.show.running_order()
+}
+
+test "the random evenings make plenty of swaps" {
+  expect List.filled_by(100, seed => chaotic_evening(seed).swap_count).sum() >= 100
+}
+
+// A shortage of helpers is left out, since who gets one can then depend on the order in which two
+// things that happen in the same second are reported.
+test "with helpers to spare, a forecast comes true if everything takes its usual time" {
+  var rng = random.new(each(0..500))
+  var evening = Evening.new(edit rng, 2 * dancer_count)
+  evening.gather_everyone()
+
+  started = evening.starts.size
+  expected = evening.show.forecast().starts.map(start => (start.dance, start.at))
+  evening.pass_time(0)
+  while evening.starts.size < started + expected.size { evening.pass_time(5) }
+  expect evening.starts[started..] == expected
+}
