@@ -11,3 +11,7 @@ compile() {
 
 compile tests
 dist/tests
+
+compile caller
+dist/caller > dist/caller.actual
+diff hosts/c/caller.expected dist/caller.actual
