@@ -87,10 +87,14 @@ pub fn Roster.withdraw_call(edit self, dancer: DancerId) {
   if @children[dancer].status is :called(_) { @set_status(dancer, :waiting) }
 }
 
-// A volunteer may finish a change that has since been called off. The child does have that costume
-// on, but any call to get into another still stands.
+// A volunteer may finish a change that has since been called off. That counts, unless the child has
+// been called to get into another costume.
 pub fn Roster.finish_change(edit self, dancer: DancerId, costume: CostumeId) {
-  if @children[dancer].change()?.costume == costume { @withdraw_call(dancer) }
+  if @children[dancer].change() is some(change) {
+    if change.costume != costume { return }
+    @withdraw_call(dancer)
+  }
+
   @children[dancer].wearing = costume
 }
 

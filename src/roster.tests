@@ -30,6 +30,7 @@ test "a second check-in, or a late report of another costume, leaves a change al
   roster.check_in(ava, none)
   roster.check_in_helper(pat)
   roster.finish_change(ava, red)
+  expect roster.children[ava].wearing is none
   expect roster.calls() == [into_tutu] and roster.free_helper() is none
 }
 
