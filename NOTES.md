@@ -14,3 +14,17 @@
 5. The running order changes only when the stage manager says so.
 6. No child is sent on unless she's here, in the right costume, and has had her minimum changing time.
 7. A report or a decision that's refused changes nothing.
+
+## Other rules
+- A child is called only for her own next dance. She's called to dress as soon as she's free, and to line up once she's dressed and that dance is one of the next two.
+- Any helper can dress any child, one at a time. The earliest dance is served first, and a free helper is kept back if a quick change for an earlier dance would otherwise lack one.
+- A change that's interrupted, as when its helper leaves, starts again from the beginning.
+- A check-in says what the child is wearing, even if she was dressed before she went missing. A second check-in while she's here is ignored.
+- A finished change is believed even if it's early or wasn't called for, unless she's being called into another costume. She still gets her own minimum before she goes on.
+- A change that's overdue is expected to run over by as much again, and by 30 seconds at least.
+- A dance whose whole cast is excused doesn't go on. It waits until one of them checks in, or it's cut.
+- An excused child's changing times still limit swaps, since she may come back.
+- A cut is final. It may drop a pinned number or shorten a change, and the stage then waits for the child.
+- An approved announcement counts as changing time, and runs even if the child turns up, unless the stage manager ends it. There's one at a time.
+- A declined swap isn't proposed again, but the stage manager can still make it. Her own swaps may be of any distance.
+- No time is allowed for walking to the wings. If the stage is empty, a swap can send on a dressed cast that hadn't lined up.
