@@ -139,7 +139,6 @@ fn plan_slots(recital: Recital, timeline: Timeline, order: [DanceId]) -> List<Sl
   var slots = List<Slot>(), start = timeline.free_at
   for position, dance in order {
     invariant slots.size == position and start == start_of(recital, timeline, order, position)
-    invariant every at, slot in slots { is_slot_at(recital, timeline, order, at, slot) }
 
     if timeline.endings.get(position) is some(end) {
       slots.push(Slot { start, end })

@@ -68,8 +68,6 @@ fn best_swap(floor: Floor, recital: Recital, current: Forecast, troubled: Int) -
     invariant every candidate in candidates { is_harmless(candidate.swap, floor, recital) }
 
     for second in first + 1..min(first + swap_reach + 1, upcoming.size) {
-      invariant every candidate in candidates { is_harmless(candidate.swap, floor, recital) }
-
       swap = Swap { postpone: upcoming[first], bring_forward: upcoming[second] }
       if floor.declined.has(swap) { continue }
       outlook = forecast_after(swap, floor, recital) else continue

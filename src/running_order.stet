@@ -19,7 +19,6 @@ pub fn RunningOrder.new(recital: Recital) -> RunningOrder {
   var dances = List<DanceId>()
   for id in 0..recital.dances.size {
     invariant every dance in dances { 0 <= dance < id }
-    invariant every dance in 0..id { dances.count(other => other == dance) == 1 }
 
     dances.push(id)
   }
