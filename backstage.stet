@@ -38,6 +38,7 @@ export fn Show.new(recital: Recital) -> Show fails BadRecital {
 // Takes in what has just happened, and updates the calls. `now` may never go back.
 export fn Show.report(edit self, now: Seconds, report: Report) fails Refusal {
   claim if fails { identical(self, old self) }
+  claim identical(@recital, old @recital)
   claim identical(@floor.order, old @floor.order)
 
   var draft = @floor
@@ -101,6 +102,7 @@ export fn Show.forecast(self) -> Forecast { play_forward(@floor, @recital) }
 
 // The whole running order, including the dances that are over.
 export fn Show.running_order(self) -> List<DanceId> {
+  claim result == @floor.order.dances
   claim every dance in 0..@recital.dances.size {
     result.count(other => other == dance) == if @floor.order.is_cut[dance] { 0 } else { 1 }
   }
