@@ -1,0 +1,121 @@
+// Swaps that would send a child back to change when she's already dressed, or dressing.
+import ./shows { arrives, dress, line_up, trade }
+import /backstage { Show }
+import /src/forecast { Trouble }
+import /src/proposal { Proposal }
+import /src/recital { Costume, Dance, Dancer, Recital, Seconds }
+import /src/samples { ava, bea, dance, pinned }
+
+const cy = 2
+const di = 3
+const ed = 4
+const flo = 5
+
+const tutu = 0
+const tails = 1
+const leotard = 2
+
+const opening = pinned(dance([(cy, leotard)], 150))
+const swans = dance([(ava, tutu), (bea, tutu)], 150)
+const hoops = pinned(dance([(di, leotard)], 150))
+const stars = pinned(dance([(ed, leotard)], 150))
+const tap = dance([(ava, tails)], 150)
+const jig = dance([(flo, leotard)], 150)
+
+const printed_order: List<Dance> = [opening, swans, hoops, stars, tap]
+const tap_for_swans = trade(1, 4)
+
+fn matinee(
+  dances: [Dance] = printed_order,
+  avas_minimum: Seconds = 240,
+  tails_time: Seconds = 60,
+) -> Recital {
+  Recital {
+    dancers: [Dancer { name: "Ava", min_change: avas_minimum }]
+      + ["Bea", "Cy", "Di", "Ed", "Flo"].map(name => Dancer { name, min_change: 240 }),
+    helpers: [],
+    costumes: [
+      Costume { name: "tutu", station: "hall", dressing_time: 60 },
+      Costume { name: "tails", station: "hall", dressing_time: tails_time },
+      Costume { name: "leotard", station: "hall", dressing_time: 60 },
+    ],
+    dances,
+  }
+}
+
+// Everyone but the late checks in at 0, dressed for her first dance, and the show opens at 1000.
+fn opened(recital: Recital, late: [Int] = []) -> Show {
+  var show = Show.new(recital)
+  for role in recital.dances.flat_map(number => number.cast) {
+    if not late.has(role.dancer) { show.report(0, arrives(role.dancer, role.costume)) }
+  }
+
+  show.decide(1000, :go)
+  show
+}
+
+// Bea goes missing at 1080, 70 seconds before Swans is due on.
+fn without_bea(recital: Recital) -> Show {
+  var show = opened(recital)
+  show.report(1080, :went_missing(bea))
+  show
+}
+
+test "a swap that would rush a dressed child gives way to an announcement" {
+  var show = without_bea(matinee())
+  trouble = Trouble { dance: 1, dancer: bea, cause: :missing }
+  expect show.proposal() == Proposal { trouble, remedy: :announce(60) }
+  expect show.decide(1080, :swap(tap_for_swans)) fails :too_little_changing_time
+  expect show.calls().has(line_up(ava, 1))
+}
+
+test "exactly her minimum is enough, counted from the approval" {
+  var show = without_bea(matinee(avas_minimum: 70))
+  expect show.proposal()?.remedy == :swap(tap_for_swans)
+
+  var late = copy show
+  expect late.decide(1081, :swap(tap_for_swans)) fails :too_little_changing_time
+
+  show.decide(1080, :swap(tap_for_swans))
+  expect show.calls().has(dress(ava, 4, tails, due: 1140))
+}
+
+test "she needs the new costume's dressing time, if that's more than her minimum" {
+  var slow = without_bea(matinee(avas_minimum: 30, tails_time: 71))
+  expect slow.decide(1080, :swap(tap_for_swans)) fails :too_little_changing_time
+  var quick = without_bea(matinee(avas_minimum: 30, tails_time: 70))
+  quick.decide(1080, :swap(tap_for_swans))
+}
+
+test "an approved announcement counts as time to change again" {
+  var short = without_bea(matinee()), long = without_bea(matinee())
+  short.decide(1080, :announce(169))
+  expect short.decide(1080, :swap(tap_for_swans)) fails :too_little_changing_time
+  long.decide(1080, :announce(170))
+  long.decide(1080, :swap(tap_for_swans))
+}
+
+test "a child who's still dressing isn't rushed into another costume either" {
+  var show = opened(matinee(), late: [ava])
+  show.report(1070, arrives(ava))
+  show.report(1080, :went_missing(bea))
+  expect show.decide(1080, :swap(tap_for_swans)) fails :too_little_changing_time
+  expect show.calls().has(dress(ava, 1, tutu, due: 1130))
+}
+
+test "a dance in the costume that she has on can be brought forward" {
+  var show = without_bea(matinee([opening, swans, hoops, stars, dance([(ava, tutu)], 150)]))
+  expect show.proposal()?.remedy == :swap(tap_for_swans)
+  show.decide(1080, :swap(tap_for_swans))
+  expect show.calls().has(line_up(ava, 4))
+}
+
+test "her new next dance may be one that the swap doesn't move" {
+  var show = opened(matinee([opening, swans, tap, hoops, stars, jig]))
+
+  var late = copy show
+  expect late.decide(1061, :swap(trade(1, 5))) fails :too_little_changing_time
+
+  show.decide(1060, :swap(trade(1, 5)))
+  expect show.calls().has(dress(ava, 2, tails, due: 1120))
+}
