@@ -1,7 +1,7 @@
 // Calls a dance recital from backstage: who to dress, line up and send on, and what to do when
 // someone won't be ready. The caller keeps the screens and the clock.
 
-import ./src/changing_time { preserves_changing_times }
+import ./src/changing_time { leaves_time_to_change_again, preserves_changing_times }
 import ./src/child { Call }
 import ./src/events { Decision, Report }
 import ./src/floor { Floor }
@@ -62,6 +62,14 @@ export fn Show.decide(edit self, now: Seconds, decision: Decision) fails Refusal
       and preserves_changing_times(
         @recital,
         (old @floor.stage).timeline(now),
+        before.dances,
+        @floor.order.dances,
+      )
+      and leaves_time_to_change_again(
+        @recital,
+        (old @floor.stage).timeline(now),
+        old @floor.roster.children,
+        now,
         before.dances,
         @floor.order.dances,
       )

@@ -1,5 +1,6 @@
 // Whether a swap leaves every child the time that she needs to change.
-import ./recital { DanceId, Recital, Role, Time }
+import ./child { Child }
+import ./recital { CostumeId, DanceId, DancerId, Recital, Role, Time }
 import ./stage { Timeline }
 
 // Every costume change that's still to come in `after` has the dancer's minimum and the costume's
@@ -19,17 +20,87 @@ pub spec fn preserves_changing_times(
   }
 }
 
-spec fn is_enough(recital: Recital, from: DanceId, to: DanceId, gap: Int) -> Bool {
-  every off in cast_of(recital, from) {
-    every on in cast_of(recital, to) {
-      if off.dancer == on.dancer and off.costume != on.costume {
-        recital.dancers.get(on.dancer) is some(dancer)
-          and gap >= dancer.min_change
-          and recital.costumes.get(on.costume) is some(costume)
-          and gap >= costume.dressing_time
+// A child who's dressed or dressing for her next dance in `before`, and whose next dance in `after`
+// has another costume, has her whole changing time between now and that dance.
+pub spec fn leaves_time_to_change_again(
+  recital: Recital,
+  timeline: Timeline,
+  children: [Child],
+  now: Time,
+  before: [DanceId],
+  after: [DanceId],
+) -> Bool {
+  every position in timeline.endings.size..after.size {
+    every on in cast_of(recital, after[position]) {
+      if is_her_next(recital, timeline, after, position, on.dancer)
+          and is_in_another_costume(recital, timeline, children, before, on) {
+        is_enough_for(recital, on, start_of(recital, timeline, after, position) - now)
       }
     }
   }
+}
+
+// She's backstage, and is in or getting into her next dance's costume, which isn't this role's.
+spec fn is_in_another_costume(
+  recital: Recital,
+  timeline: Timeline,
+  children: [Child],
+  order: [DanceId],
+  on: Role,
+) -> Bool {
+  child = children.get(on.dancer) else return false
+  any position in timeline.endings.size..order.size {
+    is_her_next(recital, timeline, order, position, on.dancer)
+      and any off in cast_of(recital, order[position]) {
+        off.dancer == on.dancer
+          and off.costume != on.costume
+          and is_backstage_in(child, off.costume)
+      }
+  }
+}
+
+spec fn is_backstage_in(child: Child, costume: CostumeId) -> Bool {
+  match child.status {
+    :missing | :excused => false
+    :waiting => child.wearing == costume
+    :called(call) => match call.task {
+      :go_on => false
+      :line_up => child.wearing == costume
+      :dress(change) => child.wearing == costume or change.costume == costume
+    }
+  }
+}
+
+// The dance at this position is the first of hers that hasn't gone on.
+spec fn is_her_next(
+  recital: Recital,
+  timeline: Timeline,
+  order: [DanceId],
+  position: Int,
+  dancer: DancerId,
+) -> Bool {
+  dances_at(recital, order, position, dancer) and every sooner in timeline.endings.size..position {
+    not dances_at(recital, order, sooner, dancer)
+  }
+}
+
+spec fn dances_at(recital: Recital, order: [DanceId], position: Int, dancer: DancerId) -> Bool {
+  order.get(position) is some(id) and any role in cast_of(recital, id) { role.dancer == dancer }
+}
+
+spec fn is_enough(recital: Recital, from: DanceId, to: DanceId, gap: Int) -> Bool {
+  every off in cast_of(recital, from) {
+    every on in cast_of(recital, to) {
+      if off.dancer == on.dancer and off.costume != on.costume { is_enough_for(recital, on, gap) }
+    }
+  }
+}
+
+spec fn is_enough_for(recital: Recital, on: Role, gap: Int) -> Bool {
+  recital.dancers.get(on.dancer) is some(dancer)
+    and gap >= dancer.min_change
+    and recital.costumes.get(on.costume) is some(costume)
+    and gap >= costume.dressing_time
 }
 
 spec fn had_no_more(

@@ -1,5 +1,5 @@
 // Which swaps are allowed. The same check is made when one is proposed and when it's approved.
-import ./changing_time { preserves_changing_times }
+import ./changing_time { leaves_time_to_change_again, preserves_changing_times }
 import ./floor { Floor }
 import ./recital { DanceId, Recital }
 import ./refusal { Refusal }
@@ -19,9 +19,13 @@ pub spec fn is_harmless(swap: Swap, floor: Floor, recital: Recital) -> Bool {
   first = before.find(swap.postpone) else return false
   second = before.find(swap.bring_forward) else return false
   after = before.swapped(first, second)
+  timeline = floor.stage.timeline(floor.now)
   floor.stage.started() <= first < second
     and leaves_pinned_in_place(recital, before, after)
-    and preserves_changing_times(recital, floor.stage.timeline(floor.now), before, after)
+    and preserves_changing_times(recital, timeline, before, after)
+    and leaves_time_to_change_again(
+      recital, timeline, floor.roster.children, floor.now, before, after,
+    )
 }
 
 // Returns the two dances' positions.

@@ -39,6 +39,8 @@ data Sighting {
   is_here: Bool = false,
   is_excused: Bool = false,
   wearing: Int? = none,
+  // The costume that she's called to put on.
+  putting_on: Int? = none,
   // The costume that she last danced in, and the last time that she was seen on stage.
   danced: (Int, Int)? = none,
 }
@@ -118,6 +120,13 @@ fn Evening.observe(edit self, before: Show) {
   if @show.stage().next_position > @starts.size { @observe_entrance() }
 
   calls = @show.calls()
+  for edit child in @children { child.putting_on = none }
+  for call in calls {
+    :dress(change) = call.task else continue
+    @children[call.dancer].wearing = none
+    @children[call.dancer].putting_on = change.costume
+  }
+
   helpers = calls.filter_map(call => call.helper())
   expect Set.of(calls.map(call => call.dancer)).size == calls.size
   expect Set.of(helpers).size == helpers.size
@@ -160,6 +169,47 @@ fn Evening.observe_swap(edit self, before: Show) {
         and position_in(order, was.to) <= position_in(order, short.to)
     })
   }
+
+  expect @sent_back_too_late(before, @show.running_order()) == []
+}
+
+// The children who are dressed or dressing, and would have to change again in too little time.
+fn Evening.sent_back_too_late(self, before: Show, order: [Int]) -> List<Int> {
+  var rushed = List<Int>()
+  for dancer, child in @children {
+    is_on_stage = before.calls().any(call => call.dancer == dancer and call.task is :go_on)
+    if not child.is_here or is_on_stage { continue }
+
+    (was, _) = @next_entrance(dancer, before.running_order(), before.stage()) else continue
+    (costume, due) = @next_entrance(dancer, order, before.stage()) else panic("a dance is lost")
+    needed = max(@recital.dancers[dancer].min_change, @recital.costumes[costume].dressing_time)
+    if (child.putting_on else child.wearing) == was and costume != was and due - @now < needed {
+      rushed.push(dancer)
+    }
+  }
+
+  rushed
+}
+
+// The costume for a child's next dance, and when that dance is due on.
+fn Evening.next_entrance(self, dancer: Int, order: [Int], stage: StageView) -> (Int, Int)? {
+  busy_until = match stage.activity {
+    :empty => @now
+    :dance(on) => @starts[@starts.size - 1].1 + @recital.dances[on.dance].length
+    :announcement(end) => end
+  }
+
+  var due = max(@now, busy_until) + (stage.next_announcement else 0)
+  for id in order[@starts.size..] {
+    dance = @recital.dances[id]
+    if dance.cast.first_where(role => role.dancer == dancer) is some(hers) {
+      return (hers.costume, due)
+    }
+
+    due += dance.length
+  }
+
+  none
 }
 
 fn position_in(order: [Int], dance: Int) -> Int { order.find(dance) else panic("a dance is lost") }
