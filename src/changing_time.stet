@@ -1,6 +1,6 @@
 // Whether a swap leaves every child the time that she needs to change.
 import ./child { Child }
-import ./recital { CostumeId, DanceId, DancerId, Recital, Role, Time }
+import ./recital { CostumeId, DanceId, DancerId, Recital, Role, Seconds, Time }
 import ./stage { Timeline }
 
 // Every costume change that's still to come in `after` has the dancer's minimum and the costume's
@@ -153,13 +153,18 @@ spec fn cast_of(recital: Recital, id: DanceId) -> [Role] {
 pub fn allows_swap(
   recital: Recital,
   timeline: Timeline,
+  children: [Child],
+  now: Time,
   before: [DanceId],
   first: Int,
   second: Int,
 ) -> Bool {
   require timeline.endings.size <= first < second < before.size
+  spec swapped = before.swapped(first, second)
+
   claim if result {
-    preserves_changing_times(recital, timeline, before, before.swapped(first, second))
+    preserves_changing_times(recital, timeline, before, swapped)
+      and leaves_time_to_change_again(recital, timeline, children, now, before, swapped)
   }
 
   var after = copy before
@@ -180,7 +185,7 @@ pub fn allows_swap(
     }
   }
 
-  true
+  not sends_someone_back_too_late(recital, timeline, children, now, before, after)
 }
 
 fn position_before_swap(position: Int, first: Int, second: Int) -> Int {
@@ -191,12 +196,67 @@ fn rushes_someone(recital: Recital, from: DanceId, to: DanceId, gap: Int) -> Boo
   claim result == not is_enough(recital, from, to, gap)
 
   recital.dances[to].cast.any(on => {
-    needed = max(recital.dancers[on.dancer].min_change, recital.costumes[on.costume].dressing_time)
-    gap < needed
+    gap < time_needed(recital, on)
       and recital.dances[from].cast.any(
         off => off.dancer == on.dancer and off.costume != on.costume
       )
   })
+}
+
+// Whether a new order sends a child who's dressed, or dressing, back to change in too little time.
+fn sends_someone_back_too_late(
+  recital: Recital,
+  timeline: Timeline,
+  children: [Child],
+  now: Time,
+  before: [DanceId],
+  after: [DanceId],
+) -> Bool {
+  claim result == not leaves_time_to_change_again(recital, timeline, children, now, before, after)
+
+  slots = plan_slots(recital, timeline, after)
+  for position in timeline.endings.size..after.size {
+    for on in recital.dances[after[position]].cast {
+      if slots[position].start - now < time_needed(recital, on)
+          and next_position(recital, timeline, after, on.dancer) == position
+          and must_change_again(recital, timeline, children, before, on) {
+        return true
+      }
+    }
+  }
+
+  false
+}
+
+// Whether she's dressed or dressing for her next dance in `order`, and `on` needs another costume.
+fn must_change_again(
+  recital: Recital,
+  timeline: Timeline,
+  children: [Child],
+  order: [DanceId],
+  on: Role,
+) -> Bool {
+  claim result == is_in_another_costume(recital, timeline, children, order, on)
+
+  position = next_position(recital, timeline, order, on.dancer) else return false
+  recital.dances[order[position]].cast.any(off => {
+    off.dancer == on.dancer
+      and off.costume != on.costume
+      and children[on.dancer].is_dressed_or_dressing(off.costume)
+  })
+}
+
+// The position of a child's first dance that hasn't gone on.
+fn next_position(recital: Recital, timeline: Timeline, order: [DanceId], dancer: DancerId) -> Int? {
+  for position in timeline.endings.size..order.size {
+    if recital.dances[order[position]].cast.any(role => role.dancer == dancer) { return position }
+  }
+
+  none
+}
+
+fn time_needed(recital: Recital, on: Role) -> Seconds {
+  max(recital.dancers[on.dancer].min_change, recital.costumes[on.costume].dressing_time)
 }
 
 // Only `end` means anything for a dance that has gone on.

@@ -44,6 +44,11 @@ pub fn Child.change(self) -> Change? {
   if @status is :called(call) and call.task is :dress(change) { change } else { none }
 }
 
+// Whether she's backstage, and is wearing this costume or is called to put it on.
+pub fn Child.is_dressed_or_dressing(self, costume: CostumeId) -> Bool {
+  @is_here() and not @is_on_stage() and (@wearing == costume or @change()?.costume == costume)
+}
+
 pub fn Child.helper(self) -> HelperId? { (try @call()).helper() }
 
 pub fn Call.helper(self) -> HelperId? {

@@ -1,5 +1,5 @@
 // Which swaps are allowed. The same check is made when one is proposed and when it's approved.
-import ./changing_time { leaves_time_to_change_again, preserves_changing_times }
+import ./changing_time { allows_swap, leaves_time_to_change_again, preserves_changing_times }
 import ./floor { Floor }
 import ./recital { DanceId, Recital }
 import ./refusal { Refusal }
@@ -39,7 +39,8 @@ pub fn check_swap(swap: Swap, floor: Floor, recital: Recital) -> (Int, Int) fail
   if recital.dances[swap.bring_forward].is_pinned { fail :pinned(swap.bring_forward) }
 
   timeline = floor.stage.timeline(floor.now)
-  if not changing_time.allows_swap(recital, timeline, floor.order.dances, first, second) {
+  children = floor.roster.children
+  if not allows_swap(recital, timeline, children, floor.now, floor.order.dances, first, second) {
     fail :too_little_changing_time
   }
 

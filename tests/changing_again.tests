@@ -3,7 +3,7 @@ import ./shows { arrives, dress, line_up, trade }
 import /backstage { Show }
 import /src/forecast { Trouble }
 import /src/proposal { Proposal }
-import /src/recital { Costume, Dance, Dancer, Recital, Seconds }
+import /src/recital { Costume, Dance, Dancer, Helper, Recital, Seconds }
 import /src/samples { ava, bea, dance, pinned }
 
 const cy = 2
@@ -118,4 +118,57 @@ test "her new next dance may be one that the swap doesn't move" {
 
   show.decide(1060, :swap(trade(1, 5)))
   expect show.calls().has(dress(ava, 2, tails, due: 1120))
+}
+
+test "a hold is supposed to end now, even before anyone has danced" {
+  var show = Show.new(matinee())
+  show.report(0, arrives(ava, tutu))
+  expect show.decide(each(0, 900), :swap(tap_for_swans)) fails :too_little_changing_time
+}
+
+test "a change that was already too tight is no excuse for a new one" {
+  // Ava's change from Swans to Tap has no time at all, and the swap would leave her 220 seconds.
+  var show = without_bea(matinee([opening, swans, tap, hoops, stars, jig]))
+  expect show.decide(1080, :swap(trade(1, 5))) fails :too_little_changing_time
+}
+
+test "the time since her last dance doesn't count, once she's called to dress for another" {
+  var show = opened(matinee([dance([(ava, leotard)], 150), hoops, stars, swans, jig, opening, tap]))
+  show.report(1150, :dance_ended(0))
+  expect show.decide(1211, :swap(trade(3, 6))) fails :too_little_changing_time
+  show.decide(1210, :swap(trade(3, 6)))
+}
+
+test "a child who's missing or excused isn't sent back, so she doesn't stop the swap" {
+  var show = without_bea(matinee())
+  if each(true, false) {
+    show.report(1080, :went_missing(ava))
+  } else {
+    show.decide(1080, :excuse(ava))
+  }
+
+  show.decide(1080, :swap(tap_for_swans))
+  expect show.running_order() == [0, 4, 2, 3, 1]
+}
+
+test "a child who's on stage keeps the allowance for a change that was already too tight" {
+  var show = opened(matinee([dance([(ava, tutu)], 150), swans, tap, hoops, stars, jig]))
+  show.decide(1080, :swap(trade(1, 5)))
+  expect show.running_order() == [0, 5, 2, 3, 4, 1]
+}
+
+test "a child who's still waiting for a helper doesn't stop the swap" {
+  var recital = Recital { ..matinee(), helpers: [Helper { name: "Pat" }] }
+  recital.costumes[tutu].needs_helper = true
+  var show = opened(recital, late: [ava])
+  show.report(1070, arrives(ava, each(none, some(leotard))))
+  show.decide(1080, :swap(tap_for_swans))
+  expect show.calls().has(dress(ava, 4, tails, due: 1140))
+}
+
+test "a second swap that keeps her new costume isn't another change" {
+  var show = opened(matinee([opening, jig, swans, hoops, stars, tap]))
+  show.decide(1060, :swap(trade(2, 5)))
+  show.decide(1070, :swap(trade(1, 5)))
+  expect show.calls().has(dress(ava, 5, tails, due: 1120))
 }
