@@ -75,6 +75,11 @@ export fn Show.decide(edit self, now: Seconds, decision: Decision) fails Refusal
       )
   }
 
+  // No swap is refused without cause.
+  claim if decision is :swap(swap) and now >= old @floor.now {
+    succeeds == is_harmless(swap, Floor { ..old @floor, now }, @recital)
+  }
+
   var draft = @floor
   events.apply_decision(edit draft, @recital, now, decision)
   @floor = draft

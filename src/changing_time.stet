@@ -1,6 +1,7 @@
 // Whether a swap leaves every child the time that she needs to change.
 import ./child { Child }
 import ./recital { CostumeId, DanceId, DancerId, Recital, Role, Seconds, Time }
+import ./running_order { has_no_repeats }
 import ./stage { Timeline }
 
 // Every costume change that's still to come in `after` has the dancer's minimum and the costume's
@@ -13,9 +14,7 @@ pub spec fn preserves_changing_times(
 ) -> Bool {
   every later in timeline.endings.size..after.size {
     every earlier in 0..later {
-      gap = time_between(recital, timeline, after, earlier, later)
-      is_enough(recital, after[earlier], after[later], gap)
-        or had_no_more(recital, timeline, before, after[earlier], after[later], gap)
+      is_preserved(recital, timeline, before, after, earlier, later)
     }
   }
 }
@@ -86,6 +85,20 @@ spec fn is_her_next(
 
 spec fn dances_at(recital: Recital, order: [DanceId], position: Int, dancer: DancerId) -> Bool {
   order.get(position) is some(id) and any role in cast_of(recital, id) { role.dancer == dancer }
+}
+
+spec fn is_preserved(
+  recital: Recital,
+  timeline: Timeline,
+  before: [DanceId],
+  after: [DanceId],
+  earlier: Int,
+  later: Int,
+) -> Bool {
+  from = after.get(earlier) else return true
+  to = after.get(later) else return true
+  gap = time_between(recital, timeline, after, earlier, later)
+  is_enough(recital, from, to, gap) or had_no_more(recital, timeline, before, from, to, gap)
 }
 
 spec fn is_enough(recital: Recital, from: DanceId, to: DanceId, gap: Int) -> Bool {
@@ -160,12 +173,12 @@ pub fn allows_swap(
   second: Int,
 ) -> Bool {
   require timeline.endings.size <= first < second < before.size
+  proved require has_no_repeats(before)
   spec swapped = before.swapped(first, second)
 
-  claim if result {
-    preserves_changing_times(recital, timeline, before, swapped)
-      and leaves_time_to_change_again(recital, timeline, children, now, before, swapped)
-  }
+  claim result
+    == (preserves_changing_times(recital, timeline, before, swapped)
+      and leaves_time_to_change_again(recital, timeline, children, now, before, swapped))
 
   var after = copy before
   after.swap(first, second)
@@ -173,12 +186,23 @@ pub fn allows_swap(
   slots = plan_slots(recital, timeline, after)
 
   for later in timeline.endings.size..after.size {
+    invariant every on in timeline.endings.size..later {
+      every off in 0..on { is_preserved(recital, timeline, before, after, off, on) }
+    }
+
     for earlier in 0..later {
+      invariant every off in 0..earlier {
+        is_preserved(recital, timeline, before, after, off, later)
+      }
+
       gap = slots[later].start - slots[earlier].end
       was_earlier = position_before_swap(earlier, first, second)
       was_later = position_before_swap(later, first, second)
       is_no_shorter =
         was_earlier < was_later and gap >= old_slots[was_later].start - old_slots[was_earlier].end
+      prove before[was_earlier] == after[earlier] and before[was_later] == after[later]
+      prove is_no_shorter
+        == had_no_more(recital, timeline, before, after[earlier], after[later], gap)
       if not is_no_shorter and rushes_someone(recital, after[earlier], after[later], gap) {
         return false
       }

@@ -11,6 +11,13 @@ pub type RunningOrder {
     @dances.count(other => other == dance) == if @is_cut[dance] { 0 } else { 1 }
   }
   claim every dance in @dances { 0 <= dance < @is_cut.size }
+  claim has_no_repeats(@dances)
+
+pub spec fn has_no_repeats(dances: [DanceId]) -> Bool {
+  every i in 0..dances.size {
+    every j in 0..i { dances[i] != dances[j] }
+  }
+}
 
 // Starts with the printed order.
 pub fn RunningOrder.new(recital: Recital) -> RunningOrder {

@@ -30,7 +30,7 @@ pub spec fn is_harmless(swap: Swap, floor: Floor, recital: Recital) -> Bool {
 
 // Returns the two dances' positions.
 pub fn check_swap(swap: Swap, floor: Floor, recital: Recital) -> (Int, Int) fails Refusal {
-  claim if succeeds { is_harmless(swap, floor, recital) }
+  claim succeeds == is_harmless(swap, floor, recital)
 
   first = floor.upcoming_position(swap.postpone)
   second = floor.upcoming_position(swap.bring_forward)
