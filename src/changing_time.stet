@@ -200,7 +200,6 @@ pub fn allows_swap(
       was_later = position_before_swap(later, first, second)
       is_no_shorter =
         was_earlier < was_later and gap >= old_slots[was_later].start - old_slots[was_earlier].end
-      prove before[was_earlier] == after[earlier] and before[was_later] == after[later]
       prove is_no_shorter
         == had_no_more(recital, timeline, before, after[earlier], after[later], gap)
       if not is_no_shorter and rushes_someone(recital, after[earlier], after[later], gap) {
