@@ -1,10 +1,7 @@
 # Notes
 
 ## Open questions
-- **What is a dancer's minimum changing time?** Here each dancer has her own minimum, and each costume has a dressing time. A swap has to leave the larger of the two. A dancer who stays in the same costume needs no time, so she may dance twice in a row.
-- **What if the printed order is already too tight for someone?** It's accepted, and the stage waits for her. A swap may leave such a change as short as it was, but never shortens it or makes a new one. Otherwise one tight change in the second half would forbid every swap in the first.
-- **May two dances swap across a pinned number?** Yes, since the pinned one keeps its position. That includes an intermission.
-- **Who starts a dance?** The spec reports only endings, so the library sends the next cast on as soon as the stage is free and they're ready. The stage manager can hold the show.
+- **Once a swap has sent a child back to change, should that time stay hers?** It's checked only at that swap. A later swap that keeps her new costume, a cut, or a dance or an announcement that ends early can still bring her dance sooner. The stage then waits until she's dressed and has had her minimum since her last dance, and not since the swap. Protecting it would mean refusing more swaps, or changing the rule for sending on.
 
 ## Rules that always hold
 1. No child or helper is called to two places at once.
@@ -14,8 +11,16 @@
 5. The running order changes only when the stage manager says so.
 6. No child is sent on unless she's here, in the right costume, and has had her minimum changing time.
 7. A report or a decision that's refused changes nothing.
+8. No swap, proposed or approved, sends a dressed or dressing child back to change with less time than she needs.
+9. A swap of two coming dances is allowed unless it moves a pinned number or rushes a child.
 
 ## Other rules
+- Each dancer has her own minimum changing time, and each costume has a dressing time. A swap has to leave the larger of the two, and exactly that much is enough. A dancer who stays in the same costume needs no time, so she may dance twice in a row.
+- A printed order that's already too tight for someone is accepted, and the stage waits for her. A swap may leave such a change as short as it was, but never shortens it or makes a new one.
+- A child is dressed or dressing if she's here, isn't on stage, and is wearing, or is called to put on, the costume for her next dance. If a swap gives her a next dance in another costume, her changing time counts from the swap until that dance is due on, even if she hasn't danced yet. That's a new change, so it gets no allowance for one that was already too tight.
+- For a swap, a dance is due on by the stated lengths, counting an approved announcement, and supposing that a hold ends now.
+- Two dances may swap across a pinned number, including an intermission.
+- The library sends the next cast on as soon as the stage is free and they're ready, unless the stage manager holds the show.
 - A child is called only for her own next dance. She's called to dress as soon as she's free, and to line up once she's dressed and that dance is one of the next two.
 - Any helper can dress any child, one at a time. The earliest dance is served first, and a free helper is kept back if a quick change for an earlier dance would otherwise lack one.
 - A change that's interrupted, as when its helper leaves, starts again from the beginning.

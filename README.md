@@ -43,7 +43,9 @@ Start from [hosts/c/caller.c](hosts/c/caller.c). The generated dist/c/backstage.
 
 It watches the next three dances, and plays the show forward to find a wait, including one caused by a queue for the helpers. During a hold, it supposes that the show resumes now.
 
-It tries swaps of up to three places, and proposes the one that leaves the stage empty least. If no swap helps, or the wait is 15 seconds or less, it proposes an announcement of 15 to 120 seconds once that dance is next. A swap is checked again when it's approved.
+It tries swaps of up to three places, and proposes the one that leaves the stage empty least. If no swap helps, or the wait is 15 seconds or less, it proposes an announcement of 15 to 120 seconds once that dance is next.
+
+A swap has to leave every child her changing time. If it sends a child who's already dressed, or dressing, back to change, that time counts from the swap. A swap is checked again when it's approved, so one that's approved too late is refused with `too_little_changing_time`.
 
 With 400 children in five numbers each, working out a proposal took 3 ms at most.
 
@@ -54,12 +56,14 @@ These hold for every call that returns.
 - The list of calls never names a child twice, or a helper twice.
 - A swap, proposed or approved, leaves every pinned number in its place.
 - After such a swap, every coming costume change has the dancer's minimum and the costume's dressing time. The exception is between two dances that were already too close, and those get no closer. This goes by the dances' stated lengths and the library's record of when the stage came free, or will. Keeping that record is only tested.
+- If such a swap gives a child who's dressed or dressing for her next dance a next dance in another costume, she has her minimum and that costume's dressing time between the swap and when that dance is due on. This goes by the same times, and by the library's records of where she is and what she has on. Keeping those records is only tested.
+- The stage manager's swap is accepted whenever it meets those three rules, so long as it names two coming dances in their present order and the clock hasn't gone back. Any two of a child's dances in different costumes count as a change, even with another of hers between them.
 - Every dance is in the running order exactly once, unless the stage manager cuts it. Only her swap or cut changes the order.
 - A child is sent on only if the library's records have her here, in the right costume, and past her minimum changing time. Keeping those records is only tested.
 - A refused report or decision changes nothing.
 
 ## What's only tested
 
-That the right calls are made, that safe swaps are accepted, that forecasts come true, that proposals help and that the show gets finished are tested by examples, and by random evenings in which an observer checks the rules from outside. The C interface is tested by test/hosts.sh.
+That the right calls are made, that forecasts come true, that proposals help and that the show gets finished are tested by examples, and by random evenings in which an observer checks the rules from outside. The C interface is tested by test/hosts.sh.
 
 Indexes and sums inside the library are checked at run time, and a failed check would abort the call.
