@@ -11,7 +11,7 @@ import ./src/recital { BadRecital, DanceId, Recital, Seconds }
 import ./src/refusal { Refusal }
 import ./src/roster { calls_nobody_twice }
 import ./src/stage { Activity }
-import ./src/swaps { is_harmless, leaves_pinned_in_place }
+import ./src/swaps { is_harmless, leaves_pinned_in_place, trades_only }
 
 // One performance of a recital.
 pub type Show { recital: Recital, floor: Floor }
@@ -30,6 +30,9 @@ pub data StageView {
 // Begins with nobody checked in and the show held. It copies the recital, so you needn't keep that.
 export fn Show.new(recital: Recital) -> Show fails BadRecital {
   claim if succeeds { not result.floor.order.is_cut.has(true) }
+  claim if succeeds {
+    result.floor.order.dances == range_list(0, recital.dances.size)
+  }
 
   recital.validate()
   Show { recital, floor: Floor.new(recital) }
@@ -55,6 +58,18 @@ export fn Show.decide(edit self, now: Seconds, decision: Decision) fails Refusal
   claim if decision is not :swap(_) | :cut(_) { identical(@floor.order, before) }
   claim every dance, is_cut in @floor.order.is_cut {
     is_cut == (before.is_cut[dance] or (succeeds and decision == :cut(dance)))
+  }
+
+  // A swap trades just the two dances that it names.
+  claim if succeeds and decision is :swap(swap) {
+    trades_only(swap, before.dances, @floor.order.dances)
+  }
+
+  // A cut drops just the dance that it names, and leaves the others in their order.
+  claim if succeeds and decision is :cut(dance) {
+    before.dances.find(dance) is some(position)
+      and position >= (old @floor.stage).started()
+      and @floor.order.dances == before.dances[..position] + before.dances[position + 1..]
   }
 
   claim if succeeds and decision is :swap(_) {

@@ -22,6 +22,7 @@ pub spec fn has_no_repeats(dances: [DanceId]) -> Bool {
 // Starts with the printed order.
 pub fn RunningOrder.new(recital: Recital) -> RunningOrder {
   claim result.is_cut.size == recital.dances.size and not result.is_cut.has(true)
+  claim result.dances == range_list(0, recital.dances.size)
 
   var dances = List<DanceId>()
   for id in 0..recital.dances.size {

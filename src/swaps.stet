@@ -7,6 +7,20 @@ import ./refusal { Refusal }
 // Two dances trade places. Since it names which goes later, approving it twice can't undo it.
 pub data Swap { postpone: DanceId, bring_forward: DanceId }
 
+// Each of the two dances is where the other was, and every other dance is where it was.
+pub spec fn trades_only(swap: Swap, before: [DanceId], after: [DanceId]) -> Bool {
+  after.size == before.size and every position, id in before {
+    after[position]
+      == if id == swap.postpone {
+        swap.bring_forward
+      } else if id == swap.bring_forward {
+        swap.postpone
+      } else {
+        id
+      }
+  }
+}
+
 pub spec fn leaves_pinned_in_place(recital: Recital, before: [DanceId], after: [DanceId]) -> Bool {
   every position, id in before {
     if recital.dances.get(id) is some(dance) and dance.is_pinned { after.get(position) == id }
