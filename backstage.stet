@@ -6,12 +6,12 @@ import ./src/child { Call }
 import ./src/events { Decision, Report }
 import ./src/floor { Floor }
 import ./src/forecast { Forecast, play_forward }
-import ./src/proposal { Proposal, Remedy, propose }
+import ./src/proposal { Proposal, Remedy, is_nearby_and_new, propose }
 import ./src/recital { BadRecital, DanceId, Recital, Seconds }
 import ./src/refusal { Refusal }
 import ./src/roster { calls_nobody_twice }
 import ./src/stage { Activity }
-import ./src/swaps { is_harmless, leaves_pinned_in_place, trades_only }
+import ./src/swaps { Swap, is_harmless, leaves_pinned_in_place, trades_only }
 
 // One performance of a recital.
 pub type Show { recital: Recital, floor: Floor }
@@ -32,6 +32,7 @@ export fn Show.new(recital: Recital) -> Show fails BadRecital {
   claim if succeeds { not result.floor.order.is_cut.has(true) }
   claim if succeeds {
     result.floor.order.dances == range_list(0, recital.dances.size)
+      and result.floor.declined.is_empty()
   }
 
   recital.validate()
@@ -43,6 +44,7 @@ export fn Show.report(edit self, now: Seconds, report: Report) fails Refusal {
   claim if fails { identical(self, old self) }
   claim identical(@recital, old @recital)
   claim identical(@floor.order, old @floor.order)
+  claim identical(@floor.declined, old @floor.declined)
 
   var draft = @floor
   events.apply_report(edit draft, @recital, now, report)
@@ -90,6 +92,12 @@ export fn Show.decide(edit self, now: Seconds, decision: Decision) fails Refusal
       )
   }
 
+  // A declined swap is remembered for good, and no other counts as declined.
+  claim every swap: Swap {
+    @floor.declined.has(swap)
+      == ((old @floor.declined).has(swap) or (succeeds and decision == :decline(swap)))
+  }
+
   // No swap is refused without cause.
   claim if decision is :swap(swap) and now >= old @floor.now {
     succeeds == is_harmless(swap, Floor { ..old @floor, now }, @recital)
@@ -111,7 +119,11 @@ export fn Show.calls(self) -> List<Call> {
 // approves it.
 export fn Show.proposal(self) -> Proposal? {
   claim if result is some(proposal) and proposal.remedy is :swap(swap) {
-    is_harmless(swap, @floor, @recital)
+    is_harmless(swap, @floor, @recital) and is_nearby_and_new(swap, @floor)
+  }
+
+  claim if result is some(proposal) and proposal.remedy is :announce(length) {
+    15 <= length <= 120 and not @floor.stage.has_announcement()
   }
 
   propose(@floor, @recital)
@@ -119,6 +131,9 @@ export fn Show.proposal(self) -> Proposal? {
 
 // The decision that approves a proposal's remedy.
 export fn approval(remedy: Remedy) -> Decision {
+  claim if remedy is :swap(proposed) { result is :swap(approved) and approved == proposed }
+  claim if remedy is :announce(proposed) { result is :announce(approved) and approved == proposed }
+
   match remedy {
     :swap(swap) => :swap(swap)
     :announce(length) => :announce(length)

@@ -19,6 +19,13 @@ pub type Remedy = swap(Swap) | announce(Seconds)
 
 pub data Proposal { trouble: Trouble, remedy: Remedy }
 
+// The swap moves its dances by three places at most, and the stage manager hasn't declined it.
+pub spec fn is_nearby_and_new(swap: Swap, floor: Floor) -> Bool {
+  first = floor.order.dances.find(swap.postpone) else return false
+  second = floor.order.dances.find(swap.bring_forward) else return false
+  1 <= second - first <= 3 and not floor.declined.has(swap)
+}
+
 // Deals with the earliest trouble that something can be done about.
 pub fn propose(floor: Floor, recital: Recital) -> Proposal? {
   outlook = play_forward(floor, recital)
@@ -61,11 +68,13 @@ data Candidate { swap: Swap, distance: Int, outlook: Forecast }
 // nearest.
 fn best_swap(floor: Floor, recital: Recital, current: Forecast, troubled: Int) -> Swap? {
   claim if result is some(swap) { is_harmless(swap, floor, recital) }
+  claim if result is some(swap) { is_nearby_and_new(swap, floor) }
 
   upcoming = floor.upcoming()
   var candidates = List<Candidate>()
   for first in reverse 0..=troubled {
     invariant every candidate in candidates { is_harmless(candidate.swap, floor, recital) }
+    invariant every candidate in candidates { is_nearby_and_new(candidate.swap, floor) }
 
     for second in first + 1..min(first + swap_reach + 1, upcoming.size) {
       swap = Swap { postpone: upcoming[first], bring_forward: upcoming[second] }
