@@ -15,6 +15,7 @@ import ./src/swaps { Swap, is_harmless, leaves_pinned_in_place, trades_only }
 
 // One performance of a recital.
 pub type Show { recital: Recital, floor: Floor }
+  claim @recital.is_valid()
   claim @floor.order.is_cut.size == @recital.dances.size
 
 pub data StageView {
@@ -29,6 +30,7 @@ pub data StageView {
 
 // Begins with nobody checked in and the show held. It copies the recital, so you needn't keep that.
 export fn Show.new(recital: Recital) -> Show fails BadRecital {
+  claim succeeds == recital.is_valid()
   claim if succeeds { not result.floor.order.is_cut.has(true) }
   claim if succeeds {
     result.floor.order.dances == range_list(0, recital.dances.size)

@@ -74,12 +74,35 @@ pub fn Recital.has_dancer(self, dancer: DancerId) -> Bool { 0 <= dancer < @dance
 pub fn Recital.has_helper(self, helper: HelperId) -> Bool { 0 <= helper < @helpers.size }
 pub fn Recital.has_costume(self, costume: CostumeId) -> Bool { 0 <= costume < @costumes.size }
 
+// Every dance has a length and a proper cast, and someone can help with each costume that needs it.
+pub spec fn Recital.is_valid(self) -> Bool {
+  (every dance in @dances { dance.length > 0 and @is_valid_cast(dance.cast) })
+    and (@helpers.size > 0 or every costume in @costumes { not costume.needs_helper })
+}
+
+// It names known dancers and costumes, and no dancer twice.
+pub spec fn Recital.is_valid_cast(self, cast: [Role]) -> Bool {
+  every at, role in cast {
+    @is_known(role) and every earlier in 0..at { cast[earlier].dancer != role.dancer }
+  }
+}
+
+pub spec fn Recital.is_known(self, role: Role) -> Bool {
+  0 <= role.dancer < @dancers.size and 0 <= role.costume < @costumes.size
+}
+
 pub fn Recital.validate(self) fails BadRecital {
+  claim succeeds == @is_valid()
+
   for id, dance in @dances {
     if dance.length == 0 { fail :no_length(id) }
 
     var seen = Set<DancerId>()
-    for role in dance.cast {
+    for at, role in dance.cast {
+      invariant every dancer: DancerId {
+        seen.has(dancer) == any earlier in 0..at { dance.cast[earlier].dancer == dancer }
+      }
+
       bad = BadRole { dance: id, role }
       if not @has_dancer(role.dancer) { fail :no_such_dancer(bad) }
       if not @has_costume(role.costume) { fail :no_such_costume(bad) }
