@@ -11,12 +11,13 @@ import ./src/recital { BadRecital, DanceId, Recital, Seconds }
 import ./src/refusal { Refusal }
 import ./src/roster { calls_nobody_twice }
 import ./src/stage { Activity }
+import ./src/stage_record { keeps_stage_record }
 import ./src/swaps { Swap, is_harmless, leaves_pinned_in_place, trades_only }
 
 // One performance of a recital.
 pub type Show { recital: Recital, floor: Floor }
   claim @recital.is_valid()
-  claim @floor.order.is_cut.size == @recital.dances.size
+  claim @floor.fits(@recital)
 
 pub data StageView {
   activity: Activity,
@@ -37,6 +38,14 @@ export fn Show.new(recital: Recital) -> Show fails BadRecital {
       and result.floor.declined.is_empty()
   }
 
+  claim if succeeds {
+    stage = result.floor.stage
+    stage.is_held
+      and stage.activity is :empty
+      and stage.endings == []
+      and stage.next_announcement is none
+  }
+
   recital.validate()
   Show { recital, floor: Floor.new(recital) }
 }
@@ -47,6 +56,9 @@ export fn Show.report(edit self, now: Seconds, report: Report) fails Refusal {
   claim identical(@recital, old @recital)
   claim identical(@floor.order, old @floor.order)
   claim identical(@floor.declined, old @floor.declined)
+  claim if succeeds {
+    keeps_stage_record(@recital, old @floor, @floor, now, :report(report))
+  }
 
   var draft = @floor
   events.apply_report(edit draft, @recital, now, report)
@@ -59,6 +71,10 @@ export fn Show.decide(edit self, now: Seconds, decision: Decision) fails Refusal
 
   claim if fails { identical(self, old self) }
   claim identical(@recital, old @recital)
+  claim if succeeds {
+    keeps_stage_record(@recital, old @floor, @floor, now, :decision(decision))
+  }
+
   claim if decision is not :swap(_) | :cut(_) { identical(@floor.order, before) }
   claim every dance, is_cut in @floor.order.is_cut {
     is_cut == (before.is_cut[dance] or (succeeds and decision == :cut(dance)))

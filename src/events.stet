@@ -40,6 +40,9 @@ pub type Decision =
   // Drops a dance that hasn't gone on, for good.
   | cut(DanceId)
 
+// Lets one claim speak of both.
+pub spec type Event = report(Report) | decision(Decision)
+
 // This may fail after moving the clock, so give it a draft.
 pub fn apply_report(edit floor: Floor, recital: Recital, now: Time, report: Report) fails Refusal {
   set_clock(edit floor, now)

@@ -16,6 +16,18 @@ pub data Floor {
   declined: Set<Swap> = Set(),
 }
 
+// The floor has this recital's dances, children and helpers, and the stage follows the order.
+pub spec fn Floor.fits(self, recital: Recital) -> Bool {
+  @order.is_cut.size == recital.dances.size
+    and @roster.children.size == recital.dancers.size
+    and @roster.helpers.size == recital.helpers.size
+    and if @stage.activity is :dance(on) {
+      @order.dances.get(@stage.endings.size) == on.dance
+    } else {
+      @stage.endings.size <= @order.dances.size
+    }
+}
+
 pub fn Floor.new(recital: Recital) -> Floor {
   Floor {
     now: 0,

@@ -19,14 +19,28 @@ pub type Stage {
   pub is_held: Bool = true,
   // The length of an announcement that's approved, and goes ahead of the next dance.
   pub readonly next_announcement: Seconds? = none,
-  endings: List<Time> = [],
+  // When each dance that's over ended, in the running order.
+  pub readonly endings: List<Time> = [],
 }
+  // There's one announcement at a time.
+  claim @activity is not :announcement(_) or @next_announcement is none
 
 pub data Timeline {
   // When each dance that has gone on ended, or is expected to.
   endings: List<Time>,
   // When the next could go on.
   free_at: Time,
+}
+
+// Dances that are over keep their real endings. What's on stage ends when it's due to, or now if
+// that has passed, and an approved announcement comes after it.
+spec fn is_timeline_of(stage: Stage, now: Time, timeline: Timeline) -> Bool {
+  ends = timeline.free_at - (stage.next_announcement else 0)
+  match stage.activity {
+    :empty => ends == now and timeline.endings == stage.endings
+    :dance(on) => ends == max(now, on.due) and timeline.endings == stage.endings + [ends]
+    :announcement(end) => ends == max(now, end) and timeline.endings == stage.endings
+  }
 }
 
 pub fn Stage.new() -> Stage { Stage {} }
@@ -50,6 +64,9 @@ pub fn Stage.free_at(self, now: Time) -> Time {
 }
 
 pub fn Stage.timeline(self, now: Time) -> Timeline {
+  claim is_timeline_of(self, now, result)
+  claim result.endings.size == @started()
+
   var endings = @endings
   if @activity is :dance(performance) { endings.push(max(now, performance.due)) }
   Timeline { endings, free_at: @free_at(now) }
@@ -72,7 +89,11 @@ pub fn Stage.has_announcement(self) -> Bool {
   @activity is :announcement(_) or @next_announcement is not none
 }
 
-pub fn Stage.queue_announcement(edit self, length: Seconds) { @next_announcement = length }
+pub fn Stage.queue_announcement(edit self, length: Seconds) {
+  proved require not @has_announcement()
+
+  @next_announcement = length
+}
 
 pub fn Stage.drop_announcement(edit self) {
   @next_announcement = none
