@@ -2,7 +2,7 @@
 // someone won't be ready. The caller keeps the screens and the clock.
 
 import ./src/changing_time { leaves_time_to_change_again, preserves_changing_times }
-import ./src/child { Call }
+import ./src/child { Call, Child }
 import ./src/events { Decision, Report }
 import ./src/floor { Floor }
 import ./src/forecast { Forecast, play_forward }
@@ -10,14 +10,14 @@ import ./src/proposal { Proposal, Remedy, is_nearby_and_new, propose }
 import ./src/recital { BadRecital, DanceId, Recital, Seconds }
 import ./src/refusal { Refusal }
 import ./src/roster { calls_nobody_twice }
+import ./src/roster_record { keeps_roster_record }
 import ./src/stage { Activity }
 import ./src/stage_record { keeps_stage_record }
 import ./src/swaps { Swap, is_harmless, leaves_pinned_in_place, trades_only }
 
 // One performance of a recital.
 pub type Show { recital: Recital, floor: Floor }
-  claim @recital.is_valid()
-  claim @floor.fits(@recital)
+  claim @floor.is_sound(@recital)
 
 pub data StageView {
   activity: Activity,
@@ -46,6 +46,12 @@ export fn Show.new(recital: Recital) -> Show fails BadRecital {
       and stage.next_announcement is none
   }
 
+  claim if succeeds {
+    (every child in result.floor.roster.children {
+      child == Child { status: :missing, wearing: none, last_exit: none }
+    }) and every duty in result.floor.roster.helpers { duty is :away }
+  }
+
   recital.validate()
   Show { recital, floor: Floor.new(recital) }
 }
@@ -58,6 +64,10 @@ export fn Show.report(edit self, now: Seconds, report: Report) fails Refusal {
   claim identical(@floor.declined, old @floor.declined)
   claim if succeeds {
     keeps_stage_record(@recital, old @floor, @floor, now, :report(report))
+  }
+
+  claim if succeeds {
+    keeps_roster_record(@recital, old @floor, @floor, now, :report(report))
   }
 
   var draft = @floor
@@ -73,6 +83,10 @@ export fn Show.decide(edit self, now: Seconds, decision: Decision) fails Refusal
   claim identical(@recital, old @recital)
   claim if succeeds {
     keeps_stage_record(@recital, old @floor, @floor, now, :decision(decision))
+  }
+
+  claim if succeeds {
+    keeps_roster_record(@recital, old @floor, @floor, now, :decision(decision))
   }
 
   claim if decision is not :swap(_) | :cut(_) { identical(@floor.order, before) }

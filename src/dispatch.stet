@@ -3,6 +3,7 @@
 import ./child { Call, Change, Exit }
 import ./recital { DanceId, Recital, Role, Time }
 import ./roster { Roster }
+import ./sighting { follows, sighting_of }
 
 // The casts of this many dances stand by.
 const standby_dances = 2
@@ -21,6 +22,13 @@ data Entrance {
 // A change that can't begin yet, and will hold up its dance unless it has a helper in time.
 data Reservation { ahead: Int, needed_by: Time }
 
+// Nobody has arrived, left, gone on, come off or put on a costume.
+pub spec fn changes_only_calls(before: Roster, after: Roster) -> Bool {
+  after.has_same_people_as(before) and every dancer, child in before.children {
+    follows(after.children[dancer], sighting_of(child))
+  }
+}
+
 pub fn update_calls(
   edit roster: Roster,
   recital: Recital,
@@ -28,11 +36,15 @@ pub fn update_calls(
   now: Time,
   stage_free_at: Time,
 ) {
+  claim changes_only_calls(old roster, roster)
+
   entrances = plan_entrances(roster, recital, upcoming, stage_free_at)
   withdraw_outdated_calls(edit roster, entrances)
 
   var reservations = List<Reservation>()
   for entrance in entrances {
+    invariant changes_only_calls(old roster, roster)
+
     child = roster.children[entrance.role.dancer]
     if not child.is_here() { continue }
     if reservation_for(recital, entrance) is some(reservation) { reservations.push(reservation) }
@@ -72,12 +84,22 @@ fn plan_entrances(
 
 // Leaves only the children who are on stage, or changing into the costume that they need next.
 fn withdraw_outdated_calls(edit roster: Roster, entrances: [Entrance]) {
+  claim changes_only_calls(old roster, roster)
+  claim every dancer, child in old roster.children {
+    roster.children[dancer].wearing == child.wearing
+  }
+
   var next_entrances: List<Entrance?> = List.filled(roster.children.size, none)
   for entrance in entrances {
     if entrance.after is none { next_entrances[entrance.role.dancer] = entrance }
   }
 
   for dancer, next in next_entrances {
+    invariant changes_only_calls(old roster, roster)
+    invariant every other, child in old roster.children {
+      roster.children[other].wearing == child.wearing
+    }
+
     child = roster.children[dancer]
     if child.change() is some(change)
         and next is some(entrance)

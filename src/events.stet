@@ -2,6 +2,7 @@
 import ./floor { Floor }
 import ./recital { CostumeId, DanceId, DancerId, HelperId, Recital, Seconds, Time }
 import ./refusal { Refusal }
+import ./roster_record { keeps_roster_record }
 import ./swaps { Swap }
 
 pub data CheckIn {
@@ -45,6 +46,12 @@ pub spec type Event = report(Report) | decision(Decision)
 
 // This may fail after moving the clock, so give it a draft.
 pub fn apply_report(edit floor: Floor, recital: Recital, now: Time, report: Report) fails Refusal {
+  proved require floor.is_sound(recital)
+  claim if succeeds { floor.is_sound(recital) }
+  claim if succeeds {
+    keeps_roster_record(recital, old floor, floor, now, :report(report))
+  }
+
   set_clock(edit floor, now)
   match report {
     :tick => {}
@@ -87,6 +94,12 @@ pub fn apply_report(edit floor: Floor, recital: Recital, now: Time, report: Repo
 // This may fail after moving the clock, so give it a draft.
 pub fn apply_decision(edit floor: Floor, recital: Recital, now: Time, decision: Decision)
     fails Refusal {
+  proved require floor.is_sound(recital)
+  claim if succeeds { floor.is_sound(recital) }
+  claim if succeeds {
+    keeps_roster_record(recital, old floor, floor, now, :decision(decision))
+  }
+
   set_clock(edit floor, now)
   match decision {
     :go => floor.stage.is_held = false

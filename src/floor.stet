@@ -4,6 +4,7 @@ import ./recital { DanceId, Recital, Time }
 import ./refusal { Refusal }
 import ./roster { Roster }
 import ./running_order { RunningOrder }
+import ./sighting { follows, place_of, sighting_of }
 import ./stage { Stage }
 import ./swaps { Swap }
 
@@ -16,8 +17,13 @@ pub data Floor {
   declined: Set<Swap> = Set(),
 }
 
+// What holds between any two events, and throughout a forecast.
+pub spec fn Floor.is_sound(self, recital: Recital) -> Bool {
+  recital.is_valid() and @fits(recital) and @has_only_the_cast_on(recital)
+}
+
 // The floor has this recital's dances, children and helpers, and the stage follows the order.
-pub spec fn Floor.fits(self, recital: Recital) -> Bool {
+spec fn Floor.fits(self, recital: Recital) -> Bool {
   @order.is_cut.size == recital.dances.size
     and @roster.children.size == recital.dancers.size
     and @roster.helpers.size == recital.helpers.size
@@ -37,6 +43,27 @@ pub fn Floor.new(recital: Recital) -> Floor {
   }
 }
 
+// Whoever is on stage is in the cast of the dance that's on, and in her costume for it.
+spec fn Floor.has_only_the_cast_on(self, recital: Recital) -> Bool {
+  every dancer, child in @roster.children {
+    if place_of(child) is :on_stage(id) {
+      @stage.activity is :dance(on)
+        and on.dance == id
+        and recital.dances.get(id) is some(dance)
+        and any role in dance.cast { role.dancer == dancer and child.wearing == role.costume }
+    }
+  }
+}
+
+// The dance that has gone on since then, if one has.
+pub spec fn Floor.dance_begun_since(self, before: Floor) -> DanceId? {
+  if @stage.activity is :dance(on) and @stage.started() > before.stage.started() {
+    on.dance
+  } else {
+    none
+  }
+}
+
 // The dances that haven't gone on yet.
 pub fn Floor.upcoming(self) -> [DanceId] { @order.dances[@stage.started()..] }
 
@@ -49,6 +76,16 @@ pub fn Floor.upcoming_position(self, dance: DanceId) -> Int fails Refusal {
 
 // Sends the next dance on if it can go, and brings the other calls up to date.
 pub fn Floor.advance(edit self, recital: Recital) {
+  proved require @is_sound(recital)
+  claim @is_sound(recital)
+  claim @roster.has_same_people_as(old @roster)
+  claim every dancer, child in old @roster.children {
+    follows(
+      @roster.children[dancer],
+      sighting_of(child).after_entrance(recital, dancer, @dance_begun_since(old self)),
+    )
+  }
+
   @stage.run_announcement(@now)
   if @stage.is_open()
       and @upcoming().first() is some(next)
@@ -67,6 +104,13 @@ pub fn Floor.advance(edit self, recital: Recital) {
 }
 
 pub fn Floor.end_dance(edit self, recital: Recital, dance: DanceId) {
+  proved require @is_sound(recital) and @stage.activity is :dance(on) and on.dance == dance
+  claim @is_sound(recital)
+  claim @roster.helpers == old @roster.helpers
+  claim every dancer, child in old @roster.children {
+    sighting_of(@roster.children[dancer]) == sighting_of(child).after_exit(@now)
+  }
+
   @stage.end_dance(@now)
-  for role in recital.dances[dance].cast { @roster.bring_off(role.dancer, @now) }
+  @roster.bring_cast_off(recital.dances[dance].cast, @now)
 }

@@ -35,11 +35,15 @@ pub fn Start.wait(self) -> Int {
 
 // Supposes that any hold ends now, that everything takes its usual time, and that nobody arrives.
 pub fn play_forward(take floor: Floor, recital: Recital) -> Forecast {
+  proved require floor.is_sound(recital)
+
   present = floor.now
   floor.stage.is_held = false
 
   var starts = List<Start>()
   while starts.size < forecast_dances and not floor.upcoming().is_empty() {
+    invariant floor.is_sound(recital)
+
     start = play_to_next_start(edit floor, recital, present) catch stuck {
       return Forecast { starts, stuck }
     }
@@ -51,12 +55,17 @@ pub fn play_forward(take floor: Floor, recital: Recital) -> Forecast {
 }
 
 fn play_to_next_start(edit floor: Floor, recital: Recital, present: Time) -> Start fails Trouble {
+  proved require floor.is_sound(recital)
+  claim floor.is_sound(recital)
+
   position = floor.stage.started()
   dance = floor.order.dances[position]
   free_at = floor.stage.free_at(floor.now)
 
   var trouble: Trouble? = none
   loop {
+    invariant floor.is_sound(recital)
+
     floor.advance(recital)
     if floor.stage.started() > position { return Start { dance, at: floor.now, trouble } }
     if floor.roster.absentee(recital, dance) is some(dancer) {
@@ -97,7 +106,12 @@ fn next_event(floor: Floor, recital: Recital, dance: DanceId, present: Time) -> 
 }
 
 fn finish_what_is_due(edit floor: Floor, recital: Recital, present: Time) {
+  proved require floor.is_sound(recital)
+  claim floor.is_sound(recital)
+
   for dancer in 0..floor.roster.children.size {
+    invariant floor.is_sound(recital)
+
     change = floor.roster.children[dancer].change() else continue
     if expected_finish(change, present) <= floor.now {
       floor.roster.finish_change(dancer, change.costume)

@@ -28,6 +28,8 @@ pub spec fn is_nearby_and_new(swap: Swap, floor: Floor) -> Bool {
 
 // Deals with the earliest trouble that something can be done about.
 pub fn propose(floor: Floor, recital: Recital) -> Proposal? {
+  proved require floor.is_sound(recital)
+
   outlook = play_forward(floor, recital)
   for ahead in 0..watched_dances {
     trouble = trouble_at(outlook, ahead) else continue
@@ -67,6 +69,7 @@ data Candidate { swap: Swap, distance: Int, outlook: Forecast }
 // leaves the stage empty least, then gives someone who's missing longest to turn up, and then is
 // nearest.
 fn best_swap(floor: Floor, recital: Recital, current: Forecast, troubled: Int) -> Swap? {
+  proved require floor.is_sound(recital)
   claim if result is some(swap) { is_harmless(swap, floor, recital) }
   claim if result is some(swap) { is_nearby_and_new(swap, floor) }
 
@@ -93,6 +96,7 @@ fn best_swap(floor: Floor, recital: Recital, current: Forecast, troubled: Int) -
 
 // Returns none if the swap isn't allowed.
 fn forecast_after(swap: Swap, floor: Floor, recital: Recital) -> Forecast? {
+  proved require floor.is_sound(recital)
   claim if result is not none { is_harmless(swap, floor, recital) }
 
   (first, second) = check_swap(swap, floor, recital) catch _ { return none }

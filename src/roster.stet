@@ -1,12 +1,17 @@
 // Who is here, and where each child and helper has been called.
 import ./child { Call, Child, Exit, Status }
 import ./recital { CostumeId, DanceId, DancerId, HelperId, Recital, Role, Time }
+import ./sighting { sighting_of }
 
 pub type Duty = away | free | helping(DancerId)
 
 pub type Roster { pub readonly children: List<Child>, pub readonly helpers: List<Duty> }
   claim every dancer, child in @children {
     if child.status is :called(call) { call.dancer == dancer }
+  }
+  // A child who's changing is in no costume.
+  claim every child in @children {
+    if child.change() is not none { child.wearing is none }
   }
   // A child's helper is here, and is helping nobody else.
   claim every dancer, child in @children {
@@ -35,6 +40,13 @@ pub spec fn calls_nobody_twice(calls: [Call]) -> Bool {
         and (calls[i].helper() is none or calls[i].helper() != calls[j].helper())
     }
   }
+}
+
+// It has as many children, and the same helpers are here.
+pub spec fn Roster.has_same_people_as(self, before: Roster) -> Bool {
+  @children.size == before.children.size
+    and @helpers.size == before.helpers.size
+    and every helper, duty in before.helpers { (@helpers[helper] is :away) == (duty is :away) }
 }
 
 pub fn Roster.calls(self) -> List<Call> {
@@ -79,8 +91,8 @@ pub fn Roster.issue(edit self, call: Call) {
     @helpers.get(helper) == :free or @helpers.get(helper) == :helping(call.dancer)
   }
 
-  @set_status(call.dancer, :called(call))
   if call.task is :dress(_) { @children[call.dancer].wearing = none }
+  @set_status(call.dancer, :called(call))
 }
 
 pub fn Roster.withdraw_call(edit self, dancer: DancerId) {
@@ -100,6 +112,10 @@ pub fn Roster.finish_change(edit self, dancer: DancerId, costume: CostumeId) {
 
 // The first child that a dance is waiting for, putting one who isn't here ahead of the others.
 pub fn Roster.waiting_for(self, recital: Recital, dance: DanceId, now: Time) -> DancerId? {
+  proved require recital.is_valid() and @children.size == recital.dancers.size
+  proved require 0 <= dance < recital.dances.size
+  claim (result is none) == @is_cast_ready(recital, dance, now)
+
   if @absentee(recital, dance) is some(dancer) { return dancer }
 
   recital.dances[dance].cast.first_where(role => {
@@ -128,12 +144,42 @@ spec fn is_fit_to_go_on(child: Child, recital: Recital, role: Role, now: Time) -
     }
 }
 
+// Everyone in the cast is fit to go on or is excused, and they aren't all excused.
+pub spec fn Roster.is_cast_ready(self, recital: Recital, dance: DanceId, now: Time) -> Bool {
+  cast = recital.dances.get(dance)?.cast else return false
+  (every role in cast {
+    @children.get(role.dancer) is some(child)
+      and (child.status is :excused or is_fit_to_go_on(child, recital, role, now))
+  }) and (cast.size == 0 or any role in cast { @children[role.dancer].status is not :excused })
+}
+
 // Calls on everyone in the cast who's ready.
 pub fn Roster.send_on(edit self, recital: Recital, dance: DanceId, now: Time) {
-  for role in recital.dances[dance].cast {
+  spec roles = recital.dances[dance].cast
+
+  proved require recital.is_valid() and @is_cast_ready(recital, dance, now)
+  claim @children.size == old @children.size and @helpers == old @helpers
+  claim every dancer, child in old @children {
+    @children[dancer] == sent_on(child, dancer, dance, roles)
+  }
+
+  for at, role in recital.dances[dance].cast {
+    invariant @children.size == old @children.size and @helpers == old @helpers
+    invariant every dancer, child in old @children {
+      @children[dancer] == sent_on(child, dancer, dance, roles[..at])
+    }
+
     if @children[role.dancer].is_ready(recital, role, now) {
       @send_child_on(recital, dance, role, now)
     }
+  }
+}
+
+spec fn sent_on(child: Child, dancer: DancerId, dance: DanceId, cast: [Role]) -> Child {
+  if child.status is not :excused and any role in cast { role.dancer == dancer } {
+    Child { ..child, status: :called(Call { dancer, dance, task: :go_on }) }
+  } else {
+    child
   }
 }
 
@@ -142,6 +188,32 @@ fn Roster.send_child_on(edit self, recital: Recital, dance: DanceId, role: Role,
     and is_fit_to_go_on(child, recital, role, now)
 
   @set_status(role.dancer, :called(Call { dancer: role.dancer, dance, task: :go_on }))
+}
+
+pub fn Roster.bring_cast_off(edit self, cast: [Role], now: Time) {
+  claim @children.size == old @children.size and @helpers == old @helpers
+  claim every dancer, child in old @children {
+    sighting_of(@children[dancer])
+      == if (any role in cast { role.dancer == dancer }) {
+        sighting_of(child).after_exit(now)
+      } else {
+        sighting_of(child)
+      }
+  }
+
+  for at, role in cast {
+    invariant @children.size == old @children.size and @helpers == old @helpers
+    invariant every dancer, child in old @children {
+      sighting_of(@children[dancer])
+        == if (any done in cast[..at] { done.dancer == dancer }) {
+          sighting_of(child).after_exit(now)
+        } else {
+          sighting_of(child)
+        }
+    }
+
+    @bring_off(role.dancer, now)
+  }
 }
 
 // Starts a child's changing time, if she's on stage.
@@ -155,6 +227,10 @@ pub fn Roster.bring_off(edit self, dancer: DancerId, now: Time) {
 // Every status is set here, so that the helpers' duties keep in step.
 fn Roster.set_status(edit self, dancer: DancerId, status: Status) {
   proved require if status is :called(call) { call.dancer == dancer }
+  proved require if status is :called(call) and call.task is :dress(_) {
+    @children.get(dancer)?.wearing is none
+  }
+
   proved require if status is :called(call) and call.helper() is some(helper) {
     @helpers.get(helper) == :free or @helpers.get(helper) == :helping(dancer)
   }
