@@ -18,6 +18,7 @@ import ./src/swaps { Swap, is_harmless, leaves_pinned_in_place, trades_only }
 // One performance of a recital.
 pub type Show { recital: Recital, floor: Floor }
   claim @floor.is_sound(@recital)
+  claim not @floor.is_idle_without_cause(@recital)
 
 pub data StageView {
   activity: Activity,
@@ -62,6 +63,7 @@ export fn Show.report(edit self, now: Seconds, report: Report) fails Refusal {
   claim identical(@recital, old @recital)
   claim identical(@floor.order, old @floor.order)
   claim identical(@floor.declined, old @floor.declined)
+  claim if succeeds { @floor.has_sent_on_whole_cast(@recital, old @floor) }
   claim if succeeds {
     keeps_stage_record(@recital, old @floor, @floor, now, :report(report))
   }
@@ -81,6 +83,7 @@ export fn Show.decide(edit self, now: Seconds, decision: Decision) fails Refusal
 
   claim if fails { identical(self, old self) }
   claim identical(@recital, old @recital)
+  claim if succeeds { @floor.has_sent_on_whole_cast(@recital, old @floor) }
   claim if succeeds {
     keeps_stage_record(@recital, old @floor, @floor, now, :decision(decision))
   }
@@ -142,7 +145,34 @@ export fn Show.decide(edit self, now: Seconds, decision: Decision) fails Refusal
 
 // Every call that stands now, in order of dancer. A child who has none waits in the green room.
 export fn Show.calls(self) -> List<Call> {
+  spec roster = @floor.roster
+
   claim calls_nobody_twice(result)
+
+  // It lists the calls that the records have, and no others.
+  claim every child in roster.children {
+    if child.status is :called(call) { result.has(call) }
+  }
+
+  claim every call in result { roster.children.get(call.dancer)?.status == :called(call) }
+
+  // A helper is called only if she's here.
+  claim every call in result {
+    if call.task is :dress(change) and change.helper is some(helper) {
+      roster.helpers.get(helper) == :helping(call.dancer)
+    }
+  }
+
+  // A call to go on is for the dance that's on stage, and for one of its cast who's in costume.
+  claim every call in result {
+    if call.task is :go_on {
+      @floor.stage.activity is :dance(on)
+        and on.dance == call.dance
+        and any role in @recital.dances[call.dance].cast {
+          role.dancer == call.dancer and roster.children[call.dancer].wearing == role.costume
+        }
+    }
+  }
 
   @floor.roster.calls()
 }

@@ -64,6 +64,24 @@ pub spec fn Floor.dance_begun_since(self, before: Floor) -> DanceId? {
   }
 }
 
+// If a dance has gone on since then, each of its cast is excused, or is on stage and fit to be.
+pub spec fn Floor.has_sent_on_whole_cast(self, recital: Recital, before: Floor) -> Bool {
+  id = @dance_begun_since(before) else return true
+  dance = recital.dances.get(id) else return false
+  @roster.is_cast_ready(recital, id, @now) and every role in dance.cast {
+    place = place_of(@roster.children[role.dancer])
+    place is :excused or place == :on_stage(id)
+  }
+}
+
+// The stage is open, and the next dance's cast could go on.
+pub spec fn Floor.is_idle_without_cause(self, recital: Recital) -> Bool {
+  @stage.activity is :empty
+    and not @stage.is_held
+    and @order.dances.get(@stage.endings.size) is some(next)
+    and @roster.is_cast_ready(recital, next, @now)
+}
+
 // The dances that haven't gone on yet.
 pub fn Floor.upcoming(self) -> [DanceId] { @order.dances[@stage.started()..] }
 
@@ -78,6 +96,8 @@ pub fn Floor.upcoming_position(self, dance: DanceId) -> Int fails Refusal {
 pub fn Floor.advance(edit self, recital: Recital) {
   proved require @is_sound(recital)
   claim @is_sound(recital)
+  claim @has_sent_on_whole_cast(recital, old self)
+  claim not @is_idle_without_cause(recital)
   claim @roster.has_same_people_as(old @roster)
   claim every dancer, child in old @roster.children {
     follows(

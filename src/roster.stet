@@ -36,10 +36,16 @@ pub fn Roster.new(recital: Recital) -> Roster {
 pub spec fn calls_nobody_twice(calls: [Call]) -> Bool {
   every i in 0..calls.size {
     every j in 0..i {
-      calls[i].dancer != calls[j].dancer
-        and (calls[i].helper() is none or calls[i].helper() != calls[j].helper())
+      calls[i].dancer != calls[j].dancer and not share_a_helper(calls[i], calls[j])
     }
   }
+}
+
+spec fn share_a_helper(a: Call, b: Call) -> Bool {
+  a.task is :dress(one)
+    and b.task is :dress(other)
+    and one.helper is not none
+    and one.helper == other.helper
 }
 
 // It has as many children, and the same helpers are here.
