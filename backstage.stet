@@ -3,7 +3,7 @@
 
 import ./src/changing_time { leaves_time_to_change_again, preserves_changing_times }
 import ./src/child { Call, Child }
-import ./src/events { Decision, Report }
+import ./src/events { Decision, Report, is_allowed, is_possible }
 import ./src/floor { Floor }
 import ./src/forecast { Forecast, play_forward }
 import ./src/proposal { Proposal, Remedy, is_nearby_and_new, propose }
@@ -59,6 +59,7 @@ export fn Show.new(recital: Recital) -> Show fails BadRecital {
 
 // Takes in what has just happened, and updates the calls. `now` may never go back.
 export fn Show.report(edit self, now: Seconds, report: Report) fails Refusal {
+  claim succeeds == (now >= old @floor.now and is_possible(report, old @floor, @recital))
   claim if fails { identical(self, old self) }
   claim identical(@recital, old @recital)
   claim identical(@floor.order, old @floor.order)
@@ -81,6 +82,8 @@ export fn Show.report(edit self, now: Seconds, report: Report) fails Refusal {
 export fn Show.decide(edit self, now: Seconds, decision: Decision) fails Refusal {
   spec before = old @floor.order
 
+  claim succeeds
+    == (now >= old @floor.now and is_allowed(decision, Floor { ..old @floor, now }, @recital))
   claim if fails { identical(self, old self) }
   claim identical(@recital, old @recital)
   claim if succeeds { @floor.has_sent_on_whole_cast(@recital, old @floor) }
@@ -131,11 +134,6 @@ export fn Show.decide(edit self, now: Seconds, decision: Decision) fails Refusal
   claim every swap: Swap {
     @floor.declined.has(swap)
       == ((old @floor.declined).has(swap) or (succeeds and decision == :decline(swap)))
-  }
-
-  // No swap is refused without cause.
-  claim if decision is :swap(swap) and now >= old @floor.now {
-    succeeds == is_harmless(swap, Floor { ..old @floor, now }, @recital)
   }
 
   var draft = @floor

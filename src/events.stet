@@ -3,7 +3,8 @@ import ./floor { Floor }
 import ./recital { CostumeId, DanceId, DancerId, HelperId, Recital, Seconds, Time }
 import ./refusal { Refusal }
 import ./roster_record { keeps_roster_record }
-import ./swaps { Swap }
+import ./sighting { place_of }
+import ./swaps { Swap, is_harmless }
 
 pub data CheckIn {
   dancer: DancerId,
@@ -44,10 +45,52 @@ pub type Decision =
 // Lets one claim speak of both.
 pub spec type Event = report(Report) | decision(Decision)
 
+// It names things that exist, and that could have happened.
+pub spec fn is_possible(report: Report, floor: Floor, recital: Recital) -> Bool {
+  match report {
+    :tick => true
+    :checked_in(arrival) => {
+      0 <= arrival.dancer < recital.dancers.size
+        and if arrival.wearing is some(costume) {
+          0 <= costume < recital.costumes.size
+        } else {
+          true
+        }
+    }
+    :went_missing(dancer) => 0 <= dancer < recital.dancers.size
+    :helper_checked_in(helper) | :helper_left(helper) => 0 <= helper < recital.helpers.size
+    :change_finished(change) => {
+      0 <= change.costume < recital.costumes.size
+        and floor.roster.children.get(change.dancer) is some(child)
+        and place_of(child) is :backstage
+    }
+    :dance_ended(dance) => floor.stage.activity is :dance(on) and on.dance == dance
+  }
+}
+
+pub spec fn is_allowed(decision: Decision, floor: Floor, recital: Recital) -> Bool {
+  require floor.stage.started() <= floor.order.dances.size
+
+  coming = floor.order.dances[floor.stage.started()..]
+  match decision {
+    :go | :hold | :end_announcement => true
+    :excuse(dancer) => 0 <= dancer < recital.dancers.size
+    :swap(swap) => is_harmless(swap, floor, recital)
+    :decline(swap) => coming.has(swap.postpone) and coming.has(swap.bring_forward)
+    :announce(_) =>
+      floor.stage.activity is not :announcement(_) and floor.stage.next_announcement is none
+    :cut(dance) => coming.has(dance)
+  }
+}
+
 // This may fail after moving the clock, so give it a draft.
 pub fn apply_report(edit floor: Floor, recital: Recital, now: Time, report: Report) fails Refusal {
   proved require floor.is_sound(recital)
-  claim if succeeds { floor.is_sound(recital) }
+  claim succeeds == (now >= old floor.now and is_possible(report, old floor, recital))
+  claim if succeeds {
+    floor.is_sound(recital) and floor.has_sent_on_whole_cast(recital, old floor)
+  }
+
   claim if succeeds {
     keeps_roster_record(recital, old floor, floor, now, :report(report))
   }
@@ -95,7 +138,12 @@ pub fn apply_report(edit floor: Floor, recital: Recital, now: Time, report: Repo
 pub fn apply_decision(edit floor: Floor, recital: Recital, now: Time, decision: Decision)
     fails Refusal {
   proved require floor.is_sound(recital)
-  claim if succeeds { floor.is_sound(recital) }
+  claim succeeds
+    == (now >= old floor.now and is_allowed(decision, Floor { ..old floor, now }, recital))
+  claim if succeeds {
+    floor.is_sound(recital) and floor.has_sent_on_whole_cast(recital, old floor)
+  }
+
   claim if succeeds {
     keeps_roster_record(recital, old floor, floor, now, :decision(decision))
   }
