@@ -174,6 +174,8 @@ pub fn allows_swap(
 ) -> Bool {
   require timeline.endings.size <= first < second < before.size
   proved require has_no_repeats(before)
+  proved require recital.is_valid() and recital.has_dances(before)
+  proved require children.size == recital.dancers.size
   spec swapped = before.swapped(first, second)
 
   claim result
@@ -216,6 +218,7 @@ fn position_before_swap(position: Int, first: Int, second: Int) -> Int {
 }
 
 fn rushes_someone(recital: Recital, from: DanceId, to: DanceId, gap: Int) -> Bool {
+  proved require recital.is_valid() and recital.has_dances([from, to])
   claim result == not is_enough(recital, from, to, gap)
 
   recital.dances[to].cast.any(on => {
@@ -235,6 +238,8 @@ fn sends_someone_back_too_late(
   before: [DanceId],
   after: [DanceId],
 ) -> Bool {
+  proved require recital.is_valid() and recital.has_dances(before) and recital.has_dances(after)
+  proved require children.size == recital.dancers.size
   claim result == not leaves_time_to_change_again(recital, timeline, children, now, before, after)
 
   slots = plan_slots(recital, timeline, after)
@@ -259,6 +264,7 @@ fn must_change_again(
   order: [DanceId],
   on: Role,
 ) -> Bool {
+  proved require recital.has_dances(order) and 0 <= on.dancer < children.size
   claim result == is_in_another_costume(recital, timeline, children, order, on)
 
   position = next_position(recital, timeline, order, on.dancer) else return false
@@ -271,6 +277,8 @@ fn must_change_again(
 
 // The position of a child's first dance that hasn't gone on.
 fn next_position(recital: Recital, timeline: Timeline, order: [DanceId], dancer: DancerId) -> Int? {
+  proved require recital.has_dances(order)
+
   for position in timeline.endings.size..order.size {
     if recital.dances[order[position]].cast.any(role => role.dancer == dancer) { return position }
   }
@@ -279,6 +287,8 @@ fn next_position(recital: Recital, timeline: Timeline, order: [DanceId], dancer:
 }
 
 fn time_needed(recital: Recital, on: Role) -> Seconds {
+  proved require recital.is_known(on)
+
   max(recital.dancers[on.dancer].min_change, recital.costumes[on.costume].dressing_time)
 }
 
@@ -287,6 +297,7 @@ data Slot { start: Time, end: Time }
 
 // The times of each position in the order, if the stage never waits.
 fn plan_slots(recital: Recital, timeline: Timeline, order: [DanceId]) -> List<Slot> {
+  proved require recital.has_dances(order)
   claim result.size == order.size
   claim every at, slot in result { is_slot_at(recital, timeline, order, at, slot) }
 

@@ -57,12 +57,16 @@ pub fn Call.helper(self) -> HelperId? {
 
 // When her minimum changing time is up, or none if this role doesn't follow a change.
 pub fn Child.earliest_entrance(self, recital: Recital, role: Role) -> Time? {
+  proved require recital.is_known(role)
+
   exit = try @last_exit
   if exit.costume == role.costume { return none }
   exit.at + recital.dancers[role.dancer].min_change
 }
 
 pub fn Child.is_ready(self, recital: Recital, role: Role, now: Time) -> Bool {
+  proved require recital.is_known(role)
+
   if @earliest_entrance(recital, role) is some(earliest) and now < earliest { return false }
   @is_here() and @wearing == role.costume and @change() is none
 }

@@ -36,6 +36,8 @@ pub fn update_calls(
   now: Time,
   stage_free_at: Time,
 ) {
+  proved require recital.is_valid() and recital.has_dances(upcoming)
+  proved require roster.children.size == recital.dancers.size
   claim changes_only_calls(old roster, roster)
 
   entrances = plan_entrances(roster, recital, upcoming, stage_free_at)
@@ -64,6 +66,10 @@ fn plan_entrances(
   upcoming: [DanceId],
   stage_free_at: Time,
 ) -> List<Entrance> {
+  proved require recital.is_valid() and recital.has_dances(upcoming)
+  proved require roster.children.size == recital.dancers.size
+  claim every entrance in result { recital.is_known(entrance.role) }
+
   var exits: List<Exit?> = roster.children.map(child => {
     if child.is_on_stage() { Exit { at: stage_free_at, costume: try child.wearing } } else { none }
   })
@@ -84,6 +90,7 @@ fn plan_entrances(
 
 // Leaves only the children who are on stage, or changing into the costume that they need next.
 fn withdraw_outdated_calls(edit roster: Roster, entrances: [Entrance]) {
+  proved require every entrance in entrances { 0 <= entrance.role.dancer < roster.children.size }
   claim changes_only_calls(old roster, roster)
   claim every dancer, child in old roster.children {
     roster.children[dancer].wearing == child.wearing
@@ -113,6 +120,8 @@ fn withdraw_outdated_calls(edit roster: Roster, entrances: [Entrance]) {
 }
 
 fn reservation_for(recital: Recital, entrance: Entrance) -> Reservation? {
+  proved require recital.is_known(entrance.role)
+
   exit = try entrance.after
   costume = recital.costumes[entrance.role.costume]
   if exit.costume == entrance.role.costume or not costume.needs_helper { return none }
@@ -130,6 +139,8 @@ fn call_to_dress(
   reservations: [Reservation],
   now: Time,
 ) {
+  proved require recital.is_known(entrance.role) and roster.children.size == recital.dancers.size
+
   costume = recital.costumes[entrance.role.costume]
   var change = Change {
     costume: entrance.role.costume,

@@ -83,7 +83,11 @@ pub spec fn Floor.is_idle_without_cause(self, recital: Recital) -> Bool {
 }
 
 // The dances that haven't gone on yet.
-pub fn Floor.upcoming(self) -> [DanceId] { @order.dances[@stage.started()..] }
+pub fn Floor.upcoming(self) -> [DanceId] {
+  require @stage.started() <= @order.dances.size
+
+  @order.dances[@stage.started()..]
+}
 
 // Where a dance that hasn't gone on is in the whole running order.
 pub fn Floor.upcoming_position(self, dance: DanceId) -> Int fails Refusal {

@@ -42,7 +42,7 @@ pub fn play_forward(take floor: Floor, recital: Recital) -> Forecast {
 
   var starts = List<Start>()
   while starts.size < forecast_dances and not floor.upcoming().is_empty() {
-    invariant floor.is_sound(recital)
+    invariant floor.is_sound(recital) and not floor.stage.is_held
 
     start = play_to_next_start(edit floor, recital, present) catch stuck {
       return Forecast { starts, stuck }
@@ -55,8 +55,9 @@ pub fn play_forward(take floor: Floor, recital: Recital) -> Forecast {
 }
 
 fn play_to_next_start(edit floor: Floor, recital: Recital, present: Time) -> Start fails Trouble {
-  proved require floor.is_sound(recital)
-  claim floor.is_sound(recital)
+  proved require floor.is_sound(recital) and not floor.stage.is_held
+  proved require floor.stage.started() < floor.order.dances.size
+  claim floor.is_sound(recital) and not floor.stage.is_held
 
   position = floor.stage.started()
   dance = floor.order.dances[position]
@@ -64,7 +65,8 @@ fn play_to_next_start(edit floor: Floor, recital: Recital, present: Time) -> Sta
 
   var trouble: Trouble? = none
   loop {
-    invariant floor.is_sound(recital)
+    invariant floor.is_sound(recital) and not floor.stage.is_held
+    invariant floor.stage.started() == position and floor.order.dances == old floor.order.dances
 
     floor.advance(recital)
     if floor.stage.started() > position { return Start { dance, at: floor.now, trouble } }
@@ -89,6 +91,9 @@ fn play_to_next_start(edit floor: Floor, recital: Recital, present: Time) -> Sta
 
 // The next time that the stage comes free, a change is finished, or a minimum changing time is up.
 fn next_event(floor: Floor, recital: Recital, dance: DanceId, present: Time) -> Time? {
+  proved require floor.is_sound(recital) and 0 <= dance < recital.dances.size
+  claim if floor.stage.activity is not :empty { result is not none }
+
   var times =
     floor.roster.children.filter_map(child => expected_finish(try child.change(), present))
   match floor.stage.activity {

@@ -69,6 +69,7 @@ data Candidate { swap: Swap, distance: Int, outlook: Forecast }
 // leaves the stage empty least, then gives someone who's missing longest to turn up, and then is
 // nearest.
 fn best_swap(floor: Floor, recital: Recital, current: Forecast, troubled: Int) -> Swap? {
+  require 0 <= troubled < watched_dances and troubled <= current.starts.size
   proved require floor.is_sound(recital)
   claim if result is some(swap) { is_harmless(swap, floor, recital) }
   claim if result is some(swap) { is_nearby_and_new(swap, floor) }
@@ -107,6 +108,8 @@ fn forecast_after(swap: Swap, floor: Floor, recital: Recital) -> Forecast? {
 
 // A swap has to ease the trouble at hand, and not just move it to a later dance.
 fn is_improvement(outlook: Forecast, current: Forecast, troubled: Int) -> Bool {
+  require 0 <= troubled <= current.starts.size
+
   if outlook.starts.size <= troubled { return false }
   if current.starts.size == troubled { return true }
   if total_wait(outlook.starts[..troubled + 1]) >= total_wait(current.starts[..troubled + 1]) {

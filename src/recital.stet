@@ -91,6 +91,10 @@ pub spec fn Recital.is_known(self, role: Role) -> Bool {
   0 <= role.dancer < @dancers.size and 0 <= role.costume < @costumes.size
 }
 
+pub spec fn Recital.has_dances(self, ids: [DanceId]) -> Bool {
+  every id in ids { 0 <= id < @dances.size }
+}
+
 pub fn Recital.validate(self) fails BadRecital {
   claim succeeds == @is_valid()
 

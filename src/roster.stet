@@ -9,6 +9,9 @@ pub type Roster { pub readonly children: List<Child>, pub readonly helpers: List
   claim every dancer, child in @children {
     if child.status is :called(call) { call.dancer == dancer }
   }
+  claim every child in @children {
+    if child.is_on_stage() { child.wearing is not none }
+  }
   // A child who's changing is in no costume.
   claim every child in @children {
     if child.change() is not none { child.wearing is none }
@@ -61,10 +64,14 @@ pub fn Roster.calls(self) -> List<Call> {
   @children.filter_map(child => child.call())
 }
 
+pub fn Roster.has_child(self, dancer: DancerId) -> Bool { 0 <= dancer < @children.size }
+
 pub fn Roster.free_helper(self) -> HelperId? { @helpers.find(:free) }
 
 // A second check-in changes nothing, so that it can't interrupt a call.
 pub fn Roster.check_in(edit self, dancer: DancerId, wearing: CostumeId?) {
+  require @has_child(dancer)
+
   if @children[dancer].is_here() { return }
   @set_status(dancer, :waiting)
   @children[dancer].wearing = wearing
@@ -72,42 +79,54 @@ pub fn Roster.check_in(edit self, dancer: DancerId, wearing: CostumeId?) {
 
 // She stays excused if she was, since that's the stage manager's decision.
 pub fn Roster.mark_missing(edit self, dancer: DancerId, now: Time) {
+  require @has_child(dancer)
+
   @bring_off(dancer, now)
   if @children[dancer].is_here() { @set_status(dancer, :missing) }
 }
 
 pub fn Roster.excuse(edit self, dancer: DancerId, now: Time) {
+  require @has_child(dancer)
+
   @bring_off(dancer, now)
   @set_status(dancer, :excused)
 }
 
 pub fn Roster.check_in_helper(edit self, helper: HelperId) {
+  require 0 <= helper < @helpers.size
+
   if @helpers[helper] is :away { @helpers[helper] = :free }
 }
 
 pub fn Roster.check_out_helper(edit self, helper: HelperId) {
+  require 0 <= helper < @helpers.size
+
   if @helpers[helper] is :helping(dancer) { @withdraw_call(dancer) }
   @helpers[helper] = :away
 }
 
 // Replaces any call that the child had.
 pub fn Roster.issue(edit self, call: Call) {
+  require @has_child(call.dancer)
   proved require call.task is not :go_on  // Only send_on may put a child on stage.
   proved require if call.helper() is some(helper) {
     @helpers.get(helper) == :free or @helpers.get(helper) == :helping(call.dancer)
   }
 
-  if call.task is :dress(_) { @children[call.dancer].wearing = none }
   @set_status(call.dancer, :called(call))
 }
 
 pub fn Roster.withdraw_call(edit self, dancer: DancerId) {
+  require @has_child(dancer)
+
   if @children[dancer].status is :called(_) { @set_status(dancer, :waiting) }
 }
 
 // A volunteer may finish a change that has since been called off. That counts, unless the child has
 // been called to get into another costume.
 pub fn Roster.finish_change(edit self, dancer: DancerId, costume: CostumeId) {
+  require @has_child(dancer)
+
   if @children[dancer].change() is some(change) {
     if change.costume != costume { return }
     @withdraw_call(dancer)
@@ -133,6 +152,9 @@ pub fn Roster.waiting_for(self, recital: Recital, dance: DanceId, now: Time) -> 
 // A child whose absence stops a dance. One who's excused does so only if the whole cast is, so that
 // the music never plays to an empty stage.
 pub fn Roster.absentee(self, recital: Recital, dance: DanceId) -> DancerId? {
+  proved require recital.is_valid() and @children.size == recital.dancers.size
+  proved require 0 <= dance < recital.dances.size
+
   cast = recital.dances[dance].cast
   if cast.all(role => @children[role.dancer].status is :excused) { return cast.first()?.dancer }
   cast.first_where(role => @children[role.dancer].status is :missing)?.dancer
@@ -197,6 +219,7 @@ fn Roster.send_child_on(edit self, recital: Recital, dance: DanceId, role: Role,
 }
 
 pub fn Roster.bring_cast_off(edit self, cast: [Role], now: Time) {
+  proved require every role in cast { @has_child(role.dancer) }
   claim @children.size == old @children.size and @helpers == old @helpers
   claim every dancer, child in old @children {
     sighting_of(@children[dancer])
@@ -224,17 +247,20 @@ pub fn Roster.bring_cast_off(edit self, cast: [Role], now: Time) {
 
 // Starts a child's changing time, if she's on stage.
 pub fn Roster.bring_off(edit self, dancer: DancerId, now: Time) {
+  require @has_child(dancer)
+
   if not @children[dancer].is_on_stage() { return }
   costume = @children[dancer].wearing else panic("a child on stage is in costume")
   @withdraw_call(dancer)
   @children[dancer].last_exit = Exit { at: now, costume }
 }
 
-// Every status is set here, so that the helpers' duties keep in step.
+// Every status is set here, so that her costume and the helpers' duties keep in step.
 fn Roster.set_status(edit self, dancer: DancerId, status: Status) {
+  require @has_child(dancer)
   proved require if status is :called(call) { call.dancer == dancer }
-  proved require if status is :called(call) and call.task is :dress(_) {
-    @children.get(dancer)?.wearing is none
+  proved require if status is :called(call) and call.task is :go_on {
+    @children[dancer].wearing is not none
   }
 
   proved require if status is :called(call) and call.helper() is some(helper) {
@@ -243,5 +269,6 @@ fn Roster.set_status(edit self, dancer: DancerId, status: Status) {
 
   if @children[dancer].helper() is some(helper) { @helpers[helper] = :free }
   @children[dancer].status = status
+  if @children[dancer].change() is not none { @children[dancer].wearing = none }
   if @children[dancer].helper() is some(helper) { @helpers[helper] = :helping(dancer) }
 }

@@ -44,6 +44,7 @@ pub spec fn is_harmless(swap: Swap, floor: Floor, recital: Recital) -> Bool {
 
 // Returns the two dances' positions.
 pub fn check_swap(swap: Swap, floor: Floor, recital: Recital) -> (Int, Int) fails Refusal {
+  proved require floor.is_sound(recital)
   claim succeeds == is_harmless(swap, floor, recital)
 
   first = floor.upcoming_position(swap.postpone)
