@@ -32,4 +32,5 @@
 - A cut is final. It may drop a pinned number or shorten a change, and the stage then waits for the child.
 - An approved announcement counts as changing time, and runs even if the child turns up, unless the stage manager ends it. There's one at a time.
 - A declined swap isn't proposed again, but the stage manager can still make it. Her own swaps may be of any distance.
+- A recital may have a million dances at most, and a forecast stops at 2^56 seconds. Both limits are there so that no sum of times can overflow.
 - No time is allowed for walking to the wings. If the stage is empty, a swap can send on a dressed cast that hadn't lined up.

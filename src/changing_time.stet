@@ -1,6 +1,6 @@
 // Whether a swap leaves every child the time that she needs to change.
 import ./child { Child }
-import ./recital { CostumeId, DanceId, DancerId, Recital, Role, Seconds, Time }
+import ./recital { CostumeId, DanceId, DancerId, Planned, Recital, Role, Seconds, Time }
 import ./running_order { has_no_repeats }
 import ./stage { Timeline }
 
@@ -293,7 +293,7 @@ fn time_needed(recital: Recital, on: Role) -> Seconds {
 }
 
 // Only `end` means anything for a dance that has gone on.
-data Slot { start: Time, end: Time }
+data Slot { start: Planned, end: Planned }
 
 // The times of each position in the order, if the stage never waits.
 fn plan_slots(recital: Recital, timeline: Timeline, order: [DanceId]) -> List<Slot> {
@@ -301,9 +301,10 @@ fn plan_slots(recital: Recital, timeline: Timeline, order: [DanceId]) -> List<Sl
   claim result.size == order.size
   claim every at, slot in result { is_slot_at(recital, timeline, order, at, slot) }
 
-  var slots = List<Slot>(), start = timeline.free_at
+  var slots = List<Slot>(), start: Planned = timeline.free_at
   for position, dance in order {
     invariant slots.size == position and start == start_of(recital, timeline, order, position)
+    invariant start <= timeline.free_at + position * u32.max_value()
 
     if timeline.endings.get(position) is some(end) {
       slots.push(Slot { start, end })

@@ -1,12 +1,12 @@
 // Where one child is, and what she has on.
-import ./recital { CostumeId, DanceId, DancerId, HelperId, Recital, Role, Time }
+import ./recital { CostumeId, DanceId, DancerId, Due, HelperId, Planned, Recital, Role, Time }
 
 // A costume change that's under way, at the costume's station.
 pub data Change {
   costume: CostumeId,
   helper: HelperId?,
   // When it should be finished.
-  due: Time,
+  due: Due,
 }
 
 pub type Task = go_on | line_up | dress(Change)
@@ -23,7 +23,7 @@ pub type Status =
   | called(Call)
 
 // When a child came off the stage, and in what.
-pub data Exit { at: Time, costume: CostumeId }
+pub data Exit { at: Planned, costume: CostumeId }
 
 pub data Child {
   status: Status = :missing,
@@ -56,7 +56,7 @@ pub fn Call.helper(self) -> HelperId? {
 }
 
 // When her minimum changing time is up, or none if this role doesn't follow a change.
-pub fn Child.earliest_entrance(self, recital: Recital, role: Role) -> Time? {
+pub fn Child.earliest_entrance(self, recital: Recital, role: Role) -> Int? {
   proved require recital.is_known(role)
 
   exit = try @last_exit

@@ -1,7 +1,7 @@
 // Decides who dresses and who lines up. A child is only ever called for her own next dance, and
 // helpers go to the earliest dances first.
 import ./child { Call, Change, Exit }
-import ./recital { DanceId, Recital, Role, Time }
+import ./recital { DanceId, FreeAt, Planned, Recital, Role, Time }
 import ./roster { Roster }
 import ./sighting { follows, sighting_of }
 
@@ -14,13 +14,13 @@ data Entrance {
   role: Role,
   // How many dances go on before this one.
   ahead: Int,
-  at: Time,
+  at: Planned,
   // How she'll come off her previous dance, or none if that's already over.
   after: Exit?,
 }
 
 // A change that can't begin yet, and will hold up its dance unless it has a helper in time.
-data Reservation { ahead: Int, needed_by: Time }
+data Reservation { ahead: Int, needed_by: Int }
 
 // Nobody has arrived, left, gone on, come off or put on a costume.
 pub spec fn changes_only_calls(before: Roster, after: Roster) -> Bool {
@@ -34,7 +34,7 @@ pub fn update_calls(
   recital: Recital,
   upcoming: [DanceId],
   now: Time,
-  stage_free_at: Time,
+  stage_free_at: FreeAt,
 ) {
   proved require recital.is_valid() and recital.has_dances(upcoming)
   proved require roster.children.size == recital.dancers.size
@@ -64,7 +64,7 @@ fn plan_entrances(
   roster: Roster,
   recital: Recital,
   upcoming: [DanceId],
-  stage_free_at: Time,
+  stage_free_at: FreeAt,
 ) -> List<Entrance> {
   proved require recital.is_valid() and recital.has_dances(upcoming)
   proved require roster.children.size == recital.dancers.size
@@ -74,8 +74,10 @@ fn plan_entrances(
     if child.is_on_stage() { Exit { at: stage_free_at, costume: try child.wearing } } else { none }
   })
 
-  var entrances = List<Entrance>(), at = stage_free_at
+  var entrances = List<Entrance>(), at: Planned = stage_free_at
   for ahead, dance in upcoming {
+    invariant at <= stage_free_at + ahead * u32.max_value()
+
     end = at + recital.dances[dance].length
     for role in recital.dances[dance].cast {
       entrances.push(Entrance { dance, role, ahead, at, after: exits[role.dancer] })

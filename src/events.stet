@@ -69,17 +69,14 @@ pub spec fn is_possible(report: Report, floor: Floor, recital: Recital) -> Bool 
 }
 
 pub spec fn is_allowed(decision: Decision, floor: Floor, recital: Recital) -> Bool {
-  require floor.stage.started() <= floor.order.dances.size
-
-  coming = floor.order.dances[floor.stage.started()..]
   match decision {
     :go | :hold | :end_announcement => true
     :excuse(dancer) => 0 <= dancer < recital.dancers.size
     :swap(swap) => is_harmless(swap, floor, recital)
-    :decline(swap) => coming.has(swap.postpone) and coming.has(swap.bring_forward)
+    :decline(swap) => floor.is_to_come(swap.postpone) and floor.is_to_come(swap.bring_forward)
     :announce(_) =>
       floor.stage.activity is not :announcement(_) and floor.stage.next_announcement is none
-    :cut(dance) => coming.has(dance)
+    :cut(dance) => floor.is_to_come(dance)
   }
 }
 
@@ -161,7 +158,8 @@ pub fn apply_decision(edit floor: Floor, recital: Recital, now: Time, decision: 
       floor.order.swap(first, second)
     }
     :decline(swap) => {
-      for dance in [swap.postpone, swap.bring_forward] { _ = floor.upcoming_position(dance) }
+      _ = floor.upcoming_position(swap.postpone)
+      _ = floor.upcoming_position(swap.bring_forward)
       floor.declined.add(swap)
     }
     :announce(length) => {

@@ -89,6 +89,10 @@ pub fn Floor.upcoming(self) -> [DanceId] {
   @order.dances[@stage.started()..]
 }
 
+pub spec fn Floor.is_to_come(self, dance: DanceId) -> Bool {
+  @order.dances.find(dance) is some(position) and position >= @stage.started()
+}
+
 // Where a dance that hasn't gone on is in the whole running order.
 pub fn Floor.upcoming_position(self, dance: DanceId) -> Int fails Refusal {
   position = @order.dances.find(dance) else fail :not_upcoming(dance)

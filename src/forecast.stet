@@ -2,19 +2,22 @@
 // real dispatcher, so it sees a queue for the helpers as well as a plain lack of time.
 import ./child { Change }
 import ./floor { Floor }
-import ./recital { DanceId, DancerId, Recital, Time }
+import ./recital { DanceId, DancerId, Recital, Time, horizon }
 
-const forecast_dances = 8
+pub const forecast_dances = 8
 
 // An overdue change is expected to need at least this many seconds more.
 const least_overrun = 30
+
+// How many seconds the stage stands empty.
+pub type Wait = Int where 0 <= it <= horizon
 
 pub type Cause =
   | missing
   // She needs a helper, and none is here.
   | no_helper
   // This holds how many more seconds the stage would stand empty.
-  | changing(Int)
+  | changing(Wait)
 
 // A dance that won't be ready, and a child that it's waiting for.
 pub data Trouble { dance: DanceId, dancer: DancerId, cause: Cause }
@@ -26,10 +29,10 @@ pub data Forecast {
   starts: List<Start>,
   // Why the one after those can't go on at all as things stand, if that's so.
   stuck: Trouble?,
-}
+} where starts.size <= forecast_dances
 
 // How many seconds the stage stands empty before this dance.
-pub fn Start.wait(self) -> Int {
+pub fn Start.wait(self) -> Wait {
   if @trouble is some(trouble) and trouble.cause is :changing(wait) { wait } else { 0 }
 }
 
@@ -48,13 +51,14 @@ pub fn play_forward(take floor: Floor, recital: Recital) -> Forecast {
       return Forecast { starts, stuck }
     }
 
-    starts.push(start)
+    starts.push(start else break)
   }
 
   Forecast { starts, stuck: none }
 }
 
-fn play_to_next_start(edit floor: Floor, recital: Recital, present: Time) -> Start fails Trouble {
+// Returns none if the dance wouldn't go on before the horizon.
+fn play_to_next_start(edit floor: Floor, recital: Recital, present: Time) -> Start? fails Trouble {
   proved require floor.is_sound(recital) and not floor.stage.is_held
   proved require floor.stage.started() < floor.order.dances.size
   claim floor.is_sound(recital) and not floor.stage.is_held
@@ -75,6 +79,7 @@ fn play_to_next_start(edit floor: Floor, recital: Recital, present: Time) -> Sta
     }
 
     next = next_event(floor, recital, dance, present)
+    if next is some(time) and time > horizon { return none }
     if floor.stage.is_open() {
       dancer =
         floor.roster.waiting_for(recital, dance, floor.now) else panic("a ready dance goes on")
@@ -90,8 +95,9 @@ fn play_to_next_start(edit floor: Floor, recital: Recital, present: Time) -> Sta
 }
 
 // The next time that the stage comes free, a change is finished, or a minimum changing time is up.
-fn next_event(floor: Floor, recital: Recital, dance: DanceId, present: Time) -> Time? {
+fn next_event(floor: Floor, recital: Recital, dance: DanceId, present: Time) -> Int? {
   proved require floor.is_sound(recital) and 0 <= dance < recital.dances.size
+  claim if result is some(time) { time >= 0 }
   claim if floor.stage.activity is not :empty { result is not none }
 
   var times =
@@ -129,7 +135,7 @@ fn finish_what_is_due(edit floor: Floor, recital: Recital, present: Time) {
 }
 
 // A change that's overdue has hit a snag, so it's expected to run over by as much again.
-fn expected_finish(change: Change, present: Time) -> Time {
+fn expected_finish(change: Change, present: Time) -> Int {
   if change.due >= present {
     change.due
   } else {

@@ -1,6 +1,6 @@
 // Chooses what to propose when a dance won't be ready.
 import ./floor { Floor }
-import ./forecast { Cause, Forecast, Start, Trouble, play_forward }
+import ./forecast { Cause, Forecast, Start, Trouble, forecast_dances, play_forward }
 import ./recital { Recital, Seconds }
 import ./swaps { Swap, check_swap, is_harmless }
 
@@ -120,4 +120,8 @@ fn is_improvement(outlook: Forecast, current: Forecast, troubled: Int) -> Bool {
   total_wait(outlook.starts) < total_wait(current.starts)
 }
 
-fn total_wait(starts: [Start]) -> Int { starts.sum(start => start.wait()) }
+fn total_wait(starts: [Start]) -> Int {
+  require starts.size <= forecast_dances
+
+  starts.sum(start => start.wait())
+}

@@ -3,8 +3,21 @@
 // A length of time, or a reading of the caller's clock.
 pub type Seconds = u32
 
-// A moment on the caller's clock, in seconds. One that's expected may lie beyond any reading.
-pub type Time = Int
+// These two limits are far beyond any real show, and keep every sum of times inside an Int.
+pub const max_dances = 1_000_000
+pub const horizon = 1 << 56
+
+// A moment on the caller's clock, in seconds. One in a forecast may lie beyond any reading.
+pub type Time = Int where 0 <= it <= horizon
+
+// When something that has begun should end, or did.
+pub type Due = Int where 0 <= it <= 2 * horizon
+
+// When the stage should come free.
+pub type FreeAt = Int where 0 <= it <= 3 * horizon
+
+// When any dance should begin or end, if the stage never waits.
+pub type Planned = Int where 0 <= it <= 4 * horizon
 
 // Each id is a position in one of the Recital's lists.
 pub type DancerId = Int
@@ -57,6 +70,7 @@ pub type BadRecital =
   | no_such_costume(BadRole)
   | cast_twice(BadRole)
   | no_helpers_for(CostumeId)
+  | too_many_dances
 
 BadRecital is Shown {
   fn text(self) -> Text {
@@ -66,6 +80,7 @@ BadRecital is Shown {
       :no_such_costume(bad) => "dance {bad.dance} uses unknown costume {bad.role.costume}"
       :cast_twice(bad) => "dance {bad.dance} casts dancer {bad.role.dancer} twice"
       :no_helpers_for(costume) => "costume {costume} needs a helper, and there are none"
+      :too_many_dances => "there are more than {max_dances} dances"
     }
   }
 }
@@ -76,7 +91,8 @@ pub fn Recital.has_costume(self, costume: CostumeId) -> Bool { 0 <= costume < @c
 
 // Every dance has a length and a proper cast, and someone can help with each costume that needs it.
 pub spec fn Recital.is_valid(self) -> Bool {
-  (every dance in @dances { dance.length > 0 and @is_valid_cast(dance.cast) })
+  @dances.size <= 1_000_000
+    and (every dance in @dances { dance.length > 0 and @is_valid_cast(dance.cast) })
     and (@helpers.size > 0 or every costume in @costumes { not costume.needs_helper })
 }
 
@@ -91,13 +107,15 @@ pub spec fn Recital.is_known(self, role: Role) -> Bool {
   0 <= role.dancer < @dancers.size and 0 <= role.costume < @costumes.size
 }
 
+// These are its dances, and there are no more of them than a recital may have.
 pub spec fn Recital.has_dances(self, ids: [DanceId]) -> Bool {
-  every id in ids { 0 <= id < @dances.size }
+  ids.size <= max_dances and every id in ids { 0 <= id < @dances.size }
 }
 
 pub fn Recital.validate(self) fails BadRecital {
   claim succeeds == @is_valid()
 
+  if @dances.size > max_dances { fail :too_many_dances }
   for id, dance in @dances {
     if dance.length == 0 { fail :no_length(id) }
 

@@ -9,6 +9,12 @@ test "a dance needs a length" {
   expect studio([dance([]), dance([], 0)]).validate() fails :no_length(1)
 }
 
+test "a recital may have a million dances, and no more" {
+  studio(List.filled(1_000_000, dance([]))).validate()
+  expect studio(List.filled(1_000_001, dance([]))).validate() fails :too_many_dances
+  expect "{BadRecital.too_many_dances}" == "there are more than 1000000 dances"
+}
+
 test "a cast names known dancers and costumes, and each dancer once" {
   expect studio([dance([(each(-1, 5), red)])]).validate() fails :no_such_dancer(_)
   expect studio([dance([(ava, each(-1, 3))])]).validate() fails :no_such_costume(_)

@@ -1,9 +1,9 @@
 // Why a report or a decision was refused.
-import ./recital { CostumeId, DanceId, DancerId, HelperId, Time }
+import ./recital { CostumeId, DanceId, DancerId, HelperId }
 
 pub type Refusal =
   // This holds the latest time that the library was given.
-  | clock_went_back(Time)
+  | clock_went_back(Int)
   | no_such_dancer(DancerId)
   | no_such_helper(HelperId)
   | no_such_costume(CostumeId)

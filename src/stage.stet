@@ -1,17 +1,17 @@
 // What's happening on the stage, and when the earlier dances really ended.
-import ./recital { DanceId, Seconds, Time }
+import ./recital { DanceId, Due, FreeAt, Seconds, Time }
 
 pub data Performance {
   dance: DanceId,
   // When it should end. It goes on until its ending is reported.
-  due: Time,
+  due: Due,
 }
 
 pub type Activity =
   | empty
   | dance(Performance)
   // This holds the time at which it ends by itself.
-  | announcement(Time)
+  | announcement(Due)
 
 pub type Stage {
   pub readonly activity: Activity = :empty,
@@ -20,16 +20,16 @@ pub type Stage {
   // The length of an announcement that's approved, and goes ahead of the next dance.
   pub readonly next_announcement: Seconds? = none,
   // When each dance that's over ended, in the running order.
-  pub readonly endings: List<Time> = [],
+  pub readonly endings: List<Due> = [],
 }
   // There's one announcement at a time.
   claim @activity is not :announcement(_) or @next_announcement is none
 
 pub data Timeline {
   // When each dance that has gone on ended, or is expected to.
-  endings: List<Time>,
+  endings: List<Due>,
   // When the next could go on.
-  free_at: Time,
+  free_at: FreeAt,
 }
 
 // Dances that are over keep their real endings. What's on stage ends when it's due to, or now if
@@ -53,7 +53,7 @@ pub fn Stage.started(self) -> Int {
 pub fn Stage.is_open(self) -> Bool { @activity is :empty and not @is_held }
 
 // When the next dance could go on, supposing that a hold or an overrun ends now.
-pub fn Stage.free_at(self, now: Time) -> Time {
+pub fn Stage.free_at(self, now: Time) -> FreeAt {
   activity_ends = match @activity {
     :empty => now
     :dance(performance) => max(now, performance.due)

@@ -1,6 +1,7 @@
-import ./shows { dressed_show, open_show }
+import ./shows { arrives, dressed_show, open_show, trade }
+import /backstage { Show }
 import /src/forecast { Trouble }
-import /src/samples { ava, bea, blue, cal, dance, pat, red, sam, tutu }
+import /src/samples { ava, bea, blue, cal, dance, pat, red, sam, studio, tutu }
 
 test "dances follow each other from the end of a hold or an overrun" {
   var show = dressed_show(List.filled(3, dance([(ava, red)])))
@@ -49,4 +50,15 @@ test "the longer a change is overdue, the longer it's expected to take" {
     show.report(u32(now), :tick)
     expect show.forecast().starts[0].at == expected
   }
+}
+
+test "the longest dances and changes are foreseen, even at the clock's last second" {
+  longest = u32.max_value()
+  var recital = studio([dance([(ava, red)], longest), dance([(ava, blue)], longest), dance([])])
+  recital.costumes[blue].dressing_time = longest
+  var show = Show.new(recital)
+  show.report(longest, arrives(ava, red))
+  show.decide(longest, :go)
+  expect show.forecast().starts.map(start => Int(start.at)) == [3 * Int(longest), 4 * Int(longest)]
+  expect show.proposal()?.remedy == :swap(trade(1, 2))
 }

@@ -343,7 +343,7 @@ test "with helpers to spare, a forecast comes true if everything takes its usual
   evening.gather_everyone()
 
   started = evening.starts.size
-  expected = evening.show.forecast().starts.map(start => (start.dance, start.at))
+  expected = evening.show.forecast().starts.map(start => (start.dance, Int(start.at)))
   evening.pass_time(0)
   while evening.starts.size < started + expected.size { evening.pass_time(5) }
   expect evening.starts[started..] == expected
