@@ -22,6 +22,7 @@ import ./src/swaps { Swap, is_harmless, leaves_pinned_in_place, trades_only }
 pub type Show { recital: Recital, floor: Floor }
   claim @floor.is_sound(@recital)
   claim not @floor.is_idle_without_cause(@recital)
+  claim @floor.calls_each_for_her_next_dance(@recital)
 
 pub data StageView {
   activity: Activity,

@@ -1,6 +1,7 @@
 // Decides who dresses and who lines up. A child is only ever called for her own next dance, and
 // helpers go to the earliest dances first.
-import ./child { Call, Change, Exit }
+import ./child { Call, Change, Child, Exit }
+import ./next_dance { is_for_her_next_dance, is_next_role, sits_out }
 import ./recital { DanceId, FreeAt, Planned, Recital, Role, Time }
 import ./roster { Roster }
 import ./sighting { follows, sighting_of }
@@ -29,6 +30,12 @@ pub spec fn changes_only_calls(before: Roster, after: Roster) -> Bool {
   }
 }
 
+spec fn is_planned_right(entrance: Entrance, recital: Recital, upcoming: [DanceId]) -> Bool {
+  entrance.after is not none
+    or (upcoming.get(entrance.ahead) == entrance.dance
+      and is_next_role(recital, upcoming, entrance.ahead, entrance.role))
+}
+
 pub fn update_calls(
   edit roster: Roster,
   recital: Recital,
@@ -39,6 +46,7 @@ pub fn update_calls(
   proved require recital.is_valid() and recital.has_dances(upcoming)
   proved require roster.children.size == recital.dancers.size
   claim changes_only_calls(old roster, roster)
+  claim every child in roster.children { is_for_her_next_dance(child, recital, upcoming) }
 
   entrances = plan_entrances(roster, recital, upcoming, stage_free_at)
   withdraw_outdated_calls(edit roster, entrances)
@@ -46,6 +54,7 @@ pub fn update_calls(
   var reservations = List<Reservation>()
   for entrance in entrances {
     invariant changes_only_calls(old roster, roster)
+    invariant every child in roster.children { is_for_her_next_dance(child, recital, upcoming) }
 
     child = roster.children[entrance.role.dancer]
     if not child.is_here() { continue }
@@ -69,6 +78,7 @@ fn plan_entrances(
   proved require recital.is_valid() and recital.has_dances(upcoming)
   proved require roster.children.size == recital.dancers.size
   claim every entrance in result { recital.is_known(entrance.role) }
+  claim every entrance in result { is_planned_right(entrance, recital, upcoming) }
 
   var exits: List<Exit?> = roster.children.map(child => {
     if child.is_on_stage() { Exit { at: stage_free_at, costume: try child.wearing } } else { none }
@@ -77,6 +87,10 @@ fn plan_entrances(
   var entrances = List<Entrance>(), at: Planned = stage_free_at
   for ahead, dance in upcoming {
     invariant at <= stage_free_at + ahead * u32.max_value()
+    invariant every entrance in entrances { is_planned_right(entrance, recital, upcoming) }
+    invariant every dancer, exit in exits {
+      exit is not none or sits_out(recital, upcoming, ahead, dancer)
+    }
 
     end = at + recital.dances[dance].length
     for role in recital.dances[dance].cast {
@@ -90,8 +104,19 @@ fn plan_entrances(
   entrances
 }
 
+spec fn is_on_stage_or_changing_for(child: Child, entrances: [Entrance]) -> Bool {
+  :called(call) = child.status else return true
+  call.task is :go_on
+    or (call.task is :dress(change) and any entrance in entrances {
+      entrance.after is none
+        and entrance.dance == call.dance
+        and entrance.role == Role { dancer: call.dancer, costume: change.costume }
+    })
+}
+
 // Leaves only the children who are on stage, or changing into the costume that they need next.
 fn withdraw_outdated_calls(edit roster: Roster, entrances: [Entrance]) {
+  claim every child in roster.children { is_on_stage_or_changing_for(child, entrances) }
   proved require every entrance in entrances { 0 <= entrance.role.dancer < roster.children.size }
   claim changes_only_calls(old roster, roster)
   claim every dancer, child in old roster.children {
@@ -100,10 +125,20 @@ fn withdraw_outdated_calls(edit roster: Roster, entrances: [Entrance]) {
 
   var next_entrances: List<Entrance?> = List.filled(roster.children.size, none)
   for entrance in entrances {
+    invariant every dancer, next in next_entrances {
+      if next is some(hers) {
+        hers.after is none and hers.role.dancer == dancer and entrances.has(hers)
+      }
+    }
+
     if entrance.after is none { next_entrances[entrance.role.dancer] = entrance }
   }
 
   for dancer, next in next_entrances {
+    invariant every done in 0..dancer {
+      is_on_stage_or_changing_for(roster.children[done], entrances)
+    }
+
     invariant changes_only_calls(old roster, roster)
     invariant every other, child in old roster.children {
       roster.children[other].wearing == child.wearing

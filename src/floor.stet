@@ -1,5 +1,6 @@
 // Everything that changes during a show, and the step that moves the show along.
 import ./dispatch
+import ./next_dance { is_for_her_next_dance }
 import ./recital { DanceId, Recital, Time }
 import ./refusal { Refusal }
 import ./roster { Roster }
@@ -82,6 +83,12 @@ pub spec fn Floor.is_idle_without_cause(self, recital: Recital) -> Bool {
     and @roster.is_cast_ready(recital, next, @now)
 }
 
+pub spec fn Floor.calls_each_for_her_next_dance(self, recital: Recital) -> Bool {
+  @stage.started() <= @order.dances.size and every child in @roster.children {
+    is_for_her_next_dance(child, recital, @order.dances[@stage.started()..])
+  }
+}
+
 // The dances that haven't gone on yet.
 pub fn Floor.upcoming(self) -> [DanceId] {
   require @stage.started() <= @order.dances.size
@@ -106,6 +113,7 @@ pub fn Floor.advance(edit self, recital: Recital) {
   claim @is_sound(recital)
   claim @has_sent_on_whole_cast(recital, old self)
   claim not @is_idle_without_cause(recital)
+  claim @calls_each_for_her_next_dance(recital)
   claim @roster.has_same_people_as(old @roster)
   claim every dancer, child in old @roster.children {
     follows(
