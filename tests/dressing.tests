@@ -1,4 +1,4 @@
-import ./shows { arrives, dress, dressed, go_on, line_up, open_show }
+import ./shows { arrives, dress, dressed, dressed_show, go_on, line_up, open_show }
 import /src/samples { ava, bea, blue, cal, dance, pat, red, sam, tutu }
 
 test "a child is called to change as she comes off, and gets her minimum even if she's quick" {
@@ -82,4 +82,47 @@ test "a change can't be finished by a child who's on stage or isn't here" {
   expect show.report(0, dressed(ava, 3)) fails :no_such_costume(3)
   expect show.report(0, :helper_checked_in(2)) fails :no_such_helper(2)
   expect show.report(0, :helper_left(-1)) fails :no_such_helper(-1)
+}
+
+test "a helper is kept from the last moment at which a change could begin" {
+  dances = [dance([(ava, red)]), dance([]), dance([(ava, tutu)]), dance([(bea, tutu)])]
+  var show = open_show(dances, missing: [bea])
+  show.report(0, :helper_checked_in(pat))
+
+  // Ava is due on at 200, so she needs Pat at 110.
+  now = each(u32(20), 21)
+  show.report(now, arrives(bea))
+  expect show.calls().has(dress(bea, 3, tutu, due: Int(now) + 90, helper: pat)) == (now == 20)
+}
+
+test "a helper isn't kept for a change that needs none, or for a child who stays in her costume" {
+  (first, second) = each((red, blue), (tutu, tutu))
+  dances = [dance([(ava, first)]), dance([(ava, second)]), dance([(bea, tutu)])]
+  var show = open_show(dances, missing: [bea])
+  show.report(0, :helper_checked_in(pat))
+  show.report(90, arrives(bea))
+  expect show.calls().has(dress(bea, 2, tutu, due: 180, helper: pat))
+}
+
+test "a helper isn't kept from one child for another in the same dance" {
+  var show = open_show([dance([(ava, red)]), dance([(ava, tutu), (bea, tutu)])], missing: [bea])
+  show.report(0, :helper_checked_in(pat))
+  show.report(90, arrives(bea))
+  expect show.calls().has(dress(bea, 1, tutu, due: 180, helper: pat))
+}
+
+test "a helper isn't kept while the child who needs her has yet to dance" {
+  dances = [dance([(ava, red)]), dance([(ava, tutu)]), dance([(bea, tutu)])]
+  var show = dressed_show(dances, missing: [bea])
+  show.report(0, :helper_checked_in(pat))
+  show.report(0, arrives(bea))
+  expect show.calls().has(dress(bea, 2, tutu, due: 90, helper: pat))
+}
+
+test "one quick change keeps one helper back, and one who's busy doesn't count" {
+  dances = [dance([(ava, red)]), dance([(ava, tutu)]), dance([(bea, tutu), (cal, tutu)])]
+  var show = open_show(dances, missing: [bea, cal])
+  for helper in [pat, sam] { show.report(0, :helper_checked_in(helper)) }
+  for dancer in [bea, cal] { show.report(50, arrives(dancer)) }
+  expect show.calls() == [go_on(ava, 0), dress(bea, 2, tutu, due: 140, helper: pat)]
 }

@@ -3,6 +3,7 @@
 import random { Rng }
 import ./shows { arrives, dressed, trade }
 import /backstage { Show, StageView, approval }
+import /src/child { Call }
 import /src/events { Decision, Report }
 import /src/recital { Costume, Dance, Dancer, Helper, Recital, Role }
 import /src/swaps { Swap }
@@ -133,6 +134,27 @@ fn Evening.observe(edit self, before: Show) {
   expect calls.all(call => @children[call.dancer].is_here and not @cut.has(call.dance))
   expect helpers.all(helper => @helpers_here.has(helper))
   expect (@show.running_order() + @cut).sorted() == List.filled_by(@recital.dances.size, id => id)
+  @observe_uncalled(calls, is_helper_free: helpers.size < @helpers_here.size)
+}
+
+// A child who's here is left without a call only for a reason.
+fn Evening.observe_uncalled(self, calls: [Call], is_helper_free: Bool) {
+  coming = @show.running_order()[@starts.size..].map(id => @recital.dances[id].cast)
+  for dancer, child in @children {
+    if not child.is_here or calls.any(call => call.dancer == dancer) { continue }
+
+    for ahead, cast in coming {
+      role = cast.first_where(role => role.dancer == dancer) else continue
+      if child.wearing == role.costume {
+        expect ahead >= 2
+      } else {
+        // A free helper may be kept back, but only for an earlier dance.
+        expect @recital.costumes[role.costume].needs_helper and (ahead > 0 or not is_helper_free)
+      }
+
+      break
+    }
+  }
 }
 
 fn Evening.observe_entrance(edit self) {
