@@ -218,6 +218,17 @@ export fn Show.running_order(self) -> List<DanceId> {
 }
 
 export fn Show.stage(self) -> StageView {
+  spec stage = @floor.stage
+
+  claim result.activity == stage.activity and result.is_held == stage.is_held
+  claim result.next_announcement == stage.next_announcement
+  claim result.next_position
+    == stage.endings.size + (if stage.activity is :dance(_) { 1 } else { 0 })
+
+  // The show is over once every dance that wasn't cut has ended, and nothing else has the stage.
+  claim result.is_over
+    == (stage.endings.size == @floor.order.dances.size and stage.activity is :empty)
+
   StageView {
     activity: @floor.stage.activity,
     is_held: @floor.stage.is_held,

@@ -116,8 +116,8 @@ spec fn is_on_stage_or_changing_for(child: Child, entrances: [Entrance]) -> Bool
 
 // Leaves only the children who are on stage, or changing into the costume that they need next.
 fn withdraw_outdated_calls(edit roster: Roster, entrances: [Entrance]) {
-  claim every child in roster.children { is_on_stage_or_changing_for(child, entrances) }
   proved require every entrance in entrances { 0 <= entrance.role.dancer < roster.children.size }
+  claim every child in roster.children { is_on_stage_or_changing_for(child, entrances) }
   claim changes_only_calls(old roster, roster)
   claim every dancer, child in old roster.children {
     roster.children[dancer].wearing == child.wearing

@@ -1,4 +1,4 @@
-import ./shows { arrives, dressed_show, open_show, trade }
+import ./shows { arrives, dressed, dressed_show, open_show, trade }
 import /backstage { Show }
 import /src/forecast { Trouble }
 import /src/samples { ava, bea, blue, cal, dance, pat, red, sam, studio, tutu }
@@ -61,4 +61,36 @@ test "the longest dances and changes are foreseen, even at the clock's last seco
   show.decide(longest, :go)
   expect show.forecast().starts.map(start => Int(start.at)) == [3 * Int(longest), 4 * Int(longest)]
   expect show.proposal()?.remedy == :swap(trade(1, 2))
+}
+
+test "a forecast covers the next eight dances" {
+  show = open_show(List.filled(12, dance([])))
+  expect show.forecast().starts.map(start => start.dance) == [1, 2, 3, 4, 5, 6, 7, 8]
+}
+
+test "a change that's due this second is no trouble, and a minimum with a second to run is" {
+  var show = open_show([dance([(ava, red)]), dance([(ava, tutu)])])
+  show.report(0, :helper_checked_in(pat))
+  show.report(100, :dance_ended(0))
+
+  var on_time = copy show
+  on_time.report(190, :tick)
+  expect on_time.forecast().starts[0].trouble is none
+
+  show.report(159, dressed(ava, tutu))
+  expect show.forecast().starts[0].trouble == Trouble { dance: 1, dancer: ava, cause: :changing(1) }
+}
+
+test "a change that's finished a second before the dance ends doesn't bring the next one forward" {
+  var show = open_show([dance([(ava, red)]), dance([(bea, red)])], missing: [bea])
+  show.report(69, arrives(bea))
+  expect show.forecast().starts[0].at == 100
+}
+
+test "an overdue change isn't taken to be finished when another is" {
+  var show = open_show([dance([(ava, tutu)]), dance([(bea, red)])], missing: [ava, bea])
+  show.report(0, :helper_checked_in(pat))
+  show.report(0, arrives(ava))
+  show.report(190, arrives(bea))
+  expect show.forecast().starts[0].at == 290
 }
