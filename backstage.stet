@@ -1,8 +1,9 @@
 // Calls a dance recital from backstage: who to dress, line up and send on, and what to do when
 // someone won't be ready. The caller keeps the screens and the clock.
 
-// A panic would abort the C program in the middle of a show.
+// A panic would abort the C program in the middle of a show, and an endless loop would freeze it.
 must not panic
+must terminate
 
 import ./src/changing_time { leaves_time_to_change_again, preserves_changing_times }
 import ./src/child { Call, Child }

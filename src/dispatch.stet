@@ -1,7 +1,7 @@
 // Decides who dresses and who lines up. A child is only ever called for her own next dance, and
 // helpers go to the earliest dances first.
 import ./child { Call, Change, Child, Exit }
-import ./next_dance { is_for_her_next_dance, is_next_role, sits_out }
+import ./next_dance { is_dressed_for_next, is_for_her_next_dance, is_next_role, sits_out }
 import ./recital { DanceId, FreeAt, Planned, Recital, Role, Time }
 import ./roster { Roster }
 import ./sighting { follows, sighting_of }
@@ -30,6 +30,22 @@ pub spec fn changes_only_calls(before: Roster, after: Roster) -> Bool {
   }
 }
 
+// Each change was under way already, or begins now for a child who isn't dressed for her next
+// dance.
+pub spec fn begins_only_needed_changes(
+  before: Roster,
+  after: Roster,
+  recital: Recital,
+  upcoming: [DanceId],
+  now: Time,
+) -> Bool {
+  every dancer, child in before.children {
+    if after.children.get(dancer)?.change() is some(change) and child.change() != change {
+      change.due >= now and not is_dressed_for_next(child, dancer, recital, upcoming)
+    }
+  }
+}
+
 spec fn is_planned_right(entrance: Entrance, recital: Recital, upcoming: [DanceId]) -> Bool {
   entrance.after is not none
     or (upcoming.get(entrance.ahead) == entrance.dance
@@ -47,6 +63,7 @@ pub fn update_calls(
   proved require roster.children.size == recital.dancers.size
   claim changes_only_calls(old roster, roster)
   claim every child in roster.children { is_for_her_next_dance(child, recital, upcoming) }
+  claim begins_only_needed_changes(old roster, roster, recital, upcoming, now)
 
   entrances = plan_entrances(roster, recital, upcoming, stage_free_at)
   withdraw_outdated_calls(edit roster, entrances)
@@ -55,6 +72,7 @@ pub fn update_calls(
   for entrance in entrances {
     invariant changes_only_calls(old roster, roster)
     invariant every child in roster.children { is_for_her_next_dance(child, recital, upcoming) }
+    invariant begins_only_needed_changes(old roster, roster, recital, upcoming, now)
 
     child = roster.children[entrance.role.dancer]
     if not child.is_here() { continue }
@@ -121,6 +139,8 @@ fn withdraw_outdated_calls(edit roster: Roster, entrances: [Entrance]) {
   claim changes_only_calls(old roster, roster)
   claim every dancer, child in old roster.children {
     roster.children[dancer].wearing == child.wearing
+      and (roster.children[dancer].change() is none
+        or roster.children[dancer].change() == child.change())
   }
 
   var next_entrances: List<Entrance?> = List.filled(roster.children.size, none)
@@ -142,6 +162,8 @@ fn withdraw_outdated_calls(edit roster: Roster, entrances: [Entrance]) {
     invariant changes_only_calls(old roster, roster)
     invariant every other, child in old roster.children {
       roster.children[other].wearing == child.wearing
+        and (roster.children[other].change() is none
+          or roster.children[other].change() == child.change())
     }
 
     child = roster.children[dancer]

@@ -114,6 +114,7 @@ pub fn Floor.advance(edit self, recital: Recital) {
   claim @has_sent_on_whole_cast(recital, old self)
   claim not @is_idle_without_cause(recital)
   claim @calls_each_for_her_next_dance(recital)
+  claim dispatch.begins_only_needed_changes(old @roster, @roster, recital, @upcoming(), @now)
   claim @roster.has_same_people_as(old @roster)
   claim every dancer, child in old @roster.children {
     follows(
@@ -145,6 +146,7 @@ pub fn Floor.end_dance(edit self, recital: Recital, dance: DanceId) {
   claim @roster.helpers == old @roster.helpers
   claim every dancer, child in old @roster.children {
     sighting_of(@roster.children[dancer]) == sighting_of(child).after_exit(@now)
+      and @roster.children[dancer].change() == child.change()
   }
 
   @stage.end_dance(@now)

@@ -1,7 +1,10 @@
 // Predicts the next few dances by playing the show forward on a copy of the floor. That uses the
 // real dispatcher, so it sees a queue for the helpers as well as a plain lack of time.
-import ./child { Change }
+part forecast_progress
+
+import ./child { Change, Child }
 import ./floor { Floor }
+import ./next_dance { is_dressed_for_next }
 import ./recital { DanceId, DancerId, Recital, Time, horizon }
 
 pub const forecast_dances = 8
@@ -46,6 +49,7 @@ pub fn play_forward(take floor: Floor, recital: Recital) -> Forecast {
   var starts = List<Start>()
   while starts.size < forecast_dances and not floor.upcoming().is_empty() {
     invariant floor.is_sound(recital) and not floor.stage.is_held
+    invariant has_nothing_overdue(floor, present, floor.now)
 
     start = play_to_next_start(edit floor, recital, present) catch stuck {
       return Forecast { starts, stuck }
@@ -61,7 +65,9 @@ pub fn play_forward(take floor: Floor, recital: Recital) -> Forecast {
 fn play_to_next_start(edit floor: Floor, recital: Recital, present: Time) -> Start? fails Trouble {
   proved require floor.is_sound(recital) and not floor.stage.is_held
   proved require floor.stage.started() < floor.order.dances.size
+  proved require has_nothing_overdue(floor, present, floor.now)
   claim floor.is_sound(recital) and not floor.stage.is_held
+  claim has_nothing_overdue(floor, present, floor.now)
 
   position = floor.stage.started()
   dance = floor.order.dances[position]
@@ -71,16 +77,28 @@ fn play_to_next_start(edit floor: Floor, recital: Recital, present: Time) -> Sta
   loop {
     invariant floor.is_sound(recital) and not floor.stage.is_held
     invariant floor.stage.started() == position and floor.order.dances == old floor.order.dances
+    invariant has_nothing_overdue(floor, present, floor.now)
 
+    // Each pass moves the clock on, ends the dance on stage, or gets a child dressed.
+    decreases (
+      horizon - floor.now,
+      if floor.stage.activity is :dance(_) { 1 } else { 0 },
+      undressed_count(floor, recital),
+    )
+
+    spec before = floor
     floor.advance(recital)
     if floor.stage.started() > position { return Start { dance, at: floor.now, trouble } }
     if floor.roster.absentee(recital, dance) is some(dancer) {
       fail Trouble { dance, dancer, cause: :missing }
     }
 
+    proof fewer_are_undressed(before, floor, recital)
     next = next_event(floor, recital, dance, present)
     if next is some(time) and time > horizon { return none }
     if floor.stage.is_open() {
+      // Or else advance would have sent it on.
+      prove not floor.roster.is_cast_ready(recital, dance, floor.now)
       dancer =
         floor.roster.waiting_for(recital, dance, floor.now) else panic("a ready dance goes on")
       ready_at = next else fail Trouble { dance, dancer, cause: :no_helper }
@@ -97,7 +115,13 @@ fn play_to_next_start(edit floor: Floor, recital: Recital, present: Time) -> Sta
 // The next time that the stage comes free, a change is finished, or a minimum changing time is up.
 fn next_event(floor: Floor, recital: Recital, dance: DanceId, present: Time) -> Int? {
   proved require floor.is_sound(recital) and 0 <= dance < recital.dances.size
-  claim if result is some(time) { time >= 0 }
+  proved require has_nothing_overdue(floor, present, floor.now)
+  proved require if floor.stage.activity is :announcement(end) { end > floor.now }
+  claim if result is some(time) { has_nothing_overdue(floor, present, time) }
+  claim if result is some(time) {
+    time > floor.now or (time == floor.now and has_something_due(floor, present))
+  }
+
   claim if floor.stage.activity is not :empty { result is not none }
 
   var times =
@@ -118,10 +142,25 @@ fn next_event(floor: Floor, recital: Recital, dance: DanceId, present: Time) -> 
 
 fn finish_what_is_due(edit floor: Floor, recital: Recital, present: Time) {
   proved require floor.is_sound(recital)
-  claim floor.is_sound(recital)
+  proved require floor.calls_each_for_her_next_dance(recital)
+  proved require has_nothing_overdue(floor, present, floor.now)
+  claim floor.is_sound(recital) and has_nothing_overdue(floor, present, floor.now)
+  claim if floor.stage.activity is :dance(_) { old floor.stage.activity is :dance(_) }
+  claim floor.stage.started() == (old floor.stage).started()
+  claim if has_something_due(old floor, present) {
+    (old floor.stage.activity is :dance(_) and floor.stage.activity is not :dance(_))
+      or undressed_count(floor, recital) < undressed_count(old floor, recital)
+  }
 
   for dancer in 0..floor.roster.children.size {
     invariant floor.is_sound(recital)
+    invariant every other, child in old floor.roster.children {
+      if other < dancer {
+        is_finished_if_due(child, floor.roster.children[other], floor.now, present)
+      } else {
+        floor.roster.children[other] == child
+      }
+    }
 
     change = floor.roster.children[dancer].change() else continue
     if expected_finish(change, present) <= floor.now {
@@ -129,6 +168,9 @@ fn finish_what_is_due(edit floor: Floor, recital: Recital, present: Time) {
     }
   }
 
+  // Ending the dance begins no change, so this still holds after it.
+  prove has_nothing_overdue(floor, present, floor.now)
+  proof fewer_are_undressed(old floor, floor, recital)
   if floor.stage.activity is :dance(performance) and performance.due <= floor.now {
     floor.end_dance(recital, performance.dance)
   }

@@ -32,3 +32,16 @@ pub spec fn sits_out(recital: Recital, upcoming: [DanceId], count: Int, dancer: 
       and every role in dance.cast { role.dancer != dancer }
   }
 }
+
+// She has on her costume for the first of her coming dances.
+pub spec fn is_dressed_for_next(
+  child: Child,
+  dancer: DancerId,
+  recital: Recital,
+  upcoming: [DanceId],
+) -> Bool {
+  costume = child.wearing else return false
+  any ahead in 0..upcoming.size {
+    is_next_role(recital, upcoming, ahead, Role { dancer, costume })
+  }
+}
