@@ -304,6 +304,8 @@ fn plan_slots(recital: Recital, timeline: Timeline, order: [DanceId]) -> List<Sl
   var slots = List<Slot>(), start: Planned = timeline.free_at
   for position, dance in order {
     invariant slots.size == position and start == start_of(recital, timeline, order, position)
+
+    // With max_dances, this is why the sum fits.
     invariant start <= timeline.free_at + position * u32.max_value()
 
     if timeline.endings.get(position) is some(end) {

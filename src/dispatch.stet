@@ -70,9 +70,7 @@ pub fn update_calls(
 
   var reservations = List<Reservation>()
   for entrance in entrances {
-    invariant changes_only_calls(old roster, roster)
     invariant every child in roster.children { is_for_her_next_dance(child, recital, upcoming) }
-    invariant begins_only_needed_changes(old roster, roster, recital, upcoming, now)
 
     child = roster.children[entrance.role.dancer]
     if not child.is_here() { continue }
@@ -104,8 +102,8 @@ fn plan_entrances(
 
   var entrances = List<Entrance>(), at: Planned = stage_free_at
   for ahead, dance in upcoming {
+    // With max_dances, this is why the sum fits.
     invariant at <= stage_free_at + ahead * u32.max_value()
-    invariant every entrance in entrances { is_planned_right(entrance, recital, upcoming) }
     invariant every dancer, exit in exits {
       exit is not none or sits_out(recital, upcoming, ahead, dancer)
     }
@@ -155,11 +153,6 @@ fn withdraw_outdated_calls(edit roster: Roster, entrances: [Entrance]) {
   }
 
   for dancer, next in next_entrances {
-    invariant every done in 0..dancer {
-      is_on_stage_or_changing_for(roster.children[done], entrances)
-    }
-
-    invariant changes_only_calls(old roster, roster)
     invariant every other, child in old roster.children {
       roster.children[other].wearing == child.wearing
         and (roster.children[other].change() is none

@@ -48,9 +48,6 @@ pub fn play_forward(take floor: Floor, recital: Recital) -> Forecast {
 
   var starts = List<Start>()
   while starts.size < forecast_dances and not floor.upcoming().is_empty() {
-    invariant floor.is_sound(recital) and not floor.stage.is_held
-    invariant has_nothing_overdue(floor, present, floor.now)
-
     start = play_to_next_start(edit floor, recital, present) catch stuck {
       return Forecast { starts, stuck }
     }
@@ -75,9 +72,7 @@ fn play_to_next_start(edit floor: Floor, recital: Recital, present: Time) -> Sta
 
   var trouble: Trouble? = none
   loop {
-    invariant floor.is_sound(recital) and not floor.stage.is_held
     invariant floor.stage.started() == position and floor.order.dances == old floor.order.dances
-    invariant has_nothing_overdue(floor, present, floor.now)
 
     // Each pass moves the clock on, ends the dance on stage, or gets a child dressed.
     decreases (
@@ -153,15 +148,6 @@ fn finish_what_is_due(edit floor: Floor, recital: Recital, present: Time) {
   }
 
   for dancer in 0..floor.roster.children.size {
-    invariant floor.is_sound(recital)
-    invariant every other, child in old floor.roster.children {
-      if other < dancer {
-        is_finished_if_due(child, floor.roster.children[other], floor.now, present)
-      } else {
-        floor.roster.children[other] == child
-      }
-    }
-
     change = floor.roster.children[dancer].change() else continue
     if expected_finish(change, present) <= floor.now {
       floor.roster.finish_change(dancer, change.costume)

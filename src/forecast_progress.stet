@@ -38,11 +38,3 @@ spec fn is_undressed(floor: Floor, recital: Recital, dancer: DancerId) -> Bool {
 spec fn undressed_count(floor: Floor, recital: Recital) -> Int {
   range_list(0, recital.dancers.size).count(dancer => is_undressed(floor, recital, dancer))
 }
-
-spec fn is_finished_if_due(before: Child, after: Child, now: Time, present: Time) -> Bool {
-  if before.change() is some(change) and expected_finish(change, present) <= now {
-    after.change() is none and after.wearing == change.costume
-  } else {
-    after.change() == before.change() and after.wearing == before.wearing
-  }
-}

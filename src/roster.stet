@@ -192,7 +192,6 @@ pub fn Roster.send_on(edit self, recital: Recital, dance: DanceId, now: Time) {
   }
 
   for at, role in recital.dances[dance].cast {
-    invariant @children.size == old @children.size and @helpers == old @helpers
     invariant every dancer, child in old @children {
       @children[dancer] == sent_on(child, dancer, dance, roles[..at])
     }
@@ -230,16 +229,8 @@ pub fn Roster.bring_cast_off(edit self, cast: [Role], now: Time) {
       }
   }
 
-  for at, role in cast {
+  for role in cast {
     invariant @children.size == old @children.size and @helpers == old @helpers
-    invariant every dancer, child in old @children {
-      sighting_of(@children[dancer])
-        == if (any done in cast[..at] { done.dancer == dancer }) {
-          sighting_of(child).after_exit(now)
-        } else {
-          sighting_of(child)
-        }
-    }
 
     @bring_off(role.dancer, now)
   }

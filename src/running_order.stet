@@ -26,11 +26,7 @@ pub fn RunningOrder.new(recital: Recital) -> RunningOrder {
   claim result.dances == range_list(0, recital.dances.size)
 
   var dances = List<DanceId>()
-  for id in 0..recital.dances.size {
-    invariant every dance in dances { 0 <= dance < id }
-
-    dances.push(id)
-  }
+  for id in 0..recital.dances.size { dances.push(id) }
 
   RunningOrder { dances, is_cut: List.filled(recital.dances.size, false) }
 }
