@@ -38,6 +38,7 @@ pub data StageView {
 // Begins with nobody checked in and the show held. It copies the recital, so you needn't keep that.
 export fn Show.new(recital: Recital) -> Show fails BadRecital {
   claim succeeds == recital.is_valid()
+  claim if succeeds { identical(result.recital, recital) and result.floor.now == 0 }
   claim if succeeds { not result.floor.order.is_cut.has(true) }
   claim if succeeds {
     result.floor.order.dances == range_list(0, recital.dances.size)
@@ -187,9 +188,10 @@ export fn Show.proposal(self) -> Proposal? {
     is_harmless(swap, @floor, @recital) and is_nearby_and_new(swap, @floor)
   }
 
-  claim if result is some(proposal) and proposal.remedy is :announce(length) {
-    15 <= length <= 120 and not @floor.stage.has_announcement()
-  }
+  claim if result is some(proposal) and proposal.remedy is :announce(length) { 15 <= length <= 120 }
+
+  // It's accepted if it's approved at once.
+  claim if result is some(proposal) { is_allowed(approval(proposal.remedy), @floor, @recital) }
 
   propose(@floor, @recital)
 }
