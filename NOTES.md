@@ -13,6 +13,10 @@
 7. A report or a decision that's refused changes nothing.
 8. No swap, proposed or approved, sends a dressed or dressing child back to change with less time than she needs.
 9. A swap of two coming dances is allowed unless it moves a pinned number or rushes a child.
+10. A dance goes on only with its whole unexcused cast.
+11. A swap moves only the two dances that it names, and a cut leaves the others in their order.
+12. A proposed swap is of three places at most, and hasn't been declined.
+13. No call panics or loops forever.
 
 ## Other rules
 - Each dancer has her own minimum changing time, and each costume has a dressing time. A swap has to leave the larger of the two, and exactly that much is enough. A dancer who stays in the same costume needs no time, so she may dance twice in a row.
@@ -32,5 +36,5 @@
 - A cut is final. It may drop a pinned number or shorten a change, and the stage then waits for the child.
 - An approved announcement counts as changing time, and runs even if the child turns up, unless the stage manager ends it. There's one at a time.
 - A declined swap isn't proposed again, but the stage manager can still make it. Her own swaps may be of any distance.
-- A recital may have a million dances at most, and a forecast stops at 2^56 seconds. Both limits are there so that no sum of times can overflow.
+- A forecast stops at 2^56 seconds. Like the limit of a million dances, that's there so that no sum of times can overflow.
 - No time is allowed for walking to the wings. If the stage is empty, a swap can send on a dressed cast that hadn't lined up.

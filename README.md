@@ -24,7 +24,7 @@ Start from [hosts/c/caller.c](hosts/c/caller.c). The generated dist/c/backstage.
 
 | Function | What it does |
 |-|-|
-| `Show_new` | Takes the dancers, helpers, costumes and dances. The show starts on hold, with nobody checked in. |
+| `Show_new` | Takes the dancers, helpers, costumes and dances. There may be a million dances at most. The show starts on hold, with nobody checked in. |
 | `Show_report` | Takes news: `tick`, `checked_in`, `went_missing`, `helper_checked_in`, `helper_left`, `change_finished` or `dance_ended`. |
 | `Show_decide` | Takes the stage manager's word: `go`, `hold`, `swap`, `decline`, `announce`, `end_announcement`, `excuse` (go on without a child) or `cut`. |
 | `Show_calls` | Lists every call that stands now: `dress`, `line_up` or `go_on`. Redraw your screens from it after each report or decision. |
@@ -51,19 +51,42 @@ With 400 children in five numbers each, working out a proposal took 3 ms at most
 
 ## What's proved
 
-These hold for every call that returns.
+The claims are on `Show` and its functions, in [backstage.stet](backstage.stet). They hold for any recital and any series of reports and decisions. They take the reports to be true, and go by the dances' stated lengths.
 
-- The list of calls never names a child twice, or a helper twice.
+**Calls**
+- The list of calls never names a child twice, or a helper twice, and names only those who are here.
+- A child is called to dress or line up only for her own next dance. She's told to put on her costume for it, and lines up only in that costume, once the dance is one of the next two.
+- A child is sent on only as a dance of hers begins, and only if she's here, in the right costume, and past her minimum changing time.
+- A dance begins only with its whole unexcused cast, and not if they're all excused. It's the next in the order, and waits for a hold, an approved announcement and the dance before it. Once those are over and its cast is ready, it does begin.
+
+**Swaps and cuts**
+- The order starts as printed, and only the stage manager's swap or cut changes it. Every dance is in it exactly once, unless she cuts it.
+- A swap trades just the two coming dances that it names. A cut drops just the coming dance that it names, and leaves the others in their order.
 - A swap, proposed or approved, leaves every pinned number in its place.
-- After such a swap, every coming costume change has the dancer's minimum and the costume's dressing time. The exception is between two dances that were already too close, and those get no closer. This goes by the dances' stated lengths and the library's record of when the stage came free, or will. Keeping that record is only tested.
-- If such a swap gives a child who's dressed or dressing for her next dance a next dance in another costume, she has her minimum and that costume's dressing time between the swap and when that dance is due on. This goes by the same times, and by the library's records of where she is and what she has on. Keeping those records is only tested.
+- After such a swap, every coming costume change has the dancer's minimum and the costume's dressing time. The exception is between two dances that were already too close, and those get no closer.
+- If such a swap gives a child who's dressed or dressing for her next dance a next dance in another costume, she has her minimum and that costume's dressing time between the swap and when that dance is due on.
 - The stage manager's swap is accepted whenever it meets those three rules, so long as it names two coming dances in their present order and the clock hasn't gone back. Any two of a child's dances in different costumes count as a change, even with another of hers between them.
-- Every dance is in the running order exactly once, unless the stage manager cuts it. Only her swap or cut changes the order.
-- A child is sent on only if the library's records have her here, in the right costume, and past her minimum changing time. Keeping those records is only tested.
-- A refused report or decision changes nothing.
+
+**Proposals**
+- A proposed swap is of three places at most, and has never been declined. A proposed announcement is of 15 to 120 seconds.
+- `approval` gives the remedy that was proposed, and that's accepted if nothing has happened and the clock hasn't moved since.
+
+**The records that those rules go by**
+- Who is here, who is on stage, what each child has on, and when and in what she last came off, all follow from the reports, the decisions and the calls, as [src/roster_record.stet](src/roster_record.stet) sets out.
+- What's on stage, when it's due to end, and when each earlier dance ended, follow from the reports, the decisions and the clock, as [src/stage_record.stet](src/stage_record.stet) sets out. The times that a swap is judged by follow from that record, and `Show_stage` gives it as it is.
+
+**Failures**
+- A recital is accepted just when it's valid. A report or a decision is accepted just when the clock hasn't gone back and it makes sense, by `is_possible` and `is_allowed` in [src/events.stet](src/events.stet). One that's refused changes nothing.
+- No call panics or loops forever. That leaves out running out of memory or stack, and a C value that's malformed, such as a `kind` that doesn't exist. It doesn't say how long a call takes.
 
 ## What's only tested
 
-That the right calls are made, that forecasts come true, that proposals help and that the show gets finished are tested by examples, and by random evenings in which an observer checks the rules from outside. The C interface is tested by test/hosts.sh.
+These are tested by examples, and some also by random evenings in which an observer checks the rules from outside.
 
-Indexes and sums inside the library are checked at run time, and a failed check would abort the call.
+- That a child who's free does get her call to dress or line up, when her change is due, and who gets a helper first.
+- That forecasts come true.
+- That a proposal is made when one is needed, that it helps, and which is chosen.
+- That the show gets finished.
+- Which reason a refusal gives, and its English.
+
+The C interface is tested by test/hosts.sh. `stet build` doesn't run the proofs, so run `stet prove` after a change.
