@@ -172,3 +172,18 @@ test "a second swap that keeps her new costume isn't another change" {
   show.decide(1070, :swap(trade(1, 5)))
   expect show.calls().has(dress(ava, 5, tails, due: 1120))
 }
+
+// Bea goes missing, and the swap that's proposed sends Ava back at 1060 for Tap, due on at 1300.
+fn with_ava_sent_back(avas_minimum: Seconds = 240) -> Show {
+  var show = opened(matinee([opening, jig, swans, hoops, stars, tap], avas_minimum))
+  show.report(1060, :went_missing(bea))
+  expect show.proposal()?.remedy == :swap(trade(2, 5))
+  show.decide(1060, :swap(trade(2, 5)))
+  show
+}
+
+test "a second proposal doesn't take away the time that the first gave her" {
+  var show = with_ava_sent_back()
+  show.report(1070, :went_missing(flo))
+  expect show.proposal()?.remedy == :announce(60)
+}
