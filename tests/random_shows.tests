@@ -44,6 +44,8 @@ data Sighting {
   putting_on: Int? = none,
   // The costume that she last danced in, and the last time that she was seen on stage.
   danced: (Int, Int)? = none,
+  // The costume that a swap has sent her back from since then, and when it did.
+  sent_back: (Int, Int)? = none,
 }
 
 data Evening {
@@ -170,6 +172,8 @@ fn Evening.observe_entrance(edit self) {
     if child.danced is some((costume, came_off)) and costume != role.costume {
       expect @now - came_off >= @recital.dancers[role.dancer].min_change
     }
+
+    @children[role.dancer].sent_back = none
   }
 }
 
@@ -192,25 +196,40 @@ fn Evening.observe_swap(edit self, before: Show) {
     })
   }
 
-  expect @sent_back_too_late(before, @show.running_order()) == []
+  @observe_sending_back(before)
 }
 
-// The children who are dressed or dressing, and would have to change again in too little time.
-fn Evening.sent_back_too_late(self, before: Show, order: [Int]) -> List<Int> {
-  var rushed = List<Int>()
-  for dancer, child in @children {
+// A child who's dressed or dressing, and has to change again, has her whole time from now.
+fn Evening.observe_sending_back(edit self, before: Show) {
+  order = @show.running_order()
+  for dancer in 0..dancer_count {
+    child = @children[dancer]
     is_on_stage = before.calls().any(call => call.dancer == dancer and call.task is :go_on)
     if not child.is_here or is_on_stage { continue }
 
     (was, _) = @next_entrance(dancer, before.running_order(), before.stage()) else continue
     (costume, due) = @next_entrance(dancer, order, before.stage()) else panic("a dance is lost")
-    needed = max(@recital.dancers[dancer].min_change, @recital.costumes[costume].dressing_time)
-    if (child.putting_on else child.wearing) == was and costume != was and due - @now < needed {
-      rushed.push(dancer)
+    if (child.putting_on else child.wearing) == was and costume != was {
+      expect due - @now >= @time_needed(dancer, costume)
+      @children[dancer].sent_back = (was, @now)
     }
   }
+}
 
-  rushed
+// A child who has been sent back would still have her time, or else as much of it as she has now.
+fn Evening.observe_proposed_order(self, order: [Int]) {
+  stage = @show.stage()
+  for dancer, child in @children {
+    (from, since) = child.sent_back else continue
+    (was, was_due) = @next_entrance(dancer, @show.running_order(), stage) else continue
+    (costume, due) = @next_entrance(dancer, order, stage) else panic("a dance is lost")
+    if costume == from and child.wearing == from { continue }
+    expect due - since >= @time_needed(dancer, costume) or (costume == was and due >= was_due)
+  }
+}
+
+fn Evening.time_needed(self, dancer: Int, costume: Int) -> Int {
+  max(@recital.dancers[dancer].min_change, @recital.costumes[costume].dressing_time)
 }
 
 // The costume for a child's next dance, and when that dance is due on.
@@ -250,8 +269,7 @@ fn Evening.shortfalls(self, order: [Int], stage: StageView) -> List<Shortfall> {
     clock = max(clock, end)
 
     for role in dance.cast {
-      needed =
-        max(@recital.dancers[role.dancer].min_change, @recital.costumes[role.costume].dressing_time)
+      needed = @time_needed(role.dancer, role.costume)
       if position >= @starts.size
           and last_dances.get(role.dancer) is some((from, costume, came_off))
           and costume != role.costume {
@@ -286,6 +304,7 @@ fn Evening.approve_everything(edit self) {
     var trial = copy @show
     trial.decide(u32(@now), approval(proposal.remedy))
     if proposal.remedy is :swap(swap) { expect 1 <= @distance(swap) <= 3 }
+    @observe_proposed_order(trial.running_order())
     @decide(approval(proposal.remedy))
   }
 
@@ -355,6 +374,20 @@ test "the rules hold through any evening, and the show can always be finished" {
 
 test "the random evenings make plenty of swaps" {
   expect List.filled_by(100, seed => chaotic_evening(seed).swap_count).sum() >= 100
+}
+
+test "the rules hold when children keep wandering off, and one swap follows another" {
+  var rng = random.new(each(0..500))
+  var evening = Evening.new(edit rng, 1 + rng.below(3))
+  evening.gather_everyone()
+  for _ in 0..40 {
+    dancer = rng.below(dancer_count)
+    evening.report(:went_missing(dancer))
+    evening.approve_everything()
+    evening.report(arrives(dancer, evening.children[dancer].wearing))
+    evening.decide(:end_announcement)
+    evening.pass_time(rng.below(30))
+  }
 }
 
 // A shortage of helpers is left out, since who gets one can then depend on the order in which two
