@@ -45,7 +45,7 @@ It watches the next three dances, and plays the show forward to find a wait, inc
 
 It tries swaps of up to three places, and proposes the one that leaves the stage empty least. If no swap helps, or the wait is 15 seconds or less, it proposes an announcement of 15 to 120 seconds once that dance is next.
 
-A swap has to leave every child her changing time. If it sends a child who's already dressed, or dressing, back to change, that time counts from the swap. A swap is checked again when it's approved, so one that's approved too late is refused with `too_little_changing_time`.
+A swap has to leave every child her changing time. If it sends a child who's already dressed, or dressing, back to change, that time counts from the swap, and later proposals leave it to her. A swap is checked again when it's approved, so one that's approved too late is refused with `too_little_changing_time`.
 
 With 400 children in five numbers each, working out a proposal took 3 ms at most.
 
@@ -69,6 +69,7 @@ The claims are on `Show` and its functions, in [backstage.stet](backstage.stet).
 
 **Proposals**
 - A proposed swap is of three places at most, and has never been declined. A proposed announcement is of 15 to 120 seconds.
+- Once a swap has sent a child back to change, and until she next goes on, every proposed swap leaves her her minimum and the costume's dressing time, counted from when she was sent back. She needs none for the old costume if she still has it on, and if she's already short she gets no shorter. The stage manager's own swaps aren't held to this.
 - `approval` gives the remedy that was proposed, and that's accepted if nothing has happened and the clock hasn't moved since.
 
 **The records that those rules go by**

@@ -17,7 +17,10 @@ import ./src/roster { calls_nobody_twice }
 import ./src/roster_record { keeps_roster_record }
 import ./src/stage { Activity }
 import ./src/stage_record { keeps_stage_record }
-import ./src/swaps { Swap, is_harmless, leaves_pinned_in_place, trades_only }
+import ./src/swaps {
+  Swap, honors_earlier_swaps, is_harmless, is_noted_if_sent_back, leaves_pinned_in_place,
+  trades_only,
+}
 
 // One performance of a recital.
 pub type Show { recital: Recital, floor: Floor }
@@ -43,6 +46,7 @@ export fn Show.new(recital: Recital) -> Show fails BadRecital {
   claim if succeeds {
     result.floor.order.dances == range_list(0, recital.dances.size)
       and result.floor.declined.is_empty()
+      and result.floor.sent_back.is_empty()
   }
 
   claim if succeeds {
@@ -70,6 +74,7 @@ export fn Show.report(edit self, now: Seconds, report: Report) fails Refusal {
   claim identical(@recital, old @recital)
   claim identical(@floor.order, old @floor.order)
   claim identical(@floor.declined, old @floor.declined)
+  claim identical(@floor.sent_back, old @floor.sent_back)
   claim if succeeds { @floor.has_sent_on_whole_cast(@recital, old @floor) }
   claim if succeeds {
     keeps_stage_record(@recital, old @floor, @floor, now, :report(report))
@@ -136,6 +141,21 @@ export fn Show.decide(edit self, now: Seconds, decision: Decision) fails Refusal
       )
   }
 
+  // A child counts as sent back from the last swap that sent her back, and from nothing else.
+  claim if decision is not :swap(_) { identical(@floor.sent_back, old @floor.sent_back) }
+  claim if succeeds and decision is :swap(_) {
+    every dancer in 0..@recital.dancers.size {
+      is_noted_if_sent_back(
+        Floor { ..old @floor, now },
+        @recital,
+        before.dances,
+        @floor.order.dances,
+        dancer,
+        @floor.sent_back.get(dancer),
+      )
+    }
+  }
+
   // A declined swap is remembered for good, and no other counts as declined.
   claim every swap: Swap {
     @floor.declined.has(swap)
@@ -185,7 +205,9 @@ export fn Show.calls(self) -> List<Call> {
 // approves it.
 export fn Show.proposal(self) -> Proposal? {
   claim if result is some(proposal) and proposal.remedy is :swap(swap) {
-    is_harmless(swap, @floor, @recital) and is_nearby_and_new(swap, @floor)
+    is_harmless(swap, @floor, @recital)
+      and honors_earlier_swaps(swap, @floor, @recital)
+      and is_nearby_and_new(swap, @floor)
   }
 
   claim if result is some(proposal) and proposal.remedy is :announce(length) { 15 <= length <= 120 }

@@ -155,7 +155,9 @@ pub fn apply_decision(edit floor: Floor, recital: Recital, now: Time, decision: 
     }
     :swap(swap) => {
       (first, second) = swaps.check_swap(swap, floor, recital)
+      before = floor.order.dances
       floor.order.swap(first, second)
+      swaps.note_who_is_sent_back(edit floor, recital, before)
     }
     :decline(swap) => {
       _ = floor.upcoming_position(swap.postpone)

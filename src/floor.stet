@@ -1,7 +1,8 @@
 // Everything that changes during a show, and the step that moves the show along.
+import ./changing_time { SentBack }
 import ./dispatch
 import ./next_dance { is_for_her_next_dance }
-import ./recital { DanceId, Recital, Time }
+import ./recital { DanceId, DancerId, Recital, Time }
 import ./refusal { Refusal }
 import ./roster { Roster }
 import ./running_order { RunningOrder }
@@ -16,6 +17,7 @@ pub data Floor {
   stage: Stage,
   // The swaps that the stage manager has turned down.
   declined: Set<Swap> = Set(),
+  sent_back: Map<DancerId, SentBack> = Map(),
 }
 
 // What holds between any two events, and throughout a forecast.

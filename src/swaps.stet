@@ -1,7 +1,11 @@
-// Which swaps are allowed. The same check is made when one is proposed and when it's approved.
-import ./changing_time { allows_swap, leaves_time_to_change_again, preserves_changing_times }
+// Which swaps are allowed. The same check is made when one is proposed and when it's approved. A
+// proposal also has to spare the children whom earlier swaps sent back.
+import ./changing_time {
+  SentBack, allows_swap, is_sent_back, leaves_time_to_change_again, preserves_changing_times,
+  sent_back_from, spares_those_sent_back,
+}
 import ./floor { Floor }
-import ./recital { DanceId, Recital }
+import ./recital { CostumeId, DanceId, DancerId, Recital, Role }
 import ./refusal { Refusal }
 
 // Two dances trade places. Since it names which goes later, approving it twice can't undo it.
@@ -42,6 +46,41 @@ pub spec fn is_harmless(swap: Swap, floor: Floor, recital: Recital) -> Bool {
     )
 }
 
+// Trading the two dances hurries no child whom an earlier swap sent back to change.
+pub spec fn honors_earlier_swaps(swap: Swap, floor: Floor, recital: Recital) -> Bool {
+  before = floor.order.dances
+  first = before.find(swap.postpone) else return false
+  second = before.find(swap.bring_forward) else return false
+  after = before.swapped(first, second)
+  timeline = floor.stage.timeline(floor.now)
+  spares_those_sent_back(recital, timeline, floor.roster.children, floor.sent_back, before, after)
+}
+
+// A child's record is new if the change of order sends her back, and otherwise is as it was.
+pub spec fn is_noted_if_sent_back(
+  floor: Floor,
+  recital: Recital,
+  before: [DanceId],
+  after: [DanceId],
+  dancer: DancerId,
+  record: SentBack?,
+) -> Bool {
+  timeline = floor.stage.timeline(floor.now)
+  children = floor.roster.children
+  if any costume: CostumeId {
+    is_sent_back(recital, timeline, children, before, after, Role { dancer, costume })
+  } {
+    record is some(sent)
+      and sent.at == floor.now
+      and is_sent_back(recital, timeline, children, before, after, Role {
+        dancer,
+        costume: sent.from,
+      })
+  } else {
+    record == floor.sent_back.get(dancer)
+  }
+}
+
 // Returns the two dances' positions.
 pub fn check_swap(swap: Swap, floor: Floor, recital: Recital) -> (Int, Int) fails Refusal {
   proved require floor.is_sound(recital)
@@ -60,4 +99,42 @@ pub fn check_swap(swap: Swap, floor: Floor, recital: Recital) -> (Int, Int) fail
   }
 
   (first, second)
+}
+
+// Call this after a swap, with the order as it was, and before the calls are brought up to date.
+pub fn note_who_is_sent_back(edit floor: Floor, recital: Recital, before: [DanceId]) {
+  proved require recital.has_dances(before) and recital.has_dances(floor.order.dances)
+  claim every dancer in 0..floor.roster.children.size {
+    is_noted_if_sent_back(
+      old floor,
+      recital,
+      before,
+      floor.order.dances,
+      dancer,
+      floor.sent_back.get(dancer),
+    )
+  }
+
+  timeline = floor.stage.timeline(floor.now)
+  for dancer in 0..floor.roster.children.size {
+    invariant every done in 0..dancer {
+      is_noted_if_sent_back(
+        old floor,
+        recital,
+        before,
+        floor.order.dances,
+        done,
+        floor.sent_back.get(done),
+      )
+    }
+
+    invariant every other in dancer..floor.roster.children.size {
+      floor.sent_back.get(other) == (old floor.sent_back).get(other)
+    }
+
+    from = sent_back_from(
+      recital, timeline, floor.roster.children, before, floor.order.dances, dancer,
+    ) else continue
+    floor.sent_back[dancer] = SentBack { at: floor.now, from }
+  }
 }

@@ -1,5 +1,5 @@
 // Swaps that would send a child back to change when she's already dressed, or dressing.
-import ./shows { arrives, dress, line_up, trade }
+import ./shows { arrives, dress, dressed, line_up, trade }
 import /backstage { Show }
 import /src/forecast { Trouble }
 import /src/proposal { Proposal }
@@ -166,7 +166,7 @@ test "a child who's still waiting for a helper doesn't stop the swap" {
   expect show.calls().has(dress(ava, 4, tails, due: 1140))
 }
 
-test "a second swap that keeps her new costume isn't another change" {
+test "the stage manager's own second swap may bring her new costume's dance forward" {
   var show = opened(matinee([opening, jig, swans, hoops, stars, tap]))
   show.decide(1060, :swap(trade(2, 5)))
   show.decide(1070, :swap(trade(1, 5)))
@@ -186,4 +186,43 @@ test "a second proposal doesn't take away the time that the first gave her" {
   var show = with_ava_sent_back()
   show.report(1070, :went_missing(flo))
   expect show.proposal()?.remedy == :announce(60)
+}
+
+test "a second proposal needs to leave exactly her time, even if she has been quick" {
+  minimum = each(u32(90), 91)
+  var show = with_ava_sent_back(minimum)
+  if each(true, false) { show.report(1070, dressed(ava, tails)) }
+  show.report(1070, :went_missing(flo))
+  expect (show.proposal()?.remedy == :swap(trade(1, 5))) == (minimum == 90)
+}
+
+test "a child whom a cut has left short doesn't stop a proposal that leaves her no shorter" {
+  var show = opened(matinee([opening, jig, hoops, swans, dance([], 150), stars, tap]))
+  show.decide(1100, :swap(trade(3, 6)))
+  show.decide(1100, :cut(2))
+  show.report(1100, :went_missing(flo))
+  expect show.proposal()?.remedy == :swap(trade(1, 4))
+}
+
+test "a child who's sent back needs no time for the costume that she still has on" {
+  var recital = matinee([opening, jig, swans, hoops, stars, tap])
+  recital.helpers = [Helper { name: "Pat" }]
+  recital.costumes[tails].needs_helper = true
+
+  // Pat never comes, so Ava stays in her tutu.
+  var show = opened(recital)
+  show.decide(1060, :swap(trade(2, 5)))
+  show.decide(1060, :cut(1))
+  expect show.proposal()?.remedy == :swap(trade(5, 2))
+}
+
+test "having been sent back counts only until she goes on" {
+  var show = opened(matinee([opening, jig, swans, dance([(ed, leotard)]), tap, hoops, stars, tap]))
+  show.decide(1060, :swap(trade(2, 7)))
+  show.decide(1060, :cut(1))
+  show.report(1070, dressed(ava, tails))
+  show.report(1070, :dance_ended(0))
+  show.report(1070, :went_missing(ed))
+  if each(true, false) { show.report(1220, :dance_ended(7)) }
+  expect show.proposal()?.remedy == :swap(trade(3, 4))
 }

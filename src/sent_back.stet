@@ -1,0 +1,155 @@
+// Remembers whom a swap has sent back to change, so that no later proposal takes her time away.
+part of changing_time
+
+// When a swap last sent a child back, and the costume that she was in or getting into.
+pub data SentBack { at: Time, from: CostumeId }
+
+// The new order sends this child back from this costume.
+pub spec fn is_sent_back(
+  recital: Recital,
+  timeline: Timeline,
+  children: [Child],
+  before: [DanceId],
+  after: [DanceId],
+  role: Role,
+) -> Bool {
+  children.get(role.dancer) is some(child)
+    and is_backstage_in(child, role.costume)
+    and is_her_next_role(recital, timeline, before, role)
+    and not is_her_next_role(recital, timeline, after, role)
+}
+
+// A child who has been sent back has her whole changing time between then and her next dance in
+// `after`. The only exception is one who had no longer, for the same costume, in `before`.
+pub spec fn spares_those_sent_back(
+  recital: Recital,
+  timeline: Timeline,
+  children: [Child],
+  sent_back: Map<DancerId, SentBack>,
+  before: [DanceId],
+  after: [DanceId],
+) -> Bool {
+  every position in timeline.endings.size..after.size {
+    every on in cast_of(recital, after[position]) {
+      if sent_back.get(on.dancer) is some(sent)
+          and is_her_next(recital, timeline, after, position, on.dancer)
+          and still_counts(sent, children, on) {
+        due = start_of(recital, timeline, after, position)
+        is_enough_for(recital, on, due - sent.at) or is_due_by(recital, timeline, before, on, due)
+      }
+    }
+  }
+}
+
+// She hasn't gone on since, and this role isn't in the old costume with her still wearing it.
+spec fn still_counts(sent: SentBack, children: [Child], on: Role) -> Bool {
+  child = children.get(on.dancer) else return false
+  place_of(child) is not :on_stage(_)
+    and (child.last_exit?.at else 0) <= sent.at
+    and not (on.costume == sent.from and child.wearing == sent.from)
+}
+
+spec fn is_her_next_role(
+  recital: Recital,
+  timeline: Timeline,
+  order: [DanceId],
+  role: Role,
+) -> Bool {
+  any position in timeline.endings.size..order.size {
+    is_her_next(recital, timeline, order, position, role.dancer)
+      and cast_of(recital, order[position]).has(role)
+  }
+}
+
+// It's her next role, and its dance is due on no later than this.
+spec fn is_due_by(
+  recital: Recital,
+  timeline: Timeline,
+  order: [DanceId],
+  role: Role,
+  due: Int,
+) -> Bool {
+  any position in timeline.endings.size..order.size {
+    is_her_next(recital, timeline, order, position, role.dancer)
+      and cast_of(recital, order[position]).has(role)
+      and start_of(recital, timeline, order, position) <= due
+  }
+}
+
+// The costume that a new order sends a child back from, if it does.
+pub fn sent_back_from(
+  recital: Recital,
+  timeline: Timeline,
+  children: [Child],
+  before: [DanceId],
+  after: [DanceId],
+  dancer: DancerId,
+) -> CostumeId? {
+  proved require recital.has_dances(before) and recital.has_dances(after)
+  proved require children.get(dancer) is some(hers)
+    and (hers.change() is none or hers.wearing is none)
+  claim every from: CostumeId {
+    (result == from)
+      == is_sent_back(recital, timeline, children, before, after, Role { dancer, costume: from })
+  }
+
+  child = children[dancer]
+  costume = try (child.change()?.costume else child.wearing)
+  role = Role { dancer, costume }
+  if child.is_dressed_or_dressing(costume)
+      and due_if_next(recital, timeline, before, role) is not none
+      and due_if_next(recital, timeline, after, role) is none {
+    costume
+  } else {
+    none
+  }
+}
+
+// Whether a new order takes time that she needs from a child who has already been sent back.
+pub fn hurries_someone_sent_back(
+  recital: Recital,
+  timeline: Timeline,
+  children: [Child],
+  sent_back: Map<DancerId, SentBack>,
+  before: [DanceId],
+  after: [DanceId],
+) -> Bool {
+  proved require recital.is_valid() and recital.has_dances(before) and recital.has_dances(after)
+  proved require children.size == recital.dancers.size
+  claim result == not spares_those_sent_back(recital, timeline, children, sent_back, before, after)
+
+  slots = plan_slots(recital, timeline, after)
+  for position in timeline.endings.size..after.size {
+    due = slots[position].start
+    for on in recital.dances[after[position]].cast {
+      sent = sent_back.get(on.dancer) else continue
+      if due - sent.at < time_needed(recital, on)
+          and next_position(recital, timeline, after, on.dancer) == position
+          and sent.concerns(children[on.dancer], on.costume) {
+        was_due = due_if_next(recital, timeline, before, on) else return true
+        if due < was_due { return true }
+      }
+    }
+  }
+
+  false
+}
+
+// Whether her time to get into this costume counts from when she was sent back.
+fn SentBack.concerns(self, child: Child, costume: CostumeId) -> Bool {
+  if child.is_on_stage() or (child.last_exit is some(exit) and exit.at > @at) { return false }
+  costume != @from or child.wearing != @from
+}
+
+// When a child's next dance is due on, if this is her role in it.
+fn due_if_next(recital: Recital, timeline: Timeline, order: [DanceId], role: Role) -> Planned? {
+  proved require recital.has_dances(order)
+  claim (result is not none) == is_her_next_role(recital, timeline, order, role)
+  claim every limit: Int {
+    is_due_by(recital, timeline, order, role, limit) == (result is some(due) and due <= limit)
+  }
+
+  position = try next_position(recital, timeline, order, role.dancer)
+  if not recital.dances[order[position]].cast.has(role) { return none }
+  plan_slots(recital, timeline, order)[position].start
+}
