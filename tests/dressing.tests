@@ -126,3 +126,16 @@ test "one quick change keeps one helper back, and one who's busy doesn't count" 
   for dancer in [bea, cal] { show.report(50, arrives(dancer)) }
   expect show.calls() == [go_on(ava, 0), dress(bea, 2, tutu, due: 140, helper: pat)]
 }
+
+test "a helper isn't kept back while the stage waits for a hold or a missing child" {
+  dances = [dance([(ava, red), (cal, red)], 80), dance([(ava, tutu)]), dance([(bea, tutu)])]
+  var show = if each(true, false) {
+    dressed_show(dances, missing: [bea])
+  } else {
+    open_show(dances, missing: [bea, cal])
+  }
+
+  show.report(0, :helper_checked_in(pat))
+  show.report(0, arrives(bea))
+  expect show.calls().has(dress(bea, 2, tutu, due: 90, helper: pat))
+}
