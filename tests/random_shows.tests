@@ -390,6 +390,28 @@ test "the rules hold when children keep wandering off, and one swap follows anot
   }
 }
 
+test "if the show stops for long enough, everyone who's here gets dressed for her next dance" {
+  var rng = random.new(each(0..300))
+  var evening = Evening.new(edit rng, 1 + rng.below(3))
+  for _ in 0..rng.below(40) { evening.do_anything(edit rng) }
+
+  evening.gather_everyone()
+  if each(true, false) {
+    evening.decide(:hold)
+  } else {
+    evening.report(:went_missing(rng.below(dancer_count)))
+  }
+
+  // Each step is long enough for any dance or change.
+  for _ in 0..100 { evening.pass_time(200) }
+
+  order = evening.show.running_order()
+  for dancer, child in evening.children {
+    (costume, _) = evening.next_entrance(dancer, order, evening.show.stage()) else continue
+    if child.is_here { expect child.wearing == costume }
+  }
+}
+
 // A shortage of helpers is left out, since who gets one can then depend on the order in which two
 // things that happen in the same second are reported.
 test "with helpers to spare, a forecast comes true if everything takes its usual time" {
