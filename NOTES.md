@@ -29,6 +29,7 @@
 - The library sends the next cast on as soon as the stage is free and they're ready, unless the stage manager holds the show.
 - A child is called only for her own next dance. She's called to dress as soon as she's free, and to line up once she's dressed and that dance is one of the next two.
 - Any helper can dress any child, one at a time. The earliest dance is served first, and a free helper is kept back if a quick change for an earlier dance would otherwise lack one.
+- No helper is kept back while the stage is empty for a hold or an absent child, as it is before the show opens.
 - A change that's interrupted, as when its helper leaves, starts again from the beginning.
 - A check-in says what the child is wearing, even if she was dressed before she went missing. A second check-in while she's here is ignored.
 - A finished change is believed even if it's early or wasn't called for, unless she's being called into another costume. She still gets her own minimum before she goes on.

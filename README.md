@@ -85,6 +85,7 @@ The claims are on `Show` and its functions, in [backstage.stet](backstage.stet).
 These are tested by examples, and some also by random evenings in which an observer checks the rules from outside.
 
 - That a child who's free does get her call to dress or line up, when her change is due, and who gets a helper first.
+- That everyone gets dressed if the show stops for long enough.
 - That forecasts come true.
 - That a proposal is made when one is needed, that it helps, and which is chosen.
 - That the show gets finished.

@@ -52,12 +52,14 @@ spec fn is_planned_right(entrance: Entrance, recital: Recital, upcoming: [DanceI
       and is_next_role(recital, upcoming, entrance.ahead, entrance.role))
 }
 
+// While the show is stalled no quick change gets any nearer, so no helper is kept back for one.
 pub fn update_calls(
   edit roster: Roster,
   recital: Recital,
   upcoming: [DanceId],
   now: Time,
   stage_free_at: FreeAt,
+  is_stalled: Bool,
 ) {
   proved require recital.is_valid() and recital.has_dances(upcoming)
   proved require roster.children.size == recital.dancers.size
@@ -74,7 +76,10 @@ pub fn update_calls(
 
     child = roster.children[entrance.role.dancer]
     if not child.is_here() { continue }
-    if reservation_for(recital, entrance) is some(reservation) { reservations.push(reservation) }
+    if not is_stalled and reservation_for(recital, entrance) is some(reservation) {
+      reservations.push(reservation)
+    }
+
     if entrance.after is not none or child.status is not :waiting { continue }
 
     if child.wearing != entrance.role.costume {

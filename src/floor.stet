@@ -109,6 +109,15 @@ pub fn Floor.upcoming_position(self, dance: DanceId) -> Int fails Refusal {
   position
 }
 
+// The stage is empty, and will be until a hold ends or someone turns up.
+fn Floor.is_stalled(self, recital: Recital) -> Bool {
+  proved require @is_sound(recital)
+
+  if @stage.activity is not :empty { return false }
+  @stage.is_held
+    or (@upcoming().first() is some(next) and @roster.absentee(recital, next) is not none)
+}
+
 // Sends the next dance on if it can go, and brings the other calls up to date.
 pub fn Floor.advance(edit self, recital: Recital) {
   proved require @is_sound(recital)
@@ -139,6 +148,7 @@ pub fn Floor.advance(edit self, recital: Recital) {
     @order.dances[@stage.started()..],
     @now,
     @stage.free_at(@now),
+    @is_stalled(recital),
   )
 }
 

@@ -111,7 +111,7 @@ test "a helper isn't kept from one child for another in the same dance" {
   expect show.calls().has(dress(bea, 1, tutu, due: 180, helper: pat))
 }
 
-test "a helper isn't kept while the child who needs her has yet to dance" {
+test "a helper isn't kept before the show opens" {
   dances = [dance([(ava, red)]), dance([(ava, tutu)]), dance([(bea, tutu)])]
   var show = dressed_show(dances, missing: [bea])
   show.report(0, :helper_checked_in(pat))
@@ -138,4 +138,19 @@ test "a helper isn't kept back while the stage waits for a hold or a missing chi
   show.report(0, :helper_checked_in(pat))
   show.report(0, arrives(bea))
   expect show.calls().has(dress(bea, 2, tutu, due: 90, helper: pat))
+}
+
+test "a helper is still kept while a dance finishes under a hold, or the stage waits for a change" {
+  dances = [dance([(ava, red), (cal, red)], 50), dance([(ava, tutu)]), dance([(bea, tutu)])]
+  var show = open_show(dances, missing: [bea, cal])
+  if each(true, false) {
+    show.report(0, arrives(cal, red))
+    show.decide(0, :hold)
+  } else {
+    show.report(0, arrives(cal))
+  }
+
+  show.report(0, :helper_checked_in(pat))
+  show.report(0, arrives(bea))
+  expect show.calls().all(call => call.dancer != bea)
 }
