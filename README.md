@@ -56,6 +56,7 @@ The claims are on `Show` and its functions, in [backstage.stet](backstage.stet).
 **Calls**
 - The list of calls never names a child twice, or a helper twice, and names only those who are here.
 - A child is called to dress or line up only for her own next dance. She's told to put on her costume for it, and lines up only in that costume, once the dance is one of the next two.
+- A call to dress names a helper just when the costume needs one.
 - A child is sent on only as a dance of hers begins, and only if she's here, in the right costume, and past her minimum changing time.
 - A dance begins only with its whole unexcused cast, and not if they're all excused. It's the next in the order, and waits for a hold, an approved announcement and the dance before it. Once those are over and its cast is ready, it does begin.
 

@@ -27,6 +27,7 @@ pub type Show { recital: Recital, floor: Floor }
   claim @floor.is_sound(@recital)
   claim not @floor.is_idle_without_cause(@recital)
   claim @floor.calls_each_for_her_next_dance(@recital)
+  claim @floor.gives_helpers_where_needed(@recital)
 
 pub data StageView {
   activity: Activity,

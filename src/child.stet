@@ -9,6 +9,11 @@ pub data Change {
   due: Due,
 }
 
+// It has a helper just when its costume needs one.
+pub spec fn Change.has_helper_if_needed(self, recital: Recital) -> Bool {
+  recital.costumes.get(@costume) is some(costume) and costume.needs_helper == (@helper is not none)
+}
+
 pub type Task = go_on | line_up | dress(Change)
 
 // Where a child should be now, and for which dance. It stands until the library stops listing it.

@@ -31,7 +31,7 @@ pub spec fn changes_only_calls(before: Roster, after: Roster) -> Bool {
 }
 
 // Each change was under way already, or begins now for a child who isn't dressed for her next
-// dance.
+// dance, with a helper if she needs one.
 pub spec fn begins_only_needed_changes(
   before: Roster,
   after: Roster,
@@ -41,7 +41,9 @@ pub spec fn begins_only_needed_changes(
 ) -> Bool {
   every dancer, child in before.children {
     if after.children.get(dancer)?.change() is some(change) and child.change() != change {
-      change.due >= now and not is_dressed_for_next(child, dancer, recital, upcoming)
+      change.due >= now
+        and change.has_helper_if_needed(recital)
+        and not is_dressed_for_next(child, dancer, recital, upcoming)
     }
   }
 }

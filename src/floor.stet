@@ -91,6 +91,12 @@ pub spec fn Floor.calls_each_for_her_next_dance(self, recital: Recital) -> Bool 
   }
 }
 
+pub spec fn Floor.gives_helpers_where_needed(self, recital: Recital) -> Bool {
+  every child in @roster.children {
+    if child.change() is some(change) { change.has_helper_if_needed(recital) }
+  }
+}
+
 // The dances that haven't gone on yet.
 pub fn Floor.upcoming(self) -> [DanceId] {
   require @stage.started() <= @order.dances.size
