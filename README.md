@@ -87,7 +87,7 @@ These are tested by examples, and some also by random evenings in which an obser
 
 - That a child who's free does get her call to dress or line up, when her change is due, and who gets a helper first.
 - That everyone gets dressed if the show stops for long enough.
-- That forecasts come true.
+- That forecasts come true. If helpers are short and two things end in the same second, a forecast can be out, since who gets a helper then depends on which is reported first.
 - That a proposal is made when one is needed, that it helps, and which is chosen.
 - That the show gets finished.
 - Which reason a refusal gives, and its English.

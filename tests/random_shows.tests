@@ -425,3 +425,28 @@ test "with helpers to spare, a forecast comes true if everything takes its usual
   while evening.starts.size < started + expected.size { evening.pass_time(5) }
   expect evening.starts[started..] == expected
 }
+
+// How many dances and changes should be over by then.
+fn Evening.due_count(self, time: Int) -> Int {
+  changes = @show.calls().count(call => call.task is :dress(change) and change.due <= time)
+  changes + if @show.stage().activity is :dance(on) and on.due <= time { 1 } else { 0 }
+}
+
+test "with few helpers, a forecast comes true until two things end in the same second" {
+  var rng = random.new(each(0..1000))
+  var evening = Evening.new(edit rng, 1 + rng.below(2))
+  evening.gather_everyone()
+  for _ in 0..rng.below(60) { evening.pass_time(7) }
+
+  started = evening.starts.size
+  expected = evening.show.forecast().starts.map(start => (start.dance, Int(start.at)))
+  while evening.starts.size < started + expected.size {
+    step = if evening.due_count(evening.now) > 0 { 0 } else { 1 }
+    if evening.due_count(evening.now + step) > 1 { break }
+    evening.pass_time(step)
+  }
+
+  actual = evening.starts[started..]
+  expect actual == expected[..actual.size]
+  expect expected[actual.size..].all(((_, at)) => at >= evening.now)
+}
