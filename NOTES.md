@@ -2,6 +2,9 @@
 
 ## Open questions
 - **May the stage manager's own swap hurry a child whom an earlier swap sent back to change?** Such a swap is never proposed, but it's accepted, since it doesn't send her back again. A cut, or a dance or an announcement that ends early, can bring her dance sooner too. The stage then waits until she's dressed and has had her minimum since her last dance, and not since she was sent back. The alternatives are to refuse that swap, or to have the stage wait out her minimum.
+- **Should a swap be refused for a change that the child won't make?** Any two of her dances in different costumes count as a change. So if she's cast in red and then twice in blue, the second blue dance can't move too near the red one, though she's in blue by then. A dance that went on without her counts too. Counting only her real changes would allow more swaps, but would leave her short if the dance between were then cut.
+- **How much is it worth to put off a missing child's dance?** Any swap that puts it off is proposed, even one that leaves the stage empty for minutes while the other cast dresses. Between two such swaps, the one with less waiting before her dance wins, so a move of one place beats a move of three that costs five seconds. The alternative is to suppose that she turns up after some set time, and compare the whole waits.
+- **Should helpers be kept back for a queue?** Each quick change is reckoned as if it had a helper to itself. If two children need the only helper one after the other, she may be sent to a later dance's child just before they come off, and the stage then waits. Allowing for the queue would mend that, but leaves helpers idle for longer, which costs more than it saves when they're very few.
 
 ## Rules that always hold
 1. No child or helper is called to two places at once.
@@ -12,7 +15,7 @@
 6. No child is sent on unless she's here, in the right costume, and has had her minimum changing time.
 7. A report or a decision that's refused changes nothing.
 8. No swap, proposed or approved, sends a dressed or dressing child back to change with less time than she needs.
-9. A swap of two coming dances is allowed unless it moves a pinned number or rushes a child.
+9. A swap of two coming dances is allowed unless it moves a pinned number or rushes a child, where any two of her dances in different costumes count as a change.
 10. A dance goes on only with its whole unexcused cast.
 11. A swap moves only the two dances that it names, and a cut leaves the others in their order.
 12. A proposed swap is of three places at most, and hasn't been declined.
@@ -28,7 +31,7 @@
 - Two dances may swap across a pinned number, including an intermission.
 - The library sends the next cast on as soon as the stage is free and they're ready, unless the stage manager holds the show.
 - A child is called only for her own next dance. She's called to dress as soon as she's free, and to line up once she's dressed and that dance is one of the next two.
-- Any helper can dress any child, one at a time. The earliest dance is served first, and a free helper is kept back if a quick change for an earlier dance would otherwise lack one.
+- Any helper can dress any child, one at a time. The earliest dance is served first, and a free helper is kept back if a quick change for an earlier dance would otherwise lack one at the last moment that it could begin.
 - No helper is kept back while the stage is empty for a hold or an absent child, as it is before the show opens.
 - A change that's interrupted, as when its helper leaves, starts again from the beginning.
 - A check-in says what the child is wearing, even if she was dressed before she went missing. A second check-in while she's here is ignored.
@@ -38,6 +41,7 @@
 - An excused child's changing times still limit swaps, since she may come back.
 - A cut is final. It may drop a pinned number or shorten a change, and the stage then waits for the child.
 - An approved announcement counts as changing time, and runs even if the child turns up, unless the stage manager ends it. There's one at a time.
+- Only one thing is proposed at a time, and an announcement can't be declined. While one is proposed for the next dance, no swap is proposed for a later dance's trouble.
 - A declined swap isn't proposed again, but the stage manager can still make it. Her own swaps may be of any distance.
 - A forecast stops at 2^56 seconds. Like the limit of a million dances, that's there so that no sum of times can overflow.
 - No time is allowed for walking to the wings. If the stage is empty, a swap can send on a dressed cast that hadn't lined up.

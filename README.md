@@ -43,11 +43,11 @@ Start from [hosts/c/caller.c](hosts/c/caller.c). The generated dist/c/backstage.
 
 It watches the next three dances, and plays the show forward to find a wait, including one caused by a queue for the helpers. During a hold, it supposes that the show resumes now.
 
-It tries swaps of up to three places, and proposes the one that leaves the stage empty least. If no swap helps, or the wait is 15 seconds or less, it proposes an announcement of 15 to 120 seconds once that dance is next.
+It tries swaps of up to three places, and proposes the one that leaves the stage empty least, counting up to the first dance that can't go on at all. If no swap helps, or the wait is 15 seconds or less, it proposes an announcement of 15 to 120 seconds once that dance is next.
 
 A swap has to leave every child her changing time. If it sends a child who's already dressed, or dressing, back to change, that time counts from the swap, and later proposals leave it to her. A swap is checked again when it's approved, so one that's approved too late is refused with `too_little_changing_time`.
 
-With 400 children in five numbers each, working out a proposal took 3 ms at most.
+With 400 children in five numbers each, working out a proposal took up to 8 ms with 20 helpers or more, and up to 80 ms with five. The time also grows with the square of the number of dances, and was 0.3 seconds for 10,000.
 
 ## What's proved
 
