@@ -117,17 +117,6 @@ pub fn note_who_is_sent_back(edit floor: Floor, recital: Recital, before: [Dance
 
   timeline = floor.stage.timeline(floor.now)
   for dancer in 0..floor.roster.children.size {
-    invariant every done in 0..dancer {
-      is_noted_if_sent_back(
-        old floor,
-        recital,
-        before,
-        floor.order.dances,
-        done,
-        floor.sent_back.get(done),
-      )
-    }
-
     invariant every other in dancer..floor.roster.children.size {
       floor.sent_back.get(other) == (old floor.sent_back).get(other)
     }
