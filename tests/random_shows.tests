@@ -412,8 +412,6 @@ test "if the show stops for long enough, everyone who's here gets dressed for he
   }
 }
 
-// A shortage of helpers is left out, since who gets one can then depend on the order in which two
-// things that happen in the same second are reported.
 test "with helpers to spare, a forecast comes true if everything takes its usual time" {
   var rng = random.new(each(0..500))
   var evening = Evening.new(edit rng, 2 * dancer_count)
@@ -426,13 +424,8 @@ test "with helpers to spare, a forecast comes true if everything takes its usual
   expect evening.starts[started..] == expected
 }
 
-// How many dances and changes should be over by then.
-fn Evening.due_count(self, time: Int) -> Int {
-  changes = @show.calls().count(call => call.task is :dress(change) and change.due <= time)
-  changes + if @show.stage().activity is :dance(on) and on.due <= time { 1 } else { 0 }
-}
-
-test "with few helpers, a forecast comes true until two things end in the same second" {
+// In a tie, the dance's ending is reported before any change, as the forecast supposes.
+test "with few helpers, a forecast comes true if everything is reported on the second" {
   var rng = random.new(each(0..1000))
   var evening = Evening.new(edit rng, 1 + rng.below(2))
   evening.gather_everyone()
@@ -441,12 +434,11 @@ test "with few helpers, a forecast comes true until two things end in the same s
   started = evening.starts.size
   expected = evening.show.forecast().starts.map(start => (start.dance, Int(start.at)))
   while evening.starts.size < started + expected.size {
-    step = if evening.due_count(evening.now) > 0 { 0 } else { 1 }
-    if evening.due_count(evening.now + step) > 1 { break }
-    evening.pass_time(step)
+    // A change may take no time.
+    is_one_due =
+      evening.show.calls().any(call => call.task is :dress(change) and change.due <= evening.now)
+    evening.pass_time(if is_one_due { 0 } else { 1 })
   }
 
-  actual = evening.starts[started..]
-  expect actual == expected[..actual.size]
-  expect expected[actual.size..].all(((_, at)) => at >= evening.now)
+  expect evening.starts[started..] == expected
 }
