@@ -1,5 +1,5 @@
 // Swaps that would send a child back to change when she's already dressed, or dressing.
-import ./shows { arrives, dress, dressed, line_up, trade }
+import ./shows { arrives, dress, dressed, go_on, line_up, trade }
 import /backstage { Show }
 import /src/forecast { Trouble }
 import /src/proposal { Proposal }
@@ -166,11 +166,87 @@ test "a child who's still waiting for a helper doesn't stop the swap" {
   expect show.calls().has(dress(ava, 4, tails, due: 1140))
 }
 
-test "the stage manager's own second swap may bring her new costume's dance forward" {
-  var show = opened(matinee([opening, jig, swans, hoops, stars, tap]))
+const waltz = dance([(di, leotard)], 150)
+const polka = dance([(ed, leotard)], 150)
+
+const long_order: List<Dance> = [opening, jig, swans, hoops, stars, tap, waltz, polka]
+const tap_for_jig = trade(1, 5)
+
+// The stage manager's own swap sends Ava back at 1060 for Tap, due on at 1300.
+fn swapped_by_hand(recital: Recital) -> Show {
+  var show = opened(recital)
   show.decide(1060, :swap(trade(2, 5)))
-  show.decide(1070, :swap(trade(1, 5)))
+  show
+}
+
+test "the stage manager's own second swap can't take away the time that the first gave her" {
+  var show = swapped_by_hand(matinee(long_order[..each(6, 8)]))
+  calls = show.calls()
+  order = show.running_order()
+  expect show.decide(1070, :swap(tap_for_jig)) fails :too_little_changing_time
+  expect show.running_order() == order and show.calls() == calls
   expect show.calls().has(dress(ava, 5, tails, due: 1120))
+}
+
+test "she keeps that time if she finishes early, goes missing or is excused" {
+  var show = swapped_by_hand(matinee(long_order))
+  match each(0..3) {
+    0 => show.report(1065, dressed(ava, tails))
+    1 => show.report(1065, :went_missing(ava))
+    else => show.decide(1065, :excuse(ava))
+  }
+
+  expect show.decide(1070, :swap(tap_for_jig)) fails :too_little_changing_time
+}
+
+test "a second swap needs to leave exactly her minimum" {
+  var exact = swapped_by_hand(matinee(long_order, avas_minimum: 90))
+  exact.decide(1070, :swap(tap_for_jig))
+  var short = swapped_by_hand(matinee(long_order, avas_minimum: 91))
+  expect short.decide(1070, :swap(tap_for_jig)) fails :too_little_changing_time
+}
+
+test "a second swap needs to leave exactly the dressing time, if that's more than her minimum" {
+  var exact = swapped_by_hand(matinee(long_order, avas_minimum: 30, tails_time: 90))
+  exact.decide(1070, :swap(tap_for_jig))
+  var short = swapped_by_hand(matinee(long_order, avas_minimum: 30, tails_time: 91))
+  expect short.decide(1070, :swap(tap_for_jig)) fails :too_little_changing_time
+}
+
+test "an approved announcement can make room for a second swap" {
+  var exact = swapped_by_hand(matinee(long_order)), short = swapped_by_hand(matinee(long_order))
+  exact.decide(1065, :announce(150))
+  exact.decide(1070, :swap(tap_for_jig))
+  short.decide(1065, :announce(149))
+  expect short.decide(1070, :swap(tap_for_jig)) fails :too_little_changing_time
+}
+
+test "a proposed second swap is refused once an early ending has made it too tight" {
+  var show = swapped_by_hand(matinee(long_order, avas_minimum: 90))
+  show.report(1070, :went_missing(flo))
+  expect show.proposal()?.remedy == :swap(tap_for_jig)
+  show.report(1100, :dance_ended(0))
+  expect show.decide(1100, :swap(tap_for_jig)) fails :too_little_changing_time
+}
+
+test "a cut may leave her short, a swap may leave her as short, and the stage doesn't wait it out" {
+  var show = swapped_by_hand(matinee(long_order))
+  show.decide(1070, :cut(1))
+  show.decide(1080, :swap(trade(6, 7)))
+  show.report(1120, dressed(ava, tails))
+  show.report(1150, :dance_ended(0))
+  expect show.calls().has(go_on(ava, 5))
+}
+
+test "a second swap may bring back the dance whose costume she still has on" {
+  var recital = Recital { ..matinee(long_order), helpers: [Helper { name: "Pat" }] }
+  recital.costumes[tails].needs_helper = true
+
+  // Pat never comes, so Ava stays in her tutu.
+  var show = swapped_by_hand(recital)
+  show.decide(1070, :cut(1))
+  show.decide(1080, :swap(trade(5, 2)))
+  expect show.calls().has(line_up(ava, 2))
 }
 
 // Bea goes missing, and the swap that's proposed sends Ava back at 1060 for Tap, due on at 1300.
