@@ -5,7 +5,7 @@
 must not panic
 must terminate
 
-import ./src/changing_time { leaves_time_to_change_again, preserves_changing_times }
+import ./src/changing_time { leaves_time_to_change_again, preserves_changing_times, spares_those_sent_back }
 import ./src/child { Call, Child }
 import ./src/events { Decision, Report, is_allowed, is_possible }
 import ./src/floor { Floor }
@@ -140,6 +140,18 @@ export fn Show.decide(edit self, now: Seconds, decision: Decision) fails Refusal
         before.dances,
         @floor.order.dances,
       )
+  }
+
+  // No swap, whoever thought of it, takes her time from a child whom an earlier one sent back.
+  claim if succeeds and decision is :swap(_) {
+    spares_those_sent_back(
+      @recital,
+      (old @floor.stage).timeline(now),
+      old @floor.roster.children,
+      old @floor.sent_back,
+      before.dances,
+      @floor.order.dances,
+    )
   }
 
   // A child counts as sent back from the last swap that sent her back, and from nothing else.

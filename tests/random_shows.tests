@@ -196,6 +196,7 @@ fn Evening.observe_swap(edit self, before: Show) {
     })
   }
 
+  expect not @hurries_someone_sent_back(before, @show.running_order())
   @observe_sending_back(before)
 }
 
@@ -216,16 +217,19 @@ fn Evening.observe_sending_back(edit self, before: Show) {
   }
 }
 
-// A child who has been sent back would still have her time, or else as much of it as she has now.
-fn Evening.observe_proposed_order(self, order: [Int]) {
-  stage = @show.stage()
+// A child who has been sent back has to keep her time, or else as much of it as she had before.
+fn Evening.hurries_someone_sent_back(self, before: Show, order: [Int]) -> Bool {
+  stage = before.stage()
   for dancer, child in @children {
     (from, since) = child.sent_back else continue
-    (was, was_due) = @next_entrance(dancer, @show.running_order(), stage) else continue
+    (was, was_due) = @next_entrance(dancer, before.running_order(), stage) else continue
     (costume, due) = @next_entrance(dancer, order, stage) else panic("a dance is lost")
     if costume == from and child.wearing == from { continue }
-    expect due - since >= @time_needed(dancer, costume) or (costume == was and due >= was_due)
+    if costume == was and due >= was_due { continue }
+    if due - since < @time_needed(dancer, costume) { return true }
   }
+
+  false
 }
 
 fn Evening.time_needed(self, dancer: Int, costume: Int) -> Int {
@@ -304,7 +308,6 @@ fn Evening.approve_everything(edit self) {
     var trial = copy @show
     trial.decide(u32(@now), approval(proposal.remedy))
     if proposal.remedy is :swap(swap) { expect 1 <= @distance(swap) <= 3 }
-    @observe_proposed_order(trial.running_order())
     @decide(approval(proposal.remedy))
   }
 
@@ -343,6 +346,14 @@ fn Evening.do_anything(edit self, edit rng: Rng) {
     19..=21 => @approve_everything()
     else => @pass_time(rng.below(60))
   }
+}
+
+// The stage manager tries to swap two of the next five dances.
+fn Evening.swap_by_hand(edit self, edit rng: Rng) {
+  coming = copy @show.running_order()[@starts.size..].first_items(5)
+  if coming.size < 2 { return }
+  second = 1 + rng.below(coming.size - 1)
+  @decide(:swap(trade(coming[rng.below(second)], coming[second])))
 }
 
 fn Evening.gather_everyone(edit self) {
@@ -387,6 +398,16 @@ test "the rules hold when children keep wandering off, and one swap follows anot
     evening.report(arrives(dancer, evening.children[dancer].wearing))
     evening.decide(:end_announcement)
     evening.pass_time(rng.below(30))
+  }
+}
+
+test "the rules hold when the stage manager keeps making swaps of her own" {
+  var rng = random.new(each(0..500))
+  var evening = Evening.new(edit rng, 1 + rng.below(3))
+  evening.gather_everyone()
+  for _ in 0..60 {
+    evening.swap_by_hand(edit rng)
+    evening.do_anything(edit rng)
   }
 }
 
