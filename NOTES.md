@@ -1,7 +1,6 @@
 # Notes
 
 ## Open questions
-- **May the stage manager's own swap hurry a child whom an earlier swap sent back to change?** Such a swap is never proposed, but it's accepted, since it doesn't send her back again. A cut, or a dance or an announcement that ends early, can bring her dance sooner too. The stage then waits until she's dressed and has had her minimum since her last dance, and not since she was sent back. The alternatives are to refuse that swap, or to have the stage wait out her minimum.
 - **Should a swap be refused for a change that the child won't make?** Any two of her dances in different costumes count as a change. So if she's cast in red and then twice in blue, the second blue dance can't move too near the red one, though she's in blue by then. A dance that went on without her counts too. Counting only her real changes would allow more swaps, but would leave her short if the dance between were then cut.
 - **How much is it worth to put off a missing child's dance?** Any swap that puts it off is proposed, even one that leaves the stage empty for minutes while the other cast dresses. Between two such swaps, the one with less waiting before her dance wins, so a move of one place beats a move of three that costs five seconds. The alternative is to suppose that she turns up after some set time, and compare the whole waits.
 - **Should helpers be kept back for a queue?** Each quick change is reckoned as if it had a helper to itself. If two children need the only helper one after the other, she may be sent to a later dance's child just before they come off, and the stage then waits. Allowing for the queue would mend that, but leaves helpers idle for longer, which costs more than it saves when they're very few.
@@ -20,13 +19,14 @@
 11. A swap moves only the two dances that it names, and a cut leaves the others in their order.
 12. A proposed swap is of three places at most, and hasn't been declined.
 13. No call panics or loops forever.
-14. No proposed swap takes the time that she needs from a child whom an earlier swap sent back to change.
+14. No swap, whoever thought of it, takes the time that she needs from a child whom an earlier swap sent back to change.
 
 ## Other rules
 - Each dancer has her own minimum changing time, and each costume has a dressing time. A swap has to leave the larger of the two, and exactly that much is enough. A dancer who stays in the same costume needs no time, so she may dance twice in a row.
 - A printed order that's already too tight for someone is accepted, and the stage waits for her. A swap may leave such a change as short as it was, but never shortens it or makes a new one.
 - A child is dressed or dressing if she's here, isn't on stage, and is wearing, or is called to put on, the costume for her next dance. If a swap gives her a next dance in another costume, her changing time counts from the swap until that dance is due on, even if she hasn't danced yet. That's a new change, so it gets no allowance for one that was already too tight.
-- For later proposals, her time counts from the last swap that sent her back, until she next goes on. That's so even if she finishes early or goes missing. She needs no time for her old costume while she still has it on. If she's already short, a proposal may leave her as short for the same costume, but no shorter.
+- For later swaps, her time counts from the last swap that sent her back, until she next goes on. That's so even if she finishes early, goes missing or is excused. She needs no time for her old costume while she still has it on. If she's already short, a swap may leave her as short for the same costume, but no shorter.
+- A cut, or a dance or an announcement that ends early, can still bring her dance sooner. The stage then waits until she's dressed and has had her minimum since her last dance, and not since she was sent back.
 - For a swap, a dance is due on by the stated lengths, counting an approved announcement, and supposing that a hold ends now.
 - Two dances may swap across a pinned number, including an intermission.
 - The library sends the next cast on as soon as the stage is free and they're ready, unless the stage manager holds the show.

@@ -5,7 +5,9 @@
 must not panic
 must terminate
 
-import ./src/changing_time { leaves_time_to_change_again, preserves_changing_times, spares_those_sent_back }
+import ./src/changing_time {
+  leaves_time_to_change_again, preserves_changing_times, spares_those_sent_back,
+}
 import ./src/child { Call, Child }
 import ./src/events { Decision, Report, is_allowed, is_possible }
 import ./src/floor { Floor }
@@ -17,10 +19,7 @@ import ./src/roster { calls_nobody_twice }
 import ./src/roster_record { keeps_roster_record }
 import ./src/stage { Activity }
 import ./src/stage_record { keeps_stage_record }
-import ./src/swaps {
-  Swap, honors_earlier_swaps, is_harmless, is_noted_if_sent_back, leaves_pinned_in_place,
-  trades_only,
-}
+import ./src/swaps { Swap, is_harmless, is_noted_if_sent_back, leaves_pinned_in_place, trades_only }
 
 // One performance of a recital.
 pub type Show { recital: Recital, floor: Floor }
@@ -218,9 +217,7 @@ export fn Show.calls(self) -> List<Call> {
 // approves it.
 export fn Show.proposal(self) -> Proposal? {
   claim if result is some(proposal) and proposal.remedy is :swap(swap) {
-    is_harmless(swap, @floor, @recital)
-      and honors_earlier_swaps(swap, @floor, @recital)
-      and is_nearby_and_new(swap, @floor)
+    is_harmless(swap, @floor, @recital) and is_nearby_and_new(swap, @floor)
   }
 
   claim if result is some(proposal) and proposal.remedy is :announce(length) { 15 <= length <= 120 }

@@ -170,6 +170,7 @@ pub fn allows_swap(
   recital: Recital,
   timeline: Timeline,
   children: [Child],
+  sent_back: Map<DancerId, SentBack>,
   now: Time,
   before: [DanceId],
   first: Int,
@@ -183,7 +184,8 @@ pub fn allows_swap(
 
   claim result
     == (preserves_changing_times(recital, timeline, before, swapped)
-      and leaves_time_to_change_again(recital, timeline, children, now, before, swapped))
+      and leaves_time_to_change_again(recital, timeline, children, now, before, swapped)
+      and spares_those_sent_back(recital, timeline, children, sent_back, before, swapped))
 
   var after = copy before
   after.swap(first, second)
@@ -214,6 +216,7 @@ pub fn allows_swap(
   }
 
   not sends_someone_back_too_late(recital, timeline, children, now, before, after)
+    and not hurries_someone_sent_back(recital, timeline, children, sent_back, before, after)
 }
 
 fn position_before_swap(position: Int, first: Int, second: Int) -> Int {

@@ -1,9 +1,8 @@
 // Chooses what to propose when a dance won't be ready.
-import ./changing_time { hurries_someone_sent_back }
 import ./floor { Floor }
 import ./forecast { Cause, Forecast, Start, Trouble, forecast_dances, play_forward }
 import ./recital { Recital, Seconds }
-import ./swaps { Swap, check_swap, honors_earlier_swaps, is_harmless }
+import ./swaps { Swap, check_swap, is_harmless }
 
 // Trouble further off than this many dances may well sort itself out.
 const watched_dances = 3
@@ -73,14 +72,12 @@ fn best_swap(floor: Floor, recital: Recital, current: Forecast, troubled: Int) -
   require 0 <= troubled < watched_dances and troubled <= current.starts.size
   proved require floor.is_sound(recital)
   claim if result is some(swap) { is_harmless(swap, floor, recital) }
-  claim if result is some(swap) { honors_earlier_swaps(swap, floor, recital) }
   claim if result is some(swap) { is_nearby_and_new(swap, floor) }
 
   upcoming = floor.upcoming()
   var candidates = List<Candidate>()
   for first in reverse 0..=troubled {
     invariant every candidate in candidates { is_harmless(candidate.swap, floor, recital) }
-    invariant every candidate in candidates { honors_earlier_swaps(candidate.swap, floor, recital) }
     invariant every candidate in candidates { is_nearby_and_new(candidate.swap, floor) }
 
     for second in first + 1..min(first + swap_reach + 1, upcoming.size) {
@@ -98,26 +95,14 @@ fn best_swap(floor: Floor, recital: Recital, current: Forecast, troubled: Int) -
   )?.swap
 }
 
-// Returns none if the swap isn't allowed, or would hurry a child whom an earlier one sent back.
+// Returns none if the swap isn't allowed.
 fn forecast_after(swap: Swap, floor: Floor, recital: Recital) -> Forecast? {
   proved require floor.is_sound(recital)
   claim if result is not none { is_harmless(swap, floor, recital) }
-  claim if result is not none { honors_earlier_swaps(swap, floor, recital) }
 
   (first, second) = check_swap(swap, floor, recital) catch _ { return none }
   var swapped = floor
   swapped.order.swap(first, second)
-  if hurries_someone_sent_back(
-    recital,
-    floor.stage.timeline(floor.now),
-    floor.roster.children,
-    floor.sent_back,
-    floor.order.dances,
-    swapped.order.dances,
-  ) {
-    return none
-  }
-
   play_forward(swapped, recital)
 }
 

@@ -1,4 +1,4 @@
-// Remembers whom a swap has sent back to change, so that no later proposal takes her time away.
+// Remembers whom a swap has sent back to change, so that no later swap takes her time away.
 part of changing_time
 
 // When a swap last sent a child back, and the costume that she was in or getting into.
@@ -106,7 +106,7 @@ pub fn sent_back_from(
 }
 
 // Whether a new order takes time that she needs from a child who has already been sent back.
-pub fn hurries_someone_sent_back(
+fn hurries_someone_sent_back(
   recital: Recital,
   timeline: Timeline,
   children: [Child],

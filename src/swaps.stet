@@ -1,5 +1,4 @@
-// Which swaps are allowed. The same check is made when one is proposed and when it's approved. A
-// proposal also has to spare the children whom earlier swaps sent back.
+// Which swaps are allowed. The same check is made when one is proposed and when it's approved.
 import ./changing_time {
   SentBack, allows_swap, is_sent_back, leaves_time_to_change_again, preserves_changing_times,
   sent_back_from, spares_those_sent_back,
@@ -44,16 +43,9 @@ pub spec fn is_harmless(swap: Swap, floor: Floor, recital: Recital) -> Bool {
     and leaves_time_to_change_again(
       recital, timeline, floor.roster.children, floor.now, before, after,
     )
-}
-
-// Trading the two dances hurries no child whom an earlier swap sent back to change.
-pub spec fn honors_earlier_swaps(swap: Swap, floor: Floor, recital: Recital) -> Bool {
-  before = floor.order.dances
-  first = before.find(swap.postpone) else return false
-  second = before.find(swap.bring_forward) else return false
-  after = before.swapped(first, second)
-  timeline = floor.stage.timeline(floor.now)
-  spares_those_sent_back(recital, timeline, floor.roster.children, floor.sent_back, before, after)
+    and spares_those_sent_back(
+      recital, timeline, floor.roster.children, floor.sent_back, before, after,
+    )
 }
 
 // A child's record is new if the change of order sends her back, and otherwise is as it was.
@@ -94,7 +86,10 @@ pub fn check_swap(swap: Swap, floor: Floor, recital: Recital) -> (Int, Int) fail
 
   timeline = floor.stage.timeline(floor.now)
   children = floor.roster.children
-  if not allows_swap(recital, timeline, children, floor.now, floor.order.dances, first, second) {
+  order = floor.order.dances
+  if not allows_swap(
+    recital, timeline, children, floor.sent_back, floor.now, order, first, second,
+  ) {
     fail :too_little_changing_time
   }
 
