@@ -302,3 +302,27 @@ test "having been sent back counts only until she goes on" {
   if each(true, false) { show.report(1220, :dance_ended(7)) }
   expect show.proposal()?.remedy == :swap(trade(3, 4))
 }
+
+test "it stops counting even if she's sent back, goes on and comes off in the same second" {
+  var show = opened(matinee([opening, jig, swans, dance([(ed, leotard)]), tap, hoops, stars, tap]))
+  show.decide(1060, :swap(trade(2, 7)))
+  show.decide(1060, :cut(1))
+  show.report(1060, dressed(ava, tails))
+  show.report(1060, :dance_ended(0))
+  expect show.calls().has(go_on(ava, 7))
+  show.decide(1060, :hold)
+  match each(0..3) {
+    0 => show.report(1060, :dance_ended(7))
+    1 => show.report(1060, :went_missing(ava))
+    else => show.decide(1060, :excuse(ava))
+  }
+
+  show.decide(1070, :swap(trade(3, 4)))
+}
+
+test "it does count if she comes off, and is then sent back in the same second" {
+  var show = opened(matinee([tap, hoops, jig, swans, stars, polka, tap]))
+  show.report(1150, :dance_ended(0))
+  show.decide(1150, :swap(trade(3, 6)))
+  expect show.decide(1160, :swap(trade(2, 6))) fails :too_little_changing_time
+}
