@@ -75,6 +75,7 @@ export fn Show.report(edit self, now: Seconds, report: Report) fails Refusal {
   claim identical(@floor.order, old @floor.order)
   claim identical(@floor.declined, old @floor.declined)
   claim identical(@floor.sent_back, old @floor.sent_back)
+  claim if succeeds { @floor.keeps_sent_back_until_on(old @floor) }
   claim if succeeds { @floor.has_sent_on_whole_cast(@recital, old @floor) }
   claim if succeeds {
     keeps_stage_record(@recital, old @floor, @floor, now, :report(report))

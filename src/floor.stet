@@ -77,6 +77,14 @@ pub spec fn Floor.has_sent_on_whole_cast(self, recital: Recital, before: Floor) 
   }
 }
 
+// A child who's on stage no longer counts as sent back, and any other counts just as she did.
+pub spec fn Floor.keeps_sent_back_until_on(self, before: Floor) -> Bool {
+  every dancer, child in @roster.children {
+    @sent_back.get(dancer)
+      == if place_of(child) is :on_stage(_) { none } else { before.sent_back.get(dancer) }
+  }
+}
+
 // The stage is open, and the next dance's cast could go on.
 pub spec fn Floor.is_idle_without_cause(self, recital: Recital) -> Bool {
   @stage.activity is :empty

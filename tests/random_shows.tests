@@ -61,16 +61,20 @@ data Evening {
   swap_count: Int = 0,
 }
 
-// Most children and all of the helpers check in, and the show opens.
 fn Evening.new(edit rng: Rng, helper_count: Size) -> Evening {
   recital = random_recital(edit rng, helper_count)
+  Evening.of(recital, edit rng)
+}
+
+// Most children and all of the helpers check in, and the show opens.
+fn Evening.of(recital: Recital, edit rng: Rng) -> Evening {
   var evening = Evening {
     recital,
     show: Show.new(recital),
     children: List.filled(dancer_count, Sighting {}),
   }
 
-  for helper in 0..helper_count { evening.report(:helper_checked_in(helper)) }
+  for helper in 0..recital.helpers.size { evening.report(:helper_checked_in(helper)) }
   for dancer in 0..dancer_count {
     if rng.below(6) > 0 { evening.report(arrives(dancer)) }
   }
@@ -104,7 +108,11 @@ fn Evening.report(edit self, report: Report) {
 
 fn Evening.decide(edit self, decision: Decision) {
   before = @show
-  @show.decide(u32(@now), decision) catch _ { return }
+  @show.decide(u32(@now), decision) catch _ {
+    if decision is :swap(swap) { @observe_refused_swap(swap) }
+    return
+  }
+
   if decision is :swap(_) { @observe_swap(before) }
   if decision is :cut(dance) { @cut.push(dance) }
   if decision is :excuse(dancer) {
@@ -197,24 +205,72 @@ fn Evening.observe_swap(edit self, before: Show) {
   }
 
   expect not @hurries_someone_sent_back(before, @show.running_order())
-  @observe_sending_back(before)
+  for sent in @sent_back_by(before, @show.running_order()) {
+    expect sent.has_time
+    @children[sent.dancer].sent_back = (sent.from, @now)
+  }
 }
 
-// A child who's dressed or dressing, and has to change again, has her whole time from now.
-fn Evening.observe_sending_back(edit self, before: Show) {
-  order = @show.running_order()
-  for dancer in 0..dancer_count {
-    child = @children[dancer]
+// A swap of two coming dances is refused only if it would move a pinned number or rush a child.
+fn Evening.observe_refused_swap(self, swap: Swap) {
+  var order = @show.running_order()
+  first = order.find(swap.postpone) else return
+  second = order.find(swap.bring_forward) else return
+  if first < @starts.size or second <= first { return }
+
+  order.swap(first, second)
+  expect @recital.dances[swap.postpone].is_pinned
+    or @recital.dances[swap.bring_forward].is_pinned
+    or @squeezes_a_change(order)
+    or @sent_back_by(@show, order).any(sent => not sent.has_time)
+    or @hurries_someone_sent_back(@show, order)
+}
+
+// Two of a child's dances in different costumes would be too close, and closer than they are.
+fn Evening.squeezes_a_change(self, order: [Int]) -> Bool {
+  present = @gaps(@show.running_order())
+  for (from, to), gap in @gaps(order) {
+    if present.get((from, to)) is some(was) and was <= gap { continue }
+    for on in @recital.dances[to].cast {
+      off = @recital.dances[from].cast.first_where(role => role.dancer == on.dancer) else continue
+      if off.costume != on.costume and gap < @time_needed(on.dancer, on.costume) { return true }
+    }
+  }
+
+  false
+}
+
+// The seconds from each dance to each coming one after it.
+fn Evening.gaps(self, order: [Int]) -> Map<(Int, Int), Int> {
+  times = @timetable(order, @show.stage())
+  var gaps = Map<(Int, Int), Int>()
+  for later in @starts.size..order.size {
+    for earlier in 0..later {
+      gaps[(order[earlier], order[later])] = times[later].0 - times[earlier].1
+    }
+  }
+
+  gaps
+}
+
+// A child who's dressed or dressing has to change again, and may have her whole time from now.
+data SendingBack { dancer: Int, from: Int, has_time: Bool }
+
+fn Evening.sent_back_by(self, before: Show, order: [Int]) -> List<SendingBack> {
+  var sent = List<SendingBack>()
+  for dancer, child in @children {
     is_on_stage = before.calls().any(call => call.dancer == dancer and call.task is :go_on)
     if not child.is_here or is_on_stage { continue }
 
     (was, _) = @next_entrance(dancer, before.running_order(), before.stage()) else continue
     (costume, due) = @next_entrance(dancer, order, before.stage()) else panic("a dance is lost")
     if (child.putting_on else child.wearing) == was and costume != was {
-      expect due - @now >= @time_needed(dancer, costume)
-      @children[dancer].sent_back = (was, @now)
+      has_time = due - @now >= @time_needed(dancer, costume)
+      sent.push(SendingBack { dancer, from: was, has_time })
     }
   }
+
+  sent
 }
 
 // A child who has been sent back has to keep her time, or else as much of it as she had before.
@@ -259,20 +315,29 @@ fn Evening.next_entrance(self, dancer: Int, order: [Int], stage: StageView) -> (
 
 fn position_in(order: [Int], dance: Int) -> Int { order.find(dance) else panic("a dance is lost") }
 
+// When each dance in the order starts and ends, or did.
+fn Evening.timetable(self, order: [Int], stage: StageView) -> List<(Int, Int)> {
+  var times = List<(Int, Int)>()
+  var clock = if stage.activity is :announcement(end) { max(end, @now) } else { @now }
+  for position, id in order {
+    if position == @starts.size { clock += stage.next_announcement else 0 }
+    start = @starts.get(position)?.1 else clock
+    end = @endings.get(position) else max(@now, start + @recital.dances[id].length)
+    clock = max(clock, end)
+    times.push((start, end))
+  }
+
+  times
+}
+
 // A coming change between two dances, and how many seconds too short it is.
 data Shortfall { role: Role, from: Int, to: Int, seconds: Int }
 
 fn Evening.shortfalls(self, order: [Int], stage: StageView) -> List<Shortfall> {
   var shortfalls = List<Shortfall>(), last_dances = Map<Int, (Int, Int, Int)>()
-  var clock = if stage.activity is :announcement(end) { max(end, @now) } else { @now }
-  for position, id in order {
-    dance = @recital.dances[id]
-    if position == @starts.size { clock += stage.next_announcement else 0 }
-    start = @starts.get(position)?.1 else clock
-    end = @endings.get(position) else max(@now, start + dance.length)
-    clock = max(clock, end)
-
-    for role in dance.cast {
+  for position, (start, end) in @timetable(order, stage) {
+    id = order[position]
+    for role in @recital.dances[id].cast {
       needed = @time_needed(role.dancer, role.costume)
       if position >= @starts.size
           and last_dances.get(role.dancer) is some((from, costume, came_off))
@@ -408,6 +473,34 @@ test "the rules hold when the stage manager keeps making swaps of her own" {
   for _ in 0..60 {
     evening.swap_by_hand(edit rng)
     evening.do_anything(edit rng)
+  }
+}
+
+test "the rules hold when many things are reported in the same second" {
+  var rng = random.new(each(0..1000))
+  var recital = random_recital(edit rng, 1)
+
+  // Only one child dances, since with more there's nearly always some reason to refuse a swap.
+  for edit dance in recital.dances {
+    dance.cast = List.filled(rng.below(2), Role { dancer: 0, costume: rng.below(2) })
+  }
+
+  var evening = Evening.of(recital, edit rng)
+  evening.gather_everyone()
+  for _ in 0..20 {
+    for _ in 0..10 { evening.swap_by_hand(edit rng) }
+    for call in evening.show.calls() {
+      if call.task is :dress(change) { evening.report(dressed(call.dancer, change.costume)) }
+    }
+
+    // Just one dance goes on, and it ends at once.
+    evening.decide(:go)
+    evening.decide(:hold)
+    if evening.show.stage().activity is :dance(on) {
+      evening.report(:dance_ended(on.dance))
+    } else {
+      evening.pass_time(60)
+    }
   }
 }
 
