@@ -17,6 +17,7 @@ import ./src/recital { BadRecital, DanceId, Recital, Seconds }
 import ./src/refusal { Refusal }
 import ./src/roster { calls_nobody_twice }
 import ./src/roster_record { keeps_roster_record }
+import ./src/sighting { place_of }
 import ./src/stage { Activity }
 import ./src/stage_record { keeps_stage_record }
 import ./src/swaps { Swap, is_harmless, is_noted_if_sent_back, leaves_pinned_in_place, trades_only }
@@ -74,7 +75,6 @@ export fn Show.report(edit self, now: Seconds, report: Report) fails Refusal {
   claim identical(@recital, old @recital)
   claim identical(@floor.order, old @floor.order)
   claim identical(@floor.declined, old @floor.declined)
-  claim identical(@floor.sent_back, old @floor.sent_back)
   claim if succeeds { @floor.keeps_sent_back_until_on(old @floor) }
   claim if succeeds { @floor.has_sent_on_whole_cast(@recital, old @floor) }
   claim if succeeds {
@@ -154,18 +154,22 @@ export fn Show.decide(edit self, now: Seconds, decision: Decision) fails Refusal
     )
   }
 
-  // A child counts as sent back from the last swap that sent her back, and from nothing else.
-  claim if decision is not :swap(_) { identical(@floor.sent_back, old @floor.sent_back) }
+  // A child counts as sent back from the last swap that sent her back, until she next goes on.
+  claim if succeeds and decision is not :swap(_) { @floor.keeps_sent_back_until_on(old @floor) }
   claim if succeeds and decision is :swap(_) {
-    every dancer in 0..@recital.dancers.size {
-      is_noted_if_sent_back(
-        Floor { ..old @floor, now },
-        @recital,
-        before.dances,
-        @floor.order.dances,
-        dancer,
-        @floor.sent_back.get(dancer),
-      )
+    every dancer, child in @floor.roster.children {
+      if place_of(child) is :on_stage(_) {
+        @floor.sent_back.get(dancer) is none
+      } else {
+        is_noted_if_sent_back(
+          Floor { ..old @floor, now },
+          @recital,
+          before.dances,
+          @floor.order.dances,
+          dancer,
+          @floor.sent_back.get(dancer),
+        )
+      }
     }
   }
 

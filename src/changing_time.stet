@@ -4,7 +4,6 @@ part sent_back
 import ./child { Child }
 import ./recital { CostumeId, DanceId, DancerId, Planned, Recital, Role, Seconds, Time }
 import ./running_order { has_no_repeats }
-import ./sighting { place_of }
 import ./stage { Timeline }
 
 // Every costume change that's still to come in `after` has the dancer's minimum and the costume's

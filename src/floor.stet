@@ -1,5 +1,5 @@
 // Everything that changes during a show, and the step that moves the show along.
-import ./changing_time { SentBack }
+import ./changing_time { SentBack, forget_those_on_stage }
 import ./dispatch
 import ./next_dance { is_for_her_next_dance }
 import ./recital { DanceId, DancerId, Recital, Time }
@@ -17,6 +17,7 @@ pub data Floor {
   stage: Stage,
   // The swaps that the stage manager has turned down.
   declined: Set<Swap> = Set(),
+  // The children whom a swap has sent back to change, and who haven't gone on since.
   sent_back: Map<DancerId, SentBack> = Map(),
 }
 
@@ -141,6 +142,7 @@ pub fn Floor.advance(edit self, recital: Recital) {
   claim @calls_each_for_her_next_dance(recital)
   claim dispatch.begins_only_needed_changes(old @roster, @roster, recital, @upcoming(), @now)
   claim @roster.has_same_people_as(old @roster)
+  claim @keeps_sent_back_until_on(old self)
   claim every dancer, child in old @roster.children {
     follows(
       @roster.children[dancer],
@@ -156,6 +158,7 @@ pub fn Floor.advance(edit self, recital: Recital) {
     @roster.send_on(recital, next, @now)
   }
 
+  forget_those_on_stage(edit @sent_back, @roster.children)
   dispatch.update_calls(
     edit @roster,
     recital,

@@ -33,7 +33,7 @@ pub spec fn spares_those_sent_back(
     every on in cast_of(recital, after[position]) {
       if sent_back.get(on.dancer) is some(sent)
           and is_her_next(recital, timeline, after, position, on.dancer)
-          and still_counts(sent, children, on) {
+          and not is_in_old_costume_for(on, sent, children) {
         due = start_of(recital, timeline, after, position)
         is_enough_for(recital, on, due - sent.at) or is_due_by(recital, timeline, before, on, due)
       }
@@ -41,12 +41,9 @@ pub spec fn spares_those_sent_back(
   }
 }
 
-// She hasn't gone on since, and this role isn't in the old costume with her still wearing it.
-spec fn still_counts(sent: SentBack, children: [Child], on: Role) -> Bool {
-  child = children.get(on.dancer) else return false
-  place_of(child) is not :on_stage(_)
-    and (child.last_exit?.at else 0) <= sent.at
-    and not (on.costume == sent.from and child.wearing == sent.from)
+// This role is in the costume that she was sent back from, and she has that on.
+spec fn is_in_old_costume_for(on: Role, sent: SentBack, children: [Child]) -> Bool {
+  on.costume == sent.from and children.get(on.dancer) is some(child) and child.wearing == sent.from
 }
 
 spec fn is_her_next_role(
@@ -105,6 +102,15 @@ pub fn sent_back_from(
   }
 }
 
+// A child counts as sent back only until she next goes on.
+pub fn forget_those_on_stage(edit sent_back: Map<DancerId, SentBack>, children: [Child]) {
+  claim every dancer, child in children {
+    sent_back.get(dancer) == if child.is_on_stage() { none } else { (old sent_back).get(dancer) }
+  }
+
+  sent_back.retain((dancer, _) => children.get(dancer) is some(child) and not child.is_on_stage())
+}
+
 // Whether a new order takes time that she needs from a child who has already been sent back.
 fn hurries_someone_sent_back(
   recital: Recital,
@@ -125,7 +131,7 @@ fn hurries_someone_sent_back(
       sent = sent_back.get(on.dancer) else continue
       if due - sent.at < time_needed(recital, on)
           and next_position(recital, timeline, after, on.dancer) == position
-          and sent.concerns(children[on.dancer], on.costume) {
+          and (on.costume != sent.from or children[on.dancer].wearing != sent.from) {
         was_due = due_if_next(recital, timeline, before, on) else return true
         if due < was_due { return true }
       }
@@ -133,12 +139,6 @@ fn hurries_someone_sent_back(
   }
 
   false
-}
-
-// Whether her time to get into this costume counts from when she was sent back.
-fn SentBack.concerns(self, child: Child, costume: CostumeId) -> Bool {
-  if child.is_on_stage() or (child.last_exit is some(exit) and exit.at > @at) { return false }
-  costume != @from or child.wearing != @from
 }
 
 // When a child's next dance is due on, if this is her role in it.

@@ -326,3 +326,14 @@ test "it does count if she comes off, and is then sent back in the same second" 
   show.decide(1150, :swap(trade(3, 6)))
   expect show.decide(1160, :swap(trade(2, 6))) fails :too_little_changing_time
 }
+
+test "it still counts if her dance goes on without her" {
+  duet = dance([(ava, tails), (flo, leotard)], 100)
+  var show = opened(matinee([opening, jig, swans, polka, tap, hoops, stars, duet]))
+  show.decide(1060, :swap(trade(2, 7)))
+  show.decide(1070, :cut(1))
+  show.decide(1070, :excuse(ava))
+  show.report(1150, :dance_ended(0))
+  expect show.calls().has(go_on(flo, 7))
+  expect show.decide(1160, :swap(trade(3, 4))) fails :too_little_changing_time
+}
