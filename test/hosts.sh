@@ -38,3 +38,15 @@ run_caller_with Ava Zoë
 [ $status = 0 ]
 sed s/Ava/Zoë/ hosts/c/caller.expected | diff - dist/edited.out
 expect_refused Ava 'Zo\\xEB'
+
+# That goes for every name, title and station in its recital.
+grep -oE '\.[a-z_]+ = TEXT\("[^"]*' hosts/c/caller.c | cut -d '"' -f 2 > dist/texts
+[ -s dist/texts ]
+while read -r text; do expect_refused "$text" 'Caf\\xE9 au lait'; done < dist/texts
+
+# And for a Windows apostrophe, UTF-16, half a character, an overlong one, a surrogate, and one
+# that's beyond Unicode.
+for bytes in 'O\\x92Neil' '\\xFF\\xFEZ\\0' 'Zo\\xC3' '\\xC0\\xAF' '\\xED\\xA0\\x80' \
+  '\\xF4\\x90\\x80\\x80'; do
+  expect_refused Ava "$bytes"
+done
