@@ -37,7 +37,7 @@ Start from [hosts/c/caller.c](hosts/c/caller.c). The generated dist/c/backstage.
 - Times are whole seconds on a clock of yours that never goes back. Report a `tick` about once a second, since that's how an announcement or a minimum changing time runs out.
 - After `go`, each dance is sent on as soon as the stage is free and its cast is ready.
 - Free each show, list, forecast and text that you're given with its `drop_` function. Don't use a show from another thread during a report or a decision.
-- A wrong id or an untimely report is refused. A name that isn't UTF-8, or a `kind` that doesn't exist, aborts the process unless the call is inside `backstage_TRY`.
+- A wrong id or an untimely report is refused. Text that isn't UTF-8, or a `kind` that doesn't exist, aborts the process unless the call is inside `backstage_TRY`. The sample caller uses that for `Show_new`, so if a name, a title or a station isn't UTF-8, it says so and exits with status 1.
 
 ## What it proposes
 

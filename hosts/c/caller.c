@@ -52,6 +52,21 @@ static void give_up(backstage_Text reason) {
   exit(1);
 }
 
+// Text that isn't UTF-8 stops the call with a panic, which would abort us outside backstage_TRY.
+static backstage_Show new_show(const backstage_Recital *recital) {
+  backstage_ShowOrBadRecital made = {0};
+  backstage_TryStatus status = backstage_TRY(NULL, made = backstage_Show_new(recital));
+  if (status != backstage_RETURNED) {
+    const char *bad_text = "the recital's text must be UTF-8: check every name, title and station";
+    fprintf(stderr, "%s\n", status == backstage_PANICKED ? bad_text : backstage_stopped());
+    exit(1);
+  }
+  if (made.kind == backstage_ShowOrBadRecital_failed) {
+    give_up(backstage_explain_bad_recital(&made.failed));
+  }
+  return made.ok;
+}
+
 static void check(backstage_NothingOrRefusal result) {
   if (result.kind == backstage_NothingOrRefusal_failed) {
     give_up(backstage_explain_refusal(&result.failed));
@@ -148,11 +163,7 @@ int main(void) {
       .costumes = LIST(costumes),
       .dances = LIST(dances),
   };
-  backstage_ShowOrBadRecital made = backstage_Show_new(&recital);
-  if (made.kind == backstage_ShowOrBadRecital_failed) {
-    give_up(backstage_explain_bad_recital(&made.failed));
-  }
-  show = made.ok;
+  show = new_show(&recital);
 
   report((backstage_Report){.kind = backstage_Report_helper_checked_in, .helper_checked_in = PAT});
   check_in(AVA);
