@@ -1,9 +1,7 @@
 # Notes
 
 ## Open questions
-- **Should a swap be refused for a change that the child won't make?** Any two of her dances in different costumes count as a change. So if she's cast in red and then twice in blue, the second blue dance can't move too near the red one, though she's in blue by then. A dance that went on without her counts too. Counting only her real changes would allow more swaps, but would leave her short if the dance between were then cut.
-- **How much is it worth to put off a missing child's dance?** Any swap that puts it off is proposed, even one that leaves the stage empty for minutes while the other cast dresses. Between two such swaps, the one with less waiting before her dance wins, so a move of one place beats a move of three that costs five seconds. The alternative is to suppose that she turns up after some set time, and compare the whole waits.
-- **Should helpers be kept back for a queue?** Each quick change is reckoned as if it had a helper to itself. If two children need the only helper one after the other, she may be sent to a later dance's child just before they come off, and the stage then waits. Allowing for the queue would mend that, but leaves helpers idle for longer, which costs more than it saves when they're very few.
+None.
 
 ## Rules that always hold
 1. No child or helper is called to two places at once.
@@ -23,15 +21,17 @@
 
 ## Other rules
 - Each dancer has her own minimum changing time, and each costume has a dressing time. A swap has to leave the larger of the two, and exactly that much is enough. A dancer who stays in the same costume needs no time, so she may dance twice in a row.
+- Any two of a child's dances in different costumes count as a change, even one that she may not make. So if she's cast in red and then twice in blue, the second blue dance can't move too near the red one. A dance that went on without her counts too.
 - A printed order that's already too tight for someone is accepted, and the stage waits for her. A swap may leave such a change as short as it was, but never shortens it or makes a new one.
 - A child is dressed or dressing if she's here, isn't on stage, and is wearing, or is called to put on, the costume for her next dance. If a swap gives her a next dance in another costume, her changing time counts from the swap until that dance is due on, even if she hasn't danced yet. That's a new change, so it gets no allowance for one that was already too tight.
-- For later swaps, her time counts from the last swap that sent her back, until she next goes on. That's so even if she finishes early, goes missing or is excused. She needs no time for her old costume while she still has it on. If she's already short, a swap may leave her as short for the same costume, but no shorter.
+- For later swaps, her time counts from the last swap that sent her back, until she next goes on. That's so even if she finishes early, goes missing or is excused. She needs no time for her old costume while she still has it on, or once she's reported in it again. If she's already short, a swap may leave her as short for the same costume, but no shorter.
 - A cut, or a dance or an announcement that ends early, can still bring her dance sooner. The stage then waits until she's dressed and has had her minimum since her last dance, and not since she was sent back.
 - For a swap, a dance is due on by the stated lengths, counting an approved announcement, and supposing that a hold ends now.
 - Two dances may swap across a pinned number, including an intermission.
 - The library sends the next cast on as soon as the stage is free and they're ready, unless the stage manager holds the show.
 - A child is called only for her own next dance. She's called to dress as soon as she's free, and to line up once she's dressed and that dance is one of the next two.
 - Any helper can dress any child, one at a time. The earliest dance is served first, and a free helper is kept back if a quick change for an earlier dance would otherwise lack one at the last moment that it could begin.
+- No helper is kept back for a queue: each quick change is reckoned as if it had a helper to itself. If two children need the only helper one after the other, the stage may wait.
 - No helper is kept back while the stage is empty for a hold or an absent child, as it is before the show opens.
 - A change that's interrupted, as when its helper leaves, starts again from the beginning.
 - A check-in says what the child is wearing, even if she was dressed before she went missing. A second check-in while she's here is ignored.
@@ -41,6 +41,7 @@
 - An excused child's changing times still limit swaps, since she may come back.
 - A cut is final. It may drop a pinned number or shorten a change, and the stage then waits for the child.
 - An approved announcement counts as changing time, and runs even if the child turns up, unless the stage manager ends it. There's one at a time.
+- A swap that puts off a missing child's dance is proposed even if it leaves the stage empty. Between two such swaps, the one with less waiting before her dance wins, so a move of one place beats a move of three that costs five seconds.
 - Only one thing is proposed at a time, and an announcement can't be declined. While one is proposed for the next dance, no swap is proposed for a later dance's trouble.
 - A declined swap isn't proposed again, but the stage manager can still make it. Her own swaps may be of any distance.
 - A forecast stops at 2^56 seconds. Like the limit of a million dances, that's there so that no sum of times can overflow.

@@ -45,7 +45,9 @@ It watches the next three dances, and plays the show forward to find a wait, inc
 
 It tries swaps of up to three places, and proposes the one that leaves the stage empty least, counting up to the first dance that can't go on at all. If no swap helps, or the wait is 15 seconds or less, it proposes an announcement of 15 to 120 seconds once that dance is next.
 
-A swap has to leave every child her changing time. If it sends a child who's already dressed, or dressing, back to change, that time counts from the swap, and later proposals leave it to her. A swap is checked again when it's approved, so one that's approved too late is refused with `too_little_changing_time`.
+A swap that puts off a missing child's dance always counts as helping. It can leave the stage empty, even for minutes, while the other cast dresses.
+
+A swap has to leave every child her changing time. If it sends a child who's already dressed, or dressing, back to change, that time counts from the swap, and every later swap has to leave it to her, including the stage manager's own. A swap is checked when it's decided, so a proposal that's approved too late, or after a dance has ended early, can be refused with `too_little_changing_time`. A cut or an early ending can still bring her dance sooner, and the stage doesn't wait out the time from the swap.
 
 With 400 children in five numbers each, working out a proposal took up to 8 ms with 20 helpers or more, and up to 80 ms with five. The time also grows with the square of the number of dances, and was 0.3 seconds for 10,000.
 
@@ -66,11 +68,11 @@ The claims are on `Show` and its functions, in [backstage.stet](backstage.stet).
 - A swap, proposed or approved, leaves every pinned number in its place.
 - After such a swap, every coming costume change has the dancer's minimum and the costume's dressing time. The exception is between two dances that were already too close, and those get no closer.
 - If such a swap gives a child who's dressed or dressing for her next dance a next dance in another costume, she has her minimum and that costume's dressing time between the swap and when that dance is due on.
-- The stage manager's swap is accepted whenever it meets those three rules, so long as it names two coming dances in their present order and the clock hasn't gone back. Any two of a child's dances in different costumes count as a change, even with another of hers between them.
+- From then until she next goes on, every swap leaves her that much time, counted from the last swap that sent her back, even if she finishes early, goes missing or is excused. She needs none for the old costume if she has it on. If she's already short, a swap may leave her as short for the same costume, but no shorter.
+- The stage manager's swap is accepted whenever it meets those four rules, so long as it names two coming dances in their present order and the clock hasn't gone back. Any two of a child's dances in different costumes count as a change, even with another of hers between them.
 
 **Proposals**
 - A proposed swap is of three places at most, and has never been declined. A proposed announcement is of 15 to 120 seconds.
-- Once a swap has sent a child back to change, and until she next goes on, every proposed swap leaves her her minimum and the costume's dressing time, counted from when she was sent back. She needs none for the old costume if she still has it on, and if she's already short she gets no shorter. The stage manager's own swaps aren't held to this.
 - `approval` gives the remedy that was proposed, and that's accepted if nothing has happened and the clock hasn't moved since.
 
 **The records that those rules go by**
@@ -92,4 +94,4 @@ These are tested by examples, and some also by random evenings in which an obser
 - That the show gets finished.
 - Which reason a refusal gives, and its English.
 
-The C interface is tested by test/hosts.sh. `stet build` doesn't run the proofs, so run `stet prove` after a change.
+The C interface, and what the sample caller says of text that isn't UTF-8, are tested by test/hosts.sh. `stet build` doesn't run the proofs, so run `stet prove` after a change.
