@@ -12,12 +12,14 @@ None.
 6. No child is sent on unless she's here, in the right costume, and has had her minimum changing time.
 7. A report or a decision that's refused changes nothing.
 8. No swap, proposed or approved, sends a dressed or dressing child back to change with less time than she needs.
-9. A swap of two coming dances is allowed unless it moves a pinned number or rushes a child, where any two of her dances in different costumes count as a change.
-10. A dance goes on only with its whole unexcused cast.
+9. A swap of two coming dances is allowed unless it moves a pinned number, breaks rule 15 or rushes a child, where any two of her dances in different costumes count as a change.
+10. A dance goes on without a child only if the stage manager has excused her, from it or altogether, since she last checked in.
 11. A swap moves only the two dances that it names, and a cut leaves the others in their order.
 12. A proposed swap is of three places at most, and hasn't been declined.
 13. No call panics or loops forever.
 14. No swap, whoever thought of it, takes the time that she needs from a child whom an earlier swap sent back to change.
+15. No swap names a dance to bring forward that an expected, unexcused child can't be in time for, or makes her late for one that she was in time for.
+16. A child who's only expected is never called anywhere.
 
 ## Other rules
 - Each dancer has her own minimum changing time, and each costume has a dressing time. A swap has to leave the larger of the two, and exactly that much is enough. A dancer who stays in the same costume needs no time, so she may dance twice in a row.
@@ -37,12 +39,22 @@ None.
 - A check-in says what the child is wearing, even if she was dressed before she went missing. A second check-in while she's here is ignored.
 - A finished change is believed even if it's early or wasn't called for, unless she's being called into another costume. She still gets her own minimum before she goes on.
 - A change that's overdue is expected to run over by as much again, and by 30 seconds at least.
-- A dance whose whole cast is excused doesn't go on. It waits until one of them checks in, or it's cut.
+- A dance whose whole cast is excused, from it or altogether, doesn't go on. It waits until one of them checks in, or it's cut.
 - An excused child's changing times still limit swaps, since she may come back.
 - A cut is final. It may drop a pinned number or shorten a change, and the stage then waits for the child.
 - An approved announcement counts as changing time, and runs even if the child turns up, unless the stage manager ends it. There's one at a time.
 - A swap that puts off a missing child's dance is proposed even if it leaves the stage empty. Between two such swaps, the one with less waiting before her dance wins, so a move of one place beats a move of three that costs five seconds.
-- Only one thing is proposed at a time, and an announcement can't be declined. While one is proposed for the next dance, no swap is proposed for a later dance's trouble.
+- Only one thing is proposed at a time, and only a swap can be declined. While anything else is proposed for the next dance, no swap is proposed for a later dance's trouble.
 - A declined swap isn't proposed again, but the stage manager can still make it. Her own swaps may be of any distance.
 - A forecast stops at 2^56 seconds. Like the limit of a million dances, that's there so that no sum of times can overflow.
 - No time is allowed for walking to the wings. If the stage is empty, a swap can send on a dressed cast that hadn't lined up.
+- Only an absent child, missing or excused, can be expected, and only later than now. A new time replaces the old. It lapses when the clock reaches it, she checks in or she's reported missing, but not when she's excused.
+- Only an absent child can be excused from one dance, which has to be a coming one of hers. That follows the dance wherever it moves, until she checks in.
+- An expected child is in time for a dance that's due on no sooner than her time plus its costume's dressing time. Helpers and her minimum don't come into it. A swap that's refused for this, and for nothing else, names the lowest-numbered such child.
+- A dance's deadline is 120 seconds after the dance before it or the last hold ends, whichever is later, and never before it's due on. A hold is supposed to end now, and a `go` with no hold changes nothing. A swap or a cut doesn't start the 120 seconds again.
+- A forecast has each expected child check in at her time, in no costume, which ends her excuses. She does so before a dance that's due in that same second goes on.
+- A forecast stops at the first missing, unexcused child in a cast who isn't expected by the dance's deadline. If the whole cast is excused, it's enough that one of them is expected by then.
+- Any wait that names a child who's now expected is `late`, even one for a later change of hers. A swap helps with it if it lessens the total waiting up to and including that dance's present place, and the forecast still gets that far.
+- Once three accepted swaps have named a dance to postpone, no swap is proposed for its trouble while that names an absent child who isn't expected. The count is never reset.
+- In place of an announcement, if one of the cast is here, it proposes to excuse the first missing, unexcused child from the dance. That's at the deadline, or at once if the dance is pinned and she's expected after the deadline. The proposal's trouble names her too, even if the forecast stops at another child.
+- In place of an announcement, if none of the cast is here at the deadline, it proposes to cut the dance, even a pinned one, unless one of them is expected within 300 seconds of now.
