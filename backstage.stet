@@ -5,6 +5,7 @@
 must not panic
 must terminate
 
+import ./src/absence_record { expects_only_the_absent, keeps_arrivals }
 import ./src/changing_time {
   leaves_time_to_change_again, preserves_changing_times, spares_those_sent_back,
 }
@@ -28,6 +29,7 @@ pub type Show { recital: Recital, floor: Floor }
   claim not @floor.is_idle_without_cause(@recital)
   claim @floor.calls_each_for_her_next_dance(@recital)
   claim @floor.gives_helpers_where_needed(@recital)
+  claim expects_only_the_absent(@floor.roster)
 
 pub data StageView {
   activity: Activity,
@@ -48,6 +50,7 @@ export fn Show.new(recital: Recital) -> Show fails BadRecital {
     result.floor.order.dances == range_list(0, recital.dances.size)
       and result.floor.declined.is_empty()
       and result.floor.sent_back.is_empty()
+      and result.floor.roster.arrivals.is_empty()
   }
 
   claim if succeeds {
@@ -70,7 +73,8 @@ export fn Show.new(recital: Recital) -> Show fails BadRecital {
 
 // Takes in what has just happened, and updates the calls. `now` may never go back.
 export fn Show.report(edit self, now: Seconds, report: Report) fails Refusal {
-  claim succeeds == (now >= old @floor.now and is_possible(report, old @floor, @recital))
+  claim succeeds
+    == (now >= old @floor.now and is_possible(report, Floor { ..old @floor, now }, @recital))
   claim if fails { identical(self, old self) }
   claim identical(@recital, old @recital)
   claim identical(@floor.order, old @floor.order)
@@ -83,6 +87,10 @@ export fn Show.report(edit self, now: Seconds, report: Report) fails Refusal {
 
   claim if succeeds {
     keeps_roster_record(@recital, old @floor, @floor, now, :report(report))
+  }
+
+  claim if succeeds {
+    keeps_arrivals(old @floor.roster, @floor.roster, :report(report))
   }
 
   var draft = @floor
@@ -105,6 +113,10 @@ export fn Show.decide(edit self, now: Seconds, decision: Decision) fails Refusal
 
   claim if succeeds {
     keeps_roster_record(@recital, old @floor, @floor, now, :decision(decision))
+  }
+
+  claim if succeeds {
+    keeps_arrivals(old @floor.roster, @floor.roster, :decision(decision))
   }
 
   claim if decision is not :swap(_) | :cut(_) { identical(@floor.order, before) }
@@ -196,6 +208,9 @@ export fn Show.calls(self) -> List<Call> {
   }
 
   claim every call in result { roster.children.get(call.dancer)?.status == :called(call) }
+
+  // A child who's only expected is never called anywhere.
+  claim every call in result { not roster.arrivals.has(call.dancer) }
 
   // A helper is called only if she's here.
   claim every call in result {

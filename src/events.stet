@@ -14,6 +14,8 @@ pub data CheckIn {
 
 pub data Dressed { dancer: DancerId, costume: CostumeId }
 
+pub data Arrival { dancer: DancerId, at: Seconds }
+
 pub type Report =
   // Nothing has happened, but time has passed.
   | tick
@@ -23,6 +25,8 @@ pub type Report =
   | helper_left(HelperId)
   | change_finished(Dressed)
   | dance_ended(DanceId)
+  // When an absent child will arrive. It lapses then, or when she checks in or is reported missing.
+  | expected(Arrival)
 
 pub type Decision =
   // Opens the show, or ends a hold.
@@ -65,7 +69,12 @@ pub spec fn is_possible(report: Report, floor: Floor, recital: Recital) -> Bool 
         and place_of(child) is :backstage
     }
     :dance_ended(dance) => floor.stage.activity is :dance(on) and on.dance == dance
+    :expected(arrival) => is_absent(arrival.dancer, floor) and arrival.at > floor.now
   }
+}
+
+spec fn is_absent(dancer: DancerId, floor: Floor) -> Bool {
+  floor.roster.children.get(dancer) is some(child) and place_of(child) is :missing | :excused
 }
 
 pub spec fn is_allowed(decision: Decision, floor: Floor, recital: Recital) -> Bool {
@@ -83,7 +92,8 @@ pub spec fn is_allowed(decision: Decision, floor: Floor, recital: Recital) -> Bo
 // This may fail after moving the clock, so give it a draft.
 pub fn apply_report(edit floor: Floor, recital: Recital, now: Time, report: Report) fails Refusal {
   proved require floor.is_sound(recital)
-  claim succeeds == (now >= old floor.now and is_possible(report, old floor, recital))
+  claim succeeds
+    == (now >= old floor.now and is_possible(report, Floor { ..old floor, now }, recital))
   claim if succeeds {
     floor.is_sound(recital) and floor.has_sent_on_whole_cast(recital, old floor)
   }
@@ -125,6 +135,12 @@ pub fn apply_report(edit floor: Floor, recital: Recital, now: Time, report: Repo
       }
 
       floor.end_dance(recital, dance)
+    }
+    :expected(Arrival { dancer, at }) => {
+      check_dancer(recital, dancer)
+      if floor.roster.children[dancer].is_here() { fail :already_here(dancer) }
+      if at <= now { fail :not_later_than_now }
+      floor.roster.mark_expected(dancer, at)
     }
   }
 

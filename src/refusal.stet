@@ -17,6 +17,9 @@ pub type Refusal =
   | pinned(DanceId)
   | too_little_changing_time
   | already_announcing
+  | already_here(DancerId)
+  // A child can only be expected later than now.
+  | not_later_than_now
 
 Refusal is Shown {
   fn text(self) -> Text {
@@ -33,6 +36,8 @@ Refusal is Shown {
       :pinned(dance) => "dance {dance} is pinned"
       :too_little_changing_time => "a child would have too little time to change"
       :already_announcing => "an announcement has already been approved"
+      :already_here(dancer) => "dancer {dancer} is already here"
+      :not_later_than_now => "the expected time isn't later than now"
     }
   }
 }

@@ -5,7 +5,12 @@ import ./sighting { sighting_of }
 
 pub type Duty = away | free | helping(DancerId)
 
-pub type Roster { pub readonly children: List<Child>, pub readonly helpers: List<Duty> }
+pub type Roster {
+  pub readonly children: List<Child>,
+  pub readonly helpers: List<Duty>,
+  // When absent children were said to be coming. expected_at leaves out the times that have passed.
+  pub readonly arrivals: Map<DancerId, Time> = Map(),
+}
   claim every dancer, child in @children {
     if child.status is :called(call) { call.dancer == dancer }
   }
@@ -68,6 +73,14 @@ pub fn Roster.has_child(self, dancer: DancerId) -> Bool { 0 <= dancer < @childre
 
 pub fn Roster.free_helper(self) -> HelperId? { @helpers.find(:free) }
 
+// A child's time lapses when the clock reaches it.
+pub fn Roster.expected_at(self, dancer: DancerId, now: Time) -> Time? {
+  at = try @arrivals.get(dancer)
+  if at > now { at } else { none }
+}
+
+pub fn Roster.mark_expected(edit self, dancer: DancerId, at: Time) { @arrivals[dancer] = at }
+
 // A second check-in changes nothing, so that it can't interrupt a call.
 pub fn Roster.check_in(edit self, dancer: DancerId, wearing: CostumeId?) {
   require @has_child(dancer)
@@ -75,6 +88,7 @@ pub fn Roster.check_in(edit self, dancer: DancerId, wearing: CostumeId?) {
   if @children[dancer].is_here() { return }
   @set_status(dancer, :waiting)
   @children[dancer].wearing = wearing
+  _ = @arrivals.swap_remove(dancer)
 }
 
 // She stays excused if she was, since that's the stage manager's decision.
@@ -83,6 +97,7 @@ pub fn Roster.mark_missing(edit self, dancer: DancerId, now: Time) {
 
   @bring_off(dancer, now)
   if @children[dancer].is_here() { @set_status(dancer, :missing) }
+  _ = @arrivals.swap_remove(dancer)
 }
 
 pub fn Roster.excuse(edit self, dancer: DancerId, now: Time) {

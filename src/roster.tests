@@ -92,3 +92,19 @@ test "the minimum changing time runs from a child's exit, even one in mid-dance"
   roster.finish_change(ava, blue)
   expect roster.waiting_for(recital, 1, 159) == ava and roster.waiting_for(recital, 1, 160) is none
 }
+
+test "an expected time lasts until it's replaced, or the clock reaches it" {
+  var roster = Roster.new(studio([]))
+  roster.mark_expected(ava, 200)
+  roster.mark_expected(ava, 100)
+  roster.excuse(ava, 0)
+  expect roster.expected_at(ava, 99) == 100 and roster.expected_at(ava, 100) is none
+}
+
+test "an expected time lapses when she checks in, or is reported missing" {
+  var roster = Roster.new(studio([]))
+  for dancer in [ava, bea] { roster.mark_expected(dancer, 100) }
+  if each(true, false) { roster.excuse(ava, 0) }
+  if each(true, false) { roster.check_in(ava, none) } else { roster.mark_missing(ava, 0) }
+  expect roster.expected_at(ava, 0) is none and roster.expected_at(bea, 0) == 100
+}

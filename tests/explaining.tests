@@ -24,4 +24,6 @@ test explain_refusal {
   :pinned(1)                => "dance 1 is pinned"
   :too_little_changing_time => "a child would have too little time to change"
   :already_announcing       => "an announcement has already been approved"
+  :already_here(2)          => "dancer 2 is already here"
+  :not_later_than_now       => "the expected time isn't later than now"
 }

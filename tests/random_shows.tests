@@ -100,7 +100,7 @@ fn Evening.report(edit self, report: Report) {
     :helper_left(helper) => @helpers_here.retain(other => other != helper)
     :change_finished(change) => @children[change.dancer].wearing = change.costume
     :dance_ended(_) => @endings.push(@now)
-    :tick => {}
+    :tick | :expected(_) => {}
   }
 
   @observe(before)

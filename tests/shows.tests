@@ -1,14 +1,16 @@
 // Short ways to set up a Show and to name its calls.
 import /backstage { Show }
 import /src/child { Call, Change }
-import /src/events { CheckIn, Dressed, Report }
-import /src/recital { Dance }
+import /src/events { Arrival, CheckIn, Dressed, Report }
+import /src/recital { Dance, Seconds }
 import /src/samples { studio }
 import /src/swaps { Swap }
 
 pub fn arrives(dancer: Int, wearing: Int? = none) -> Report {
   :checked_in(CheckIn { dancer, wearing })
 }
+
+pub fn expected(dancer: Int, at: Seconds) -> Report { :expected(Arrival { dancer, at }) }
 
 pub fn dressed(dancer: Int, costume: Int) -> Report {
   :change_finished(Dressed { dancer, costume })
