@@ -5,7 +5,9 @@
 must not panic
 must terminate
 
-import ./src/absence_record { expects_only_the_absent, keeps_arrivals }
+import ./src/absence_record {
+  excuses_only_the_absent, expects_only_the_absent, keeps_arrivals, keeps_excuses,
+}
 import ./src/changing_time {
   leaves_time_to_change_again, preserves_changing_times, spares_those_sent_back,
 }
@@ -30,6 +32,7 @@ pub type Show { recital: Recital, floor: Floor }
   claim @floor.calls_each_for_her_next_dance(@recital)
   claim @floor.gives_helpers_where_needed(@recital)
   claim expects_only_the_absent(@floor.roster)
+  claim excuses_only_the_absent(@floor.roster)
 
 pub data StageView {
   activity: Activity,
@@ -51,6 +54,7 @@ export fn Show.new(recital: Recital) -> Show fails BadRecital {
       and result.floor.declined.is_empty()
       and result.floor.sent_back.is_empty()
       and result.floor.roster.arrivals.is_empty()
+      and result.floor.roster.excused_from.is_empty()
   }
 
   claim if succeeds {
@@ -93,6 +97,10 @@ export fn Show.report(edit self, now: Seconds, report: Report) fails Refusal {
     keeps_arrivals(old @floor.roster, @floor.roster, :report(report))
   }
 
+  claim if succeeds {
+    keeps_excuses(old @floor.roster, @floor.roster, :report(report))
+  }
+
   var draft = @floor
   events.apply_report(edit draft, @recital, now, report)
   @floor = draft
@@ -117,6 +125,10 @@ export fn Show.decide(edit self, now: Seconds, decision: Decision) fails Refusal
 
   claim if succeeds {
     keeps_arrivals(old @floor.roster, @floor.roster, :decision(decision))
+  }
+
+  claim if succeeds {
+    keeps_excuses(old @floor.roster, @floor.roster, :decision(decision))
   }
 
   claim if decision is not :swap(_) | :cut(_) { identical(@floor.order, before) }

@@ -2,6 +2,7 @@
 import ./floor { Floor }
 import ./recital { CostumeId, DanceId, DancerId, HelperId, Recital, Seconds, Time }
 import ./refusal { Refusal }
+import ./roster { Absence }
 import ./roster_record { keeps_roster_record }
 import ./sighting { place_of }
 import ./swaps { Swap, is_harmless }
@@ -45,6 +46,8 @@ pub type Decision =
   | end_announcement
   // Drops a dance that hasn't gone on, for good.
   | cut(DanceId)
+  // Lets one coming dance go on without an absent child, unless she checks in first.
+  | excuse_from(Absence)
 
 // Lets one claim speak of both.
 pub spec type Event = report(Report) | decision(Decision)
@@ -86,6 +89,12 @@ pub spec fn is_allowed(decision: Decision, floor: Floor, recital: Recital) -> Bo
     :announce(_) =>
       floor.stage.activity is not :announcement(_) and floor.stage.next_announcement is none
     :cut(dance) => floor.is_to_come(dance)
+    :excuse_from(absence) => {
+      is_absent(absence.dancer, floor)
+        and floor.is_to_come(absence.dance)
+        and recital.dances.get(absence.dance) is some(dance)
+        and any role in dance.cast { role.dancer == absence.dancer }
+    }
   }
 }
 
@@ -186,6 +195,14 @@ pub fn apply_decision(edit floor: Floor, recital: Recital, now: Time, decision: 
     }
     :end_announcement => floor.stage.drop_announcement()
     :cut(dance) => floor.order.cut(floor.upcoming_position(dance))
+    :excuse_from(Absence { dancer, dance }) => {
+      check_dancer(recital, dancer)
+      if floor.roster.children[dancer].is_here() { fail :already_here(dancer) }
+      _ = floor.upcoming_position(dance)
+      cast = recital.dances[dance].cast
+      if not cast.any(role => role.dancer == dancer) { fail :not_in_cast(dancer) }
+      floor.roster.excuse_from(Absence { dancer, dance })
+    }
   }
 
   floor.advance(recital)

@@ -73,8 +73,7 @@ pub spec fn Floor.has_sent_on_whole_cast(self, recital: Recital, before: Floor) 
   id = @dance_begun_since(before) else return true
   dance = recital.dances.get(id) else return false
   @roster.is_cast_ready(recital, id, @now) and every role in dance.cast {
-    place = place_of(@roster.children[role.dancer])
-    place is :excused or place == :on_stage(id)
+    @roster.may_miss(role.dancer, id) or place_of(@roster.children[role.dancer]) == :on_stage(id)
   }
 }
 

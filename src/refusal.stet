@@ -20,6 +20,7 @@ pub type Refusal =
   | already_here(DancerId)
   // A child can only be expected later than now.
   | not_later_than_now
+  | not_in_cast(DancerId)
 
 Refusal is Shown {
   fn text(self) -> Text {
@@ -38,6 +39,7 @@ Refusal is Shown {
       :already_announcing => "an announcement has already been approved"
       :already_here(dancer) => "dancer {dancer} is already here"
       :not_later_than_now => "the expected time isn't later than now"
+      :not_in_cast(dancer) => "dancer {dancer} isn't in that dance"
     }
   }
 }

@@ -5,11 +5,16 @@ import ./sighting { sighting_of }
 
 pub type Duty = away | free | helping(DancerId)
 
+// One child, and one dance of hers that may go on without her.
+pub data Absence { dancer: DancerId, dance: DanceId }
+
 pub type Roster {
   pub readonly children: List<Child>,
   pub readonly helpers: List<Duty>,
   // When absent children were said to be coming. expected_at leaves out the times that have passed.
   pub readonly arrivals: Map<DancerId, Time> = Map(),
+  // Each lasts until the child checks in.
+  pub readonly excused_from: Set<Absence> = Set(),
 }
   claim every dancer, child in @children {
     if child.status is :called(call) { call.dancer == dancer }
@@ -89,6 +94,7 @@ pub fn Roster.check_in(edit self, dancer: DancerId, wearing: CostumeId?) {
   @set_status(dancer, :waiting)
   @children[dancer].wearing = wearing
   _ = @arrivals.swap_remove(dancer)
+  @excused_from.retain(absence => absence.dancer != dancer)
 }
 
 // She stays excused if she was, since that's the stage manager's decision.
@@ -105,6 +111,23 @@ pub fn Roster.excuse(edit self, dancer: DancerId, now: Time) {
 
   @bring_off(dancer, now)
   @set_status(dancer, :excused)
+}
+
+pub fn Roster.excuse_from(edit self, absence: Absence) { @excused_from.add(absence) }
+
+// She's excused from this dance, or altogether.
+pub fn Roster.is_excused(self, dancer: DancerId, dance: DanceId) -> Bool {
+  require @has_child(dancer)
+
+  status = @children[dancer].status
+  status is :excused or (status is :missing and @excused_from.has(Absence { dancer, dance }))
+}
+
+// She isn't here, and this dance can't go on without her.
+pub fn Roster.is_missing_from(self, dancer: DancerId, dance: DanceId) -> Bool {
+  require @has_child(dancer)
+
+  not @children[dancer].is_here() and not @is_excused(dancer, dance)
 }
 
 pub fn Roster.check_in_helper(edit self, helper: HelperId) {
@@ -159,8 +182,7 @@ pub fn Roster.waiting_for(self, recital: Recital, dance: DanceId, now: Time) -> 
   if @absentee(recital, dance) is some(dancer) { return dancer }
 
   recital.dances[dance].cast.first_where(role => {
-    child = @children[role.dancer]
-    child.status is not :excused and not child.is_ready(recital, role, now)
+    not @is_excused(role.dancer, dance) and not @children[role.dancer].is_ready(recital, role, now)
   })?.dancer
 }
 
@@ -171,8 +193,8 @@ pub fn Roster.absentee(self, recital: Recital, dance: DanceId) -> DancerId? {
   proved require 0 <= dance < recital.dances.size
 
   cast = recital.dances[dance].cast
-  if cast.all(role => @children[role.dancer].status is :excused) { return cast.first()?.dancer }
-  cast.first_where(role => @children[role.dancer].status is :missing)?.dancer
+  if cast.all(role => @is_excused(role.dancer, dance)) { return cast.first()?.dancer }
+  cast.first_where(role => @is_missing_from(role.dancer, dance))?.dancer
 }
 
 // She's here, she's in the right costume, and she has had her minimum changing time.
@@ -187,13 +209,23 @@ spec fn is_fit_to_go_on(child: Child, recital: Recital, role: Role, now: Time) -
     }
 }
 
+// She's away, and the stage manager has excused her, from this dance or altogether.
+pub spec fn Roster.may_miss(self, dancer: DancerId, dance: DanceId) -> Bool {
+  child = @children.get(dancer) else return false
+  match child.status {
+    :excused => true
+    :missing => @excused_from.has(Absence { dancer, dance })
+    :waiting | :called(_) => false
+  }
+}
+
 // Everyone in the cast is fit to go on or is excused, and they aren't all excused.
 pub spec fn Roster.is_cast_ready(self, recital: Recital, dance: DanceId, now: Time) -> Bool {
   cast = recital.dances.get(dance)?.cast else return false
   (every role in cast {
     @children.get(role.dancer) is some(child)
-      and (child.status is :excused or is_fit_to_go_on(child, recital, role, now))
-  }) and (cast.size == 0 or any role in cast { @children[role.dancer].status is not :excused })
+      and (@may_miss(role.dancer, dance) or is_fit_to_go_on(child, recital, role, now))
+  }) and (cast.size == 0 or any role in cast { not @may_miss(role.dancer, dance) })
 }
 
 // Calls on everyone in the cast who's ready.
@@ -218,7 +250,7 @@ pub fn Roster.send_on(edit self, recital: Recital, dance: DanceId, now: Time) {
 }
 
 spec fn sent_on(child: Child, dancer: DancerId, dance: DanceId, cast: [Role]) -> Child {
-  if child.status is not :excused and any role in cast { role.dancer == dancer } {
+  if child.status is not :missing | :excused and any role in cast { role.dancer == dancer } {
     Child { ..child, status: :called(Call { dancer, dance, task: :go_on }) }
   } else {
     child

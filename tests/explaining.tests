@@ -26,4 +26,5 @@ test explain_refusal {
   :already_announcing       => "an announcement has already been approved"
   :already_here(2)          => "dancer 2 is already here"
   :not_later_than_now       => "the expected time isn't later than now"
+  :not_in_cast(2)           => "dancer 2 isn't in that dance"
 }

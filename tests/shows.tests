@@ -1,8 +1,9 @@
 // Short ways to set up a Show and to name its calls.
 import /backstage { Show }
 import /src/child { Call, Change }
-import /src/events { Arrival, CheckIn, Dressed, Report }
+import /src/events { Arrival, CheckIn, Decision, Dressed, Report }
 import /src/recital { Dance, Seconds }
+import /src/roster { Absence }
 import /src/samples { studio }
 import /src/swaps { Swap }
 
@@ -15,6 +16,8 @@ pub fn expected(dancer: Int, at: Seconds) -> Report { :expected(Arrival { dancer
 pub fn dressed(dancer: Int, costume: Int) -> Report {
   :change_finished(Dressed { dancer, costume })
 }
+
+pub fn excuse_from(dancer: Int, dance: Int) -> Decision { :excuse_from(Absence { dancer, dance }) }
 
 pub fn dress(dancer: Int, dance: Int, costume: Int, due: Int, helper: Int? = none) -> Call {
   Call { dancer, dance, task: :dress(Change { costume, helper, due }) }
