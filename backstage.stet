@@ -9,7 +9,8 @@ import ./src/absence_record {
   excuses_only_the_absent, expects_only_the_absent, keeps_arrivals, keeps_excuses,
 }
 import ./src/changing_time {
-  leaves_time_to_change_again, preserves_changing_times, spares_those_sent_back,
+  leaves_time_to_change_again, preserves_changing_times, spares_those_expected,
+  spares_those_sent_back,
 }
 import ./src/child { Call, Child }
 import ./src/events { Decision, Report, is_allowed, is_possible }
@@ -173,6 +174,19 @@ export fn Show.decide(edit self, now: Seconds, decision: Decision) fails Refusal
       (old @floor.stage).timeline(now),
       old @floor.roster.children,
       old @floor.sent_back,
+      before.dances,
+      @floor.order.dances,
+    )
+  }
+
+  // No swap brings forward a dance that an expected child can't be in time for, or makes her late.
+  claim if succeeds and decision is :swap(swap) {
+    spares_those_expected(
+      @recital,
+      (old @floor.stage).timeline(now),
+      old @floor.roster,
+      now,
+      swap.bring_forward,
       before.dances,
       @floor.order.dances,
     )

@@ -1,8 +1,9 @@
 // Whether a swap leaves every child the time that she needs to change.
-part sent_back
+part arriving_in_time, sent_back
 
 import ./child { Child }
 import ./recital { CostumeId, DanceId, DancerId, Planned, Recital, Role, Seconds, Time }
+import ./roster { Roster }
 import ./running_order { has_no_repeats }
 import ./stage { Timeline }
 

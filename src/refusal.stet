@@ -21,6 +21,8 @@ pub type Refusal =
   // A child can only be expected later than now.
   | not_later_than_now
   | not_in_cast(DancerId)
+  // The swap would put a dance of hers on before she could arrive and dress.
+  | not_in_time(DancerId)
 
 Refusal is Shown {
   fn text(self) -> Text {
@@ -40,6 +42,7 @@ Refusal is Shown {
       :already_here(dancer) => "dancer {dancer} is already here"
       :not_later_than_now => "the expected time isn't later than now"
       :not_in_cast(dancer) => "dancer {dancer} isn't in that dance"
+      :not_in_time(dancer) => "dancer {dancer} wouldn't arrive in time"
     }
   }
 }

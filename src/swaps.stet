@@ -1,7 +1,7 @@
 // Which swaps are allowed. The same check is made when one is proposed and when it's approved.
 import ./changing_time {
-  SentBack, allows_swap, is_sent_back, leaves_time_to_change_again, preserves_changing_times,
-  sent_back_from, spares_those_sent_back,
+  SentBack, allows_swap, child_made_late, is_sent_back, leaves_time_to_change_again,
+  preserves_changing_times, sent_back_from, spares_those_expected, spares_those_sent_back,
 }
 import ./floor { Floor }
 import ./recital { CostumeId, DanceId, DancerId, Recital, Role }
@@ -30,7 +30,8 @@ pub spec fn leaves_pinned_in_place(recital: Recital, before: [DanceId], after: [
   }
 }
 
-// Both dances are still to come, and trading them rushes no child and moves no pinned number.
+// Both dances are still to come, and trading them rushes no child, makes none late and moves no
+// pinned number.
 pub spec fn is_harmless(swap: Swap, floor: Floor, recital: Recital) -> Bool {
   before = floor.order.dances
   first = before.find(swap.postpone) else return false
@@ -45,6 +46,9 @@ pub spec fn is_harmless(swap: Swap, floor: Floor, recital: Recital) -> Bool {
     )
     and spares_those_sent_back(
       recital, timeline, floor.roster.children, floor.sent_back, before, after,
+    )
+    and spares_those_expected(
+      recital, timeline, floor.roster, floor.now, swap.bring_forward, before, after,
     )
 }
 
@@ -92,6 +96,9 @@ pub fn check_swap(swap: Swap, floor: Floor, recital: Recital) -> (Int, Int) fail
   ) {
     fail :too_little_changing_time
   }
+
+  late = child_made_late(recital, timeline, floor.roster, floor.now, order, first, second)
+  if late is some(dancer) { fail :not_in_time(dancer) }
 
   (first, second)
 }

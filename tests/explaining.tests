@@ -27,4 +27,5 @@ test explain_refusal {
   :already_here(2)          => "dancer 2 is already here"
   :not_later_than_now       => "the expected time isn't later than now"
   :not_in_cast(2)           => "dancer 2 isn't in that dance"
+  :not_in_time(2)           => "dancer 2 wouldn't arrive in time"
 }
