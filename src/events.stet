@@ -172,8 +172,8 @@ pub fn apply_decision(edit floor: Floor, recital: Recital, now: Time, decision: 
 
   set_clock(edit floor, now)
   match decision {
-    :go => floor.stage.is_held = false
-    :hold => floor.stage.is_held = true
+    :go => floor.stage.end_hold(now)
+    :hold => floor.stage.hold()
     :excuse(dancer) => {
       check_dancer(recital, dancer)
       floor.roster.excuse(dancer, now)

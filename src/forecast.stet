@@ -21,6 +21,8 @@ pub type Cause =
   | no_helper
   // This holds how many more seconds the stage would stand empty.
   | changing(Wait)
+  // The same, for a child who's expected and isn't here yet.
+  | late(Wait)
 
 // A dance that won't be ready, and a child that it's waiting for.
 pub data Trouble { dance: DanceId, dancer: DancerId, cause: Cause }
@@ -36,19 +38,25 @@ pub data Forecast {
 
 // How many seconds the stage stands empty before this dance.
 pub fn Start.wait(self) -> Wait {
-  if @trouble is some(trouble) and trouble.cause is :changing(wait) { wait } else { 0 }
+  if @trouble is some(trouble) and trouble.cause is :changing(wait) | :late(wait) {
+    wait
+  } else {
+    0
+  }
 }
 
-// Supposes that any hold ends now, that everything takes its usual time, and that nobody arrives.
+// Supposes that any hold ends now, that everything takes its usual time, and that just the children
+// who are expected arrive.
 pub fn play_forward(take floor: Floor, recital: Recital) -> Forecast {
   proved require floor.is_sound(recital)
 
   present = floor.now
-  floor.stage.is_held = false
+  expected = floor.roster.expected_children(present)
+  floor.stage.end_hold(present)
 
   var starts = List<Start>()
   while starts.size < forecast_dances and not floor.upcoming().is_empty() {
-    start = play_to_next_start(edit floor, recital, present) catch stuck {
+    start = play_to_next_start(edit floor, recital, present, expected) catch stuck {
       return Forecast { starts, stuck }
     }
 
@@ -59,7 +67,12 @@ pub fn play_forward(take floor: Floor, recital: Recital) -> Forecast {
 }
 
 // Returns none if the dance wouldn't go on before the horizon.
-fn play_to_next_start(edit floor: Floor, recital: Recital, present: Time) -> Start? fails Trouble {
+fn play_to_next_start(
+  edit floor: Floor,
+  recital: Recital,
+  present: Time,
+  expected: Set<DancerId>,
+) -> Start? fails Trouble {
   proved require floor.is_sound(recital) and not floor.stage.is_held
   proved require floor.stage.started() < floor.order.dances.size
   proved require has_nothing_overdue(floor, present, floor.now)
@@ -69,6 +82,7 @@ fn play_to_next_start(edit floor: Floor, recital: Recital, present: Time) -> Sta
   position = floor.stage.started()
   dance = floor.order.dances[position]
   free_at = floor.stage.free_at(floor.now)
+  deadline = floor.stage.deadline(floor.now)
 
   var trouble: Trouble? = none
   loop {
@@ -84,7 +98,7 @@ fn play_to_next_start(edit floor: Floor, recital: Recital, present: Time) -> Sta
     spec before = floor
     floor.advance(recital)
     if floor.stage.started() > position { return Start { dance, at: floor.now, trouble } }
-    if floor.roster.absentee(recital, dance) is some(dancer) {
+    if absentee_at_deadline(floor, recital, dance, deadline) is some(dancer) {
       fail Trouble { dance, dancer, cause: :missing }
     }
 
@@ -98,16 +112,40 @@ fn play_to_next_start(edit floor: Floor, recital: Recital, present: Time) -> Sta
         floor.roster.waiting_for(recital, dance, floor.now) else panic("a ready dance goes on")
       ready_at = next else fail Trouble { dance, dancer, cause: :no_helper }
       if ready_at > free_at {
-        trouble = Trouble { dance, dancer, cause: :changing(ready_at - free_at) }
+        wait = ready_at - free_at
+        cause: Cause = if expected.has(dancer) { :late(wait) } else { :changing(wait) }
+        trouble = Trouble { dance, dancer, cause }
       }
     }
 
-    floor.now = next else panic("a busy stage comes free")
+    pass_time(edit floor, next else panic("a busy stage comes free"))
     finish_what_is_due(edit floor, recital, present)
   }
 }
 
-// The next time that the stage comes free, a change is finished, or a minimum changing time is up.
+// A child whose absence would still stop a dance, once those who are expected by then have come.
+fn absentee_at_deadline(
+  floor: Floor,
+  recital: Recital,
+  dance: DanceId,
+  deadline: Int,
+) -> DancerId? {
+  proved require floor.is_sound(recital) and 0 <= dance < recital.dances.size
+
+  roster = floor.roster
+  cast = recital.dances[dance].cast
+  if not cast.any(role => roster.is_expected_by(role.dancer, floor.now, deadline)) {
+    return roster.absentee(recital, dance)
+  }
+
+  cast.first_where(role => {
+    roster.is_missing_from(role.dancer, dance)
+      and not roster.is_expected_by(role.dancer, floor.now, deadline)
+  })?.dancer
+}
+
+// The next time that the stage comes free, a child arrives, a change is finished, or a minimum
+// changing time is up.
 fn next_event(floor: Floor, recital: Recital, dance: DanceId, present: Time) -> Int? {
   proved require floor.is_sound(recital) and 0 <= dance < recital.dances.size
   proved require has_nothing_overdue(floor, present, floor.now)
@@ -132,7 +170,20 @@ fn next_event(floor: Floor, recital: Recital, dance: DanceId, present: Time) -> 
     if earliest > floor.now { times.push(earliest) }
   }
 
+  for _, at in floor.roster.arrivals {
+    if at > floor.now { times.push(at) }
+  }
+
   times.min()
+}
+
+// Moves the clock on, and checks in whoever is expected by then.
+fn pass_time(edit floor: Floor, until: Time) {
+  for dancer in floor.roster.arrivals.keys() {
+    if floor.roster.is_expected_by(dancer, floor.now, until) { floor.roster.check_in(dancer, none) }
+  }
+
+  floor.now = until
 }
 
 fn finish_what_is_due(edit floor: Floor, recital: Recital, present: Time) {

@@ -52,14 +52,14 @@ fn trouble_at(outlook: Forecast, ahead: Int) -> Trouble? {
 fn is_worth_a_swap(cause: Cause) -> Bool {
   match cause {
     :missing | :no_helper => true
-    :changing(wait) => wait > shortest_announcement
+    :changing(wait) | :late(wait) => wait > shortest_announcement
   }
 }
 
 fn announcement_for(cause: Cause) -> Seconds {
   match cause {
     :missing | :no_helper => announcement_while_searching
-    :changing(wait) => u32(wait.clamp(shortest_announcement, longest_announcement))
+    :changing(wait) | :late(wait) => u32(wait.clamp(shortest_announcement, longest_announcement))
   }
 }
 

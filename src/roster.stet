@@ -36,6 +36,7 @@ pub type Roster {
       0 <= dancer < @children.size and @children[dancer].helper() == helper
     }
   }
+  claim every dancer, _ in @arrivals { 0 <= dancer < @children.size }
 
 // Nobody has checked in yet.
 pub fn Roster.new(recital: Recital) -> Roster {
@@ -84,7 +85,19 @@ pub fn Roster.expected_at(self, dancer: DancerId, now: Time) -> Time? {
   if at > now { at } else { none }
 }
 
-pub fn Roster.mark_expected(edit self, dancer: DancerId, at: Time) { @arrivals[dancer] = at }
+pub fn Roster.is_expected_by(self, dancer: DancerId, now: Time, limit: Int) -> Bool {
+  @expected_at(dancer, now) is some(at) and at <= limit
+}
+
+pub fn Roster.expected_children(self, now: Time) -> Set<DancerId> {
+  Set.of(@arrivals.keys().filter(dancer => @expected_at(dancer, now) is not none))
+}
+
+pub fn Roster.mark_expected(edit self, dancer: DancerId, at: Time) {
+  require @has_child(dancer)
+
+  @arrivals[dancer] = at
+}
 
 // A second check-in changes nothing, so that it can't interrupt a call.
 pub fn Roster.check_in(edit self, dancer: DancerId, wearing: CostumeId?) {

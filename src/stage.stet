@@ -1,6 +1,9 @@
 // What's happening on the stage, and when the earlier dances really ended.
 import ./recital { DanceId, Due, FreeAt, Seconds, Time }
 
+// How many seconds the stage stands empty for an absent child before her dance's deadline.
+const grace_period = 120
+
 pub data Performance {
   dance: DanceId,
   // When it should end. It goes on until its ending is reported.
@@ -16,7 +19,8 @@ pub type Activity =
 pub type Stage {
   pub readonly activity: Activity = :empty,
   // While this is set, nothing new begins.
-  pub is_held: Bool = true,
+  pub readonly is_held: Bool = true,
+  pub readonly last_hold_ended: Time = 0,
   // The length of an announcement that's approved, and goes ahead of the next dance.
   pub readonly next_announcement: Seconds? = none,
   // When each dance that's over ended, in the running order.
@@ -43,6 +47,14 @@ spec fn is_timeline_of(stage: Stage, now: Time, timeline: Timeline) -> Bool {
   }
 }
 
+// It's 120 seconds after the last hold or the dance before, and no sooner than the dance is due on.
+pub spec fn deadline_of(stage: Stage, now: Time) -> Int {
+  timeline = stage.timeline(now)
+  after_hold = 120 + if stage.is_held { now } else { stage.last_hold_ended }
+  soonest = max(after_hold, timeline.free_at)
+  if timeline.endings.last() is some(end) { max(soonest, end + 120) } else { soonest }
+}
+
 pub fn Stage.new() -> Stage { Stage {} }
 
 // How many dances have gone on, which is also the next one's position in the running order.
@@ -63,6 +75,15 @@ pub fn Stage.free_at(self, now: Time) -> FreeAt {
   activity_ends + (@next_announcement else 0)
 }
 
+// The next dance's deadline, supposing that a hold or an overrun ends now.
+pub fn Stage.deadline(self, now: Time) -> Int {
+  claim result == deadline_of(self, now)
+
+  hold_ends = if @is_held { now } else { @last_hold_ended }
+  dance_ends = if @activity is :dance(on) { some(max(now, on.due)) } else { @endings.last() }
+  max(max(hold_ends, dance_ends else hold_ends) + grace_period, @free_at(now))
+}
+
 pub fn Stage.timeline(self, now: Time) -> Timeline {
   claim is_timeline_of(self, now, result)
   claim result.endings.size == @started()
@@ -70,6 +91,13 @@ pub fn Stage.timeline(self, now: Time) -> Timeline {
   var endings = @endings
   if @activity is :dance(performance) { endings.push(max(now, performance.due)) }
   Timeline { endings, free_at: @free_at(now) }
+}
+
+pub fn Stage.hold(edit self) { @is_held = true }
+
+pub fn Stage.end_hold(edit self, now: Time) {
+  if @is_held { @last_hold_ended = now }
+  @is_held = false
 }
 
 pub fn Stage.begin_dance(edit self, dance: DanceId, length: Seconds, now: Time) {

@@ -19,10 +19,12 @@ pub spec fn keeps_stage_record(
     else => before.stage.is_held
   }
 
+  ends_hold = before.stage.is_held and not is_held
   approved = approved_announcement(before.stage, event)
   stage = after.stage
   after.now == now
     and stage.is_held == is_held
+    and stage.last_hold_ended == (if ends_hold { now } else { before.stage.last_hold_ended })
     and stage.endings == before.stage.endings + (if has_ended { [now] } else { [] })
     and if carries_on(before.stage.activity, now, event) {
       stage.activity == before.stage.activity and stage.next_announcement == approved
