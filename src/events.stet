@@ -182,6 +182,7 @@ pub fn apply_decision(edit floor: Floor, recital: Recital, now: Time, decision: 
       (first, second) = swaps.check_swap(swap, floor, recital)
       before = floor.order.dances
       floor.order.swap(first, second)
+      floor.postponed.push(swap.postpone)
       swaps.note_who_is_sent_back(edit floor, recital, before)
     }
     :decline(swap) => {

@@ -10,6 +10,9 @@ const watched_dances = 3
 // The most places that a proposal moves a dance.
 const swap_reach = 3
 
+// A dance that has been put off this often isn't moved again for a child who may never come.
+const most_postponements = 3
+
 // These are in seconds. A wait that the shortest announcement covers isn't worth a swap.
 const shortest_announcement = 15
 const longest_announcement = 120
@@ -33,7 +36,9 @@ pub fn propose(floor: Floor, recital: Recital) -> Proposal? {
   outlook = play_forward(floor, recital)
   for ahead in 0..watched_dances {
     trouble = trouble_at(outlook, ahead) else continue
-    if is_worth_a_swap(trouble.cause) and best_swap(floor, recital, outlook, ahead) is some(swap) {
+    if is_worth_a_swap(trouble.cause)
+        and not has_slid_enough(trouble, floor)
+        and best_swap(floor, recital, outlook, ahead) is some(swap) {
       return Proposal { trouble, remedy: :swap(swap) }
     }
 
@@ -54,6 +59,13 @@ fn is_worth_a_swap(cause: Cause) -> Bool {
     :missing | :no_helper => true
     :changing(wait) | :late(wait) => wait > shortest_announcement
   }
+}
+
+fn has_slid_enough(trouble: Trouble, floor: Floor) -> Bool {
+  floor.roster.children.get(trouble.dancer) is some(child)
+    and not child.is_here()
+    and floor.roster.expected_at(trouble.dancer, floor.now) is none
+    and floor.postponed.count(dance => dance == trouble.dance) >= most_postponements
 }
 
 fn announcement_for(cause: Cause) -> Seconds {
@@ -106,7 +118,8 @@ fn forecast_after(swap: Swap, floor: Floor, recital: Recital) -> Forecast? {
   play_forward(swapped, recital)
 }
 
-// A swap has to ease the trouble at hand, and not just move it to a later dance.
+// A swap has to ease the trouble at hand, and not just move it to a later dance. For a late child,
+// what happens after her dance's present place doesn't count.
 fn is_improvement(outlook: Forecast, current: Forecast, troubled: Int) -> Bool {
   require 0 <= troubled <= current.starts.size
 
@@ -116,6 +129,7 @@ fn is_improvement(outlook: Forecast, current: Forecast, troubled: Int) -> Bool {
     return false
   }
 
+  if current.starts[troubled].trouble?.cause is some(:late(_)) { return true }
   if outlook.starts.size != current.starts.size { return outlook.starts.size > current.starts.size }
   total_wait(outlook.starts) < total_wait(current.starts)
 }
