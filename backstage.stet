@@ -16,10 +16,12 @@ import ./src/child { Call, Child }
 import ./src/events { Decision, Report, is_allowed, is_possible }
 import ./src/floor { Floor }
 import ./src/forecast { Forecast, play_forward }
-import ./src/proposal { Proposal, Remedy, is_nearby_and_new, propose }
+import ./src/proposal {
+  Proposal, Remedy, is_nearby_and_new, is_time_to_cut, is_time_to_excuse, propose,
+}
 import ./src/recital { BadRecital, DanceId, Recital, Seconds }
 import ./src/refusal { Refusal }
-import ./src/roster { calls_nobody_twice }
+import ./src/roster { Absence, calls_nobody_twice }
 import ./src/roster_record { keeps_roster_record }
 import ./src/sighting { place_of }
 import ./src/stage { Activity }
@@ -283,6 +285,31 @@ export fn Show.proposal(self) -> Proposal? {
     @floor.roster.arrivals.get(trouble.dancer) is some(at) and at > @floor.now
   }
 
+  // Anything but a swap is for the next dance, and an announcement only while it's worth waiting.
+  claim if result is some(Proposal { trouble, remedy }) and remedy is not :swap(_) {
+    @floor.order.dances.get(@floor.stage.started()) == trouble.dance
+  }
+
+  claim if result is some(Proposal { trouble, remedy: :excuse_from(absence) }) {
+    absence == Absence { dancer: trouble.dancer, dance: trouble.dance }
+      and is_time_to_excuse(absence, @floor, @recital)
+  }
+
+  claim if result is some(Proposal { trouble, remedy: :cut(dance) }) {
+    dance == trouble.dance and is_time_to_cut(dance, @floor, @recital)
+  }
+
+  claim if result is some(Proposal { trouble, remedy: :announce(_) }) {
+    not is_time_to_cut(trouble.dance, @floor, @recital)
+      and every role in @recital.dances[trouble.dance].cast {
+        not is_time_to_excuse(
+          Absence { dancer: role.dancer, dance: trouble.dance },
+          @floor,
+          @recital,
+        )
+      }
+  }
+
   // It's accepted if it's approved at once.
   claim if result is some(proposal) { is_allowed(approval(proposal.remedy), @floor, @recital) }
 
@@ -293,10 +320,17 @@ export fn Show.proposal(self) -> Proposal? {
 export fn approval(remedy: Remedy) -> Decision {
   claim if remedy is :swap(proposed) { result is :swap(approved) and approved == proposed }
   claim if remedy is :announce(proposed) { result is :announce(approved) and approved == proposed }
+  claim if remedy is :excuse_from(proposed) {
+    result is :excuse_from(approved) and approved == proposed
+  }
+
+  claim if remedy is :cut(proposed) { result is :cut(approved) and approved == proposed }
 
   match remedy {
     :swap(swap) => :swap(swap)
     :announce(length) => :announce(length)
+    :excuse_from(absence) => :excuse_from(absence)
+    :cut(dance) => :cut(dance)
   }
 }
 

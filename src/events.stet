@@ -72,12 +72,8 @@ pub spec fn is_possible(report: Report, floor: Floor, recital: Recital) -> Bool 
         and place_of(child) is :backstage
     }
     :dance_ended(dance) => floor.stage.activity is :dance(on) and on.dance == dance
-    :expected(arrival) => is_absent(arrival.dancer, floor) and arrival.at > floor.now
+    :expected(arrival) => floor.is_absent(arrival.dancer) and arrival.at > floor.now
   }
-}
-
-spec fn is_absent(dancer: DancerId, floor: Floor) -> Bool {
-  floor.roster.children.get(dancer) is some(child) and place_of(child) is :missing | :excused
 }
 
 pub spec fn is_allowed(decision: Decision, floor: Floor, recital: Recital) -> Bool {
@@ -90,7 +86,7 @@ pub spec fn is_allowed(decision: Decision, floor: Floor, recital: Recital) -> Bo
       floor.stage.activity is not :announcement(_) and floor.stage.next_announcement is none
     :cut(dance) => floor.is_to_come(dance)
     :excuse_from(absence) => {
-      is_absent(absence.dancer, floor)
+      floor.is_absent(absence.dancer)
         and floor.is_to_come(absence.dance)
         and recital.dances.get(absence.dance) is some(dance)
         and any role in dance.cast { role.dancer == absence.dancer }

@@ -114,6 +114,10 @@ pub fn Floor.upcoming(self) -> [DanceId] {
   @order.dances[@stage.started()..]
 }
 
+pub spec fn Floor.is_absent(self, dancer: DancerId) -> Bool {
+  @roster.children.get(dancer) is some(child) and place_of(child) is :missing | :excused
+}
+
 pub spec fn Floor.is_to_come(self, dance: DanceId) -> Bool {
   @order.dances.find(dance) is some(position) and position >= @stage.started()
 }

@@ -1,7 +1,11 @@
 // Chooses what to propose when a dance won't be ready.
+part going_without
+
 import ./floor { Floor }
 import ./forecast { Cause, Forecast, Start, Trouble, forecast_dances, play_forward }
-import ./recital { Recital, Seconds }
+import ./recital { DanceId, DancerId, Recital, Seconds }
+import ./roster { Absence }
+import ./stage { deadline_of }
 import ./swaps { Swap, check_swap, is_harmless }
 
 // Trouble further off than this many dances may well sort itself out.
@@ -18,7 +22,7 @@ const shortest_announcement = 15
 const longest_announcement = 120
 const announcement_while_searching = 60
 
-pub type Remedy = swap(Swap) | announce(Seconds)
+pub type Remedy = swap(Swap) | announce(Seconds) | excuse_from(Absence) | cut(DanceId)
 
 pub data Proposal { trouble: Trouble, remedy: Remedy }
 
@@ -43,6 +47,7 @@ pub fn propose(floor: Floor, recital: Recital) -> Proposal? {
     }
 
     if ahead == 0 and not floor.stage.has_announcement() {
+      if go_without(trouble, floor, recital) is some(proposal) { return proposal }
       return Proposal { trouble, remedy: :announce(announcement_for(trouble.cause)) }
     }
   }

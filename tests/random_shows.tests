@@ -39,6 +39,7 @@ fn random_dance(edit rng: Rng) -> Dance {
 data Sighting {
   is_here: Bool = false,
   is_excused: Bool = false,
+  excused_from: List<Int> = [],
   wearing: Int? = none,
   // The costume that she's called to put on.
   putting_on: Int? = none,
@@ -47,6 +48,8 @@ data Sighting {
   // The costume that a swap has sent her back from since then, and when it did.
   sent_back: (Int, Int)? = none,
 }
+
+fn Sighting.may_miss(self, dance: Int) -> Bool { @is_excused or @excused_from.has(dance) }
 
 data Evening {
   recital: Recital,
@@ -94,6 +97,7 @@ fn Evening.report(edit self, report: Report) {
       if not child.is_here { child.wearing = arrival.wearing }
       child.is_here = true
       child.is_excused = false
+      child.excused_from.clear()
     }
     :went_missing(dancer) => @children[dancer].is_here = false
     :helper_checked_in(helper) => @helpers_here.add(helper)
@@ -115,6 +119,10 @@ fn Evening.decide(edit self, decision: Decision) {
 
   if decision is :swap(_) { @observe_swap(before) }
   if decision is :cut(dance) { @cut.push(dance) }
+  if decision is :excuse_from(absence) {
+    @children[absence.dancer].excused_from.push(absence.dance)
+  }
+
   if decision is :excuse(dancer) {
     @children[dancer].is_here = false
     @children[dancer].is_excused = true
@@ -171,7 +179,7 @@ fn Evening.observe_entrance(edit self) {
   dance = @show.running_order()[@starts.size]
   @starts.push((dance, @now))
 
-  cast = @recital.dances[dance].cast.filter(role => not @children[role.dancer].is_excused)
+  cast = @recital.dances[dance].cast.filter(role => not @children[role.dancer].may_miss(dance))
   on_stage = @show.calls().filter(call => call.task is :go_on)
   expect on_stage.map(call => call.dancer) == cast.map(role => role.dancer)
   for role in cast {
