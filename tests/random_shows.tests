@@ -1,11 +1,14 @@
 // Runs random recitals through a chaotic evening. An observer keeps her own notes, from the reports
 // and the calls alone, and checks the rules after every step.
 import random { Rng }
-import ./shows { arrives, dressed, trade }
+import ./shows { arrives, dressed, excuse_from, trade }
 import /backstage { Show, StageView, approval }
 import /src/child { Call }
-import /src/events { Decision, Report }
+import /src/events { Arrival, Decision, Report }
+import /src/proposal { Remedy }
 import /src/recital { Costume, Dance, Dancer, Helper, Recital, Role }
+import /src/refusal { Refusal }
+import /src/roster { Absence }
 import /src/swaps { Swap }
 
 const dancer_count = 8
@@ -40,6 +43,7 @@ data Sighting {
   is_here: Bool = false,
   is_excused: Bool = false,
   excused_from: List<Int> = [],
+  expected_at: Int? = none,
   wearing: Int? = none,
   // The costume that she's called to put on.
   putting_on: Int? = none,
@@ -56,12 +60,15 @@ data Evening {
   show: Show,
   children: List<Sighting>,
   now: Int = 0,
+  // The last time that the show was seen to be held.
+  last_held: Int = 0,
   helpers_here: Set<Int> = Set(),
   cut: List<Int> = [],
   // Each dance that has gone on, and when.
   starts: List<(Int, Int)> = [],
   endings: List<Int> = [],
   swap_count: Int = 0,
+  postponements: Map<Int, Int> = Map(),
 }
 
 fn Evening.new(edit rng: Rng, helper_count: Size) -> Evening {
@@ -98,13 +105,23 @@ fn Evening.report(edit self, report: Report) {
       child.is_here = true
       child.is_excused = false
       child.excused_from.clear()
+      child.expected_at = none
     }
-    :went_missing(dancer) => @children[dancer].is_here = false
+    :went_missing(dancer) => {
+      @children[dancer].is_here = false
+      @children[dancer].expected_at = none
+    }
+    :expected(arrival) => {
+      @children[arrival.dancer].expected_at = Int(arrival.at)
+      var untold = copy before
+      untold.report(u32(@now), :tick)
+      expect @show.calls() == untold.calls()
+    }
     :helper_checked_in(helper) => @helpers_here.add(helper)
     :helper_left(helper) => @helpers_here.retain(other => other != helper)
     :change_finished(change) => @children[change.dancer].wearing = change.costume
     :dance_ended(_) => @endings.push(@now)
-    :tick | :expected(_) => {}
+    :tick => {}
   }
 
   @observe(before)
@@ -112,12 +129,12 @@ fn Evening.report(edit self, report: Report) {
 
 fn Evening.decide(edit self, decision: Decision) {
   before = @show
-  @show.decide(u32(@now), decision) catch _ {
-    if decision is :swap(swap) { @observe_refused_swap(swap) }
+  @show.decide(u32(@now), decision) catch refusal {
+    if decision is :swap(swap) { @observe_refused_swap(swap, refusal) }
     return
   }
 
-  if decision is :swap(_) { @observe_swap(before) }
+  if decision is :swap(swap) { @observe_swap(swap, before) }
   if decision is :cut(dance) { @cut.push(dance) }
   if decision is :excuse_from(absence) {
     @children[absence.dancer].excused_from.push(absence.dance)
@@ -132,6 +149,7 @@ fn Evening.decide(edit self, decision: Decision) {
 }
 
 fn Evening.observe(edit self, before: Show) {
+  if before.stage().is_held or @show.stage().is_held { @last_held = @now }
   for call in before.calls().filter(call => call.task is :go_on) {
     @children[call.dancer].danced = (@children[call.dancer].wearing else panic("undressed"), @now)
   }
@@ -193,8 +211,10 @@ fn Evening.observe_entrance(edit self) {
   }
 }
 
-fn Evening.observe_swap(edit self, before: Show) {
+fn Evening.observe_swap(edit self, swap: Swap, before: Show) {
   @swap_count += 1
+  @postponements.increment(swap.postpone)
+  expect @made_late(swap, before, @show.running_order()) is none
   for position, dance in before.running_order() {
     if @recital.dances[dance].is_pinned { expect @show.running_order()[position] == dance }
   }
@@ -219,19 +239,48 @@ fn Evening.observe_swap(edit self, before: Show) {
   }
 }
 
-// A swap of two coming dances is refused only if it would move a pinned number or rush a child.
-fn Evening.observe_refused_swap(self, swap: Swap) {
+// A swap of two coming dances is refused only if it would move a pinned number, rush a child or
+// make one late.
+fn Evening.observe_refused_swap(self, swap: Swap, refusal: Refusal) {
   var order = @show.running_order()
   first = order.find(swap.postpone) else return
   second = order.find(swap.bring_forward) else return
   if first < @starts.size or second <= first { return }
 
   order.swap(first, second)
-  expect @recital.dances[swap.postpone].is_pinned
+  has_another_reason = @recital.dances[swap.postpone].is_pinned
     or @recital.dances[swap.bring_forward].is_pinned
     or @squeezes_a_change(order)
     or @sent_back_by(@show, order).any(sent => not sent.has_time)
     or @hurries_someone_sent_back(@show, order)
+  expect has_another_reason == (refusal is not :not_in_time(_))
+  if refusal is :not_in_time(dancer) { expect @made_late(swap, @show, order) == dancer }
+}
+
+fn Evening.expected_at(self, dancer: Int) -> Int? {
+  if @children[dancer].expected_at is some(at) and at > @now { at } else { none }
+}
+
+// The first child who's late for the dance that's brought forward, or for one that she wasn't.
+fn Evening.made_late(self, swap: Swap, before: Show, order: [Int]) -> Int? {
+  for dancer in 0..dancer_count {
+    was_late_for = @late_for(dancer, before.running_order(), before.stage())
+    for dance in @late_for(dancer, order, before.stage()) {
+      if dance == swap.bring_forward or not was_late_for.has(dance) { return dancer }
+    }
+  }
+
+  none
+}
+
+fn Evening.late_for(self, dancer: Int, order: [Int], stage: StageView) -> List<Int> {
+  at = @expected_at(dancer) else return []
+  times = @timetable(order, stage)
+  order[@starts.size..].filter(id => {
+    role = @recital.dances[id].cast.first_where(role => role.dancer == dancer) else return false
+    not @children[dancer].may_miss(id)
+      and times[position_in(order, id)].0 - at < @recital.costumes[role.costume].dressing_time
+  })
 }
 
 // Two of a child's dances in different costumes would be too close, and closer than they are.
@@ -381,10 +430,54 @@ fn Evening.approve_everything(edit self) {
     var trial = copy @show
     trial.decide(u32(@now), approval(proposal.remedy))
     if proposal.remedy is :swap(swap) { expect 1 <= @distance(swap) <= 3 }
+    @observe_proposal()
     @decide(approval(proposal.remedy))
   }
 
   panic("the proposals never settle")
+}
+
+fn Evening.observe_proposal(self) {
+  proposal = @show.proposal() else return
+  trouble = proposal.trouble
+  is_expected = @expected_at(trouble.dancer) is not none
+  if trouble.cause is :late(_) | :changing(_) { expect is_expected == (trouble.cause is :late(_)) }
+
+  match proposal.remedy {
+    :swap(_) => {
+      postponements = @postponements.get(trouble.dance) else 0
+      expect postponements < 3 or is_expected or @children[trouble.dancer].is_here
+    }
+    :announce(_) => expect @way_to_go_without() is none
+    :excuse_from(_) | :cut(_) => {
+      expect @way_to_go_without() == proposal.remedy and trouble.cause is :missing
+    }
+  }
+}
+
+// What should be proposed for the next dance in place of an announcement.
+fn Evening.way_to_go_without(self) -> Remedy? {
+  order = @show.running_order()
+  id = order[@starts.size]
+  times = @timetable(order, @show.stage())
+  var deadline = max(times[@starts.size].0, @last_held + 120)
+  for (_, end) in times[..@starts.size] { deadline = max(deadline, end + 120) }
+
+  cast = @recital.dances[id].cast.map(role => role.dancer)
+  if cast.all(dancer => not @children[dancer].is_here) {
+    is_hopeless = cast.filter_map(dancer => @expected_at(dancer)).all(at => at - @now > 300)
+    return if @now >= deadline and is_hopeless { Remedy.cut(id) } else { none }
+  }
+
+  for dancer in cast {
+    if @children[dancer].is_here or @children[dancer].may_miss(id) { continue }
+    is_too_late = @expected_at(dancer) is some(at) and at > deadline
+    if @now >= deadline or (@recital.dances[id].is_pinned and is_too_late) {
+      return Remedy.excuse_from(Absence { dancer, dance: id })
+    }
+  }
+
+  none
 }
 
 fn Evening.distance(self, swap: Swap) -> Int {
@@ -427,6 +520,16 @@ fn Evening.swap_by_hand(edit self, edit rng: Rng) {
   if coming.size < 2 { return }
   second = 1 + rng.below(coming.size - 1)
   @decide(:swap(trade(coming[rng.below(second)], coming[second])))
+}
+
+// A child wanders off, a parent phones, or the stage manager excuses a child from a dance.
+fn Evening.hear_of_an_absence(edit self, edit rng: Rng) {
+  dancer = rng.below(dancer_count)
+  match rng.below(6) {
+    0 => @report(:went_missing(dancer))
+    1 => @decide(excuse_from(dancer, rng.below(@recital.dances.size)))
+    else => @report(:expected(Arrival { dancer, at: u32(@now + rng.below(50) * 10) }))
+  }
 }
 
 fn Evening.gather_everyone(edit self) {
@@ -560,6 +663,54 @@ test "with few helpers, a forecast comes true if everything is reported on the s
     is_one_due =
       evening.show.calls().any(call => call.task is :dress(change) and change.due <= evening.now)
     evening.pass_time(if is_one_due { 0 } else { 1 })
+  }
+
+  expect evening.starts[started..] == expected
+}
+
+test "the rules hold when children are late, and the show ends even if they never come" {
+  var rng = random.new(each(0..500))
+  var evening = Evening.new(edit rng, 1 + rng.below(3))
+  for _ in 0..40 {
+    evening.hear_of_an_absence(edit rng)
+    evening.swap_by_hand(edit rng)
+    evening.do_anything(edit rng)
+  }
+
+  evening.report(:helper_checked_in(0))
+  evening.decide(:go)
+  midnight = evening.now + 20_000
+  while not evening.show.stage().is_over {
+    expect evening.now < midnight
+    evening.approve_everything()
+    evening.pass_time(35)
+  }
+}
+
+// In a tie, a child checks in before anything else is reported, as the forecast supposes.
+test "a forecast comes true if each expected child checks in at her time" {
+  var rng = random.new(each(0..500))
+  var evening = Evening.new(edit rng, 2 * dancer_count)
+  for dancer in 0..dancer_count {
+    if rng.below(3) == 0 { evening.report(:went_missing(dancer)) }
+    if rng.below(6) == 0 { evening.decide(:excuse(dancer)) }
+    evening.decide(excuse_from(dancer, rng.below(3)))
+
+    // No two arrive together, since a dance could go on between their check-ins.
+    at = u32(5 + 5 * (dancer + rng.below(6) * dancer_count))
+    evening.report(:expected(Arrival { dancer, at }))
+  }
+
+  started = evening.starts.size
+  expected = evening.show.forecast().starts.map(start => (start.dance, Int(start.at)))
+  evening.pass_time(0)
+  while evening.starts.size < started + expected.size {
+    evening.now += 5
+    if evening.children.find_where(child => child.expected_at == evening.now) is some(dancer) {
+      evening.report(arrives(dancer))
+    }
+
+    evening.pass_time(0)
   }
 
   expect evening.starts[started..] == expected
