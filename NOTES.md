@@ -1,7 +1,7 @@
 # Notes
 
 ## Open questions
-None.
+- Should a swap that helps a late child be proposed again once it has been made and undone? It counts as helping whatever it does to later dances, and a later dance's trouble can then be eased by undoing it. So the two can be proposed in turn until one is declined or her time comes, and each approval counts as a postponement. That's kept, since the rule says "whenever". It's rare, and tests/proposing_for_absentees.tests has an example. One way out is to judge a repeated swap as for changing.
 
 ## Rules that always hold
 1. No child or helper is called to two places at once.

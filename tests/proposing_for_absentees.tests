@@ -52,3 +52,21 @@ test "it also moves again if she's here, or is expected only after its deadline"
   show.report(1140, each(arrives(ava), expected(ava, 1300)))
   expect show.proposal()?.remedy is some(:swap(_))
 }
+
+// This follows from the rules as they stand, and is an open question in NOTES.md.
+test "two late children can have a swap and its undoing proposed in turn, until one is declined" {
+  dances = [dance([]), dance([]), dance([(bea, red)]), pinned(dance([(ava, red)]))]
+  var show = open_show(dances, missing: [ava, bea])
+  show.decide(0, :excuse(bea))
+  show.report(0, expected(bea, 170))
+  show.report(0, expected(ava, 450))
+
+  // Waiting for Bea moves the deadline for Ava's dance from 420 to 520.
+  for swap in [trade(1, 2), trade(2, 1), trade(1, 2), trade(2, 1)] {
+    expect show.proposal()?.remedy == :swap(swap)
+    show.decide(0, :swap(swap))
+  }
+
+  show.decide(0, :decline(trade(1, 2)))
+  expect show.proposal() is none
+}
