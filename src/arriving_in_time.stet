@@ -13,34 +13,59 @@ pub spec fn spares_those_expected(
   after: [DanceId],
 ) -> Bool {
   every position in timeline.endings.size..after.size {
-    every role in cast_of(recital, after[position]) {
-      if is_late_at(recital, timeline, roster, now, after, position, role) {
-        after[position] != brought_forward and any was in timeline.endings.size..before.size {
-          before[was] == after[position]
-            and is_late_at(recital, timeline, roster, now, before, was, role)
-        }
+    spares_cast_at(recital, timeline, roster, now, brought_forward, before, after, position)
+  }
+}
+
+spec fn spares_cast_at(
+  recital: Recital,
+  timeline: Timeline,
+  roster: Roster,
+  now: Time,
+  brought_forward: DanceId,
+  before: [DanceId],
+  after: [DanceId],
+  position: Int,
+) -> Bool {
+  dance = after.get(position) else return true
+  every role in cast_of(recital, dance) {
+    if is_late_for(
+      recital,
+      roster,
+      now,
+      dance,
+      role,
+      start_of(recital, timeline, after, position),
+    ) {
+      dance != brought_forward and any was in timeline.endings.size..before.size {
+        before[was] == dance
+          and is_late_for(
+            recital,
+            roster,
+            now,
+            dance,
+            role,
+            start_of(recital, timeline, before, was),
+          )
       }
     }
   }
 }
 
-// She's expected, she isn't excused from this position's dance, and it's due on before she's
-// dressed.
-spec fn is_late_at(
+// She's expected, she isn't excused from this dance, and it's due on before she could be dressed.
+spec fn is_late_for(
   recital: Recital,
-  timeline: Timeline,
   roster: Roster,
   now: Time,
-  order: [DanceId],
-  position: Int,
+  dance: DanceId,
   role: Role,
+  due: Int,
 ) -> Bool {
   roster.arrivals.get(role.dancer) is some(at)
     and at > now
-    and order.get(position) is some(dance)
     and not roster.may_miss(role.dancer, dance)
     and recital.costumes.get(role.costume) is some(costume)
-    and start_of(recital, timeline, order, position) < at + costume.dressing_time
+    and due - at < costume.dressing_time
 }
 
 // The lowest-numbered expected child who'd be late, if the dances at two positions traded places,
@@ -70,16 +95,39 @@ pub fn child_made_late(
 
   var late = List<DancerId>()
   for position in timeline.endings.size..after.size {
-    was_due = old_slots[position_before_swap(position, first, second)].start
-    for role in recital.dances[after[position]].cast {
-      arrives_at = roster.expected_at(role.dancer, now) else continue
-      if roster.is_excused(role.dancer, after[position]) { continue }
-      dressed_at = arrives_at + recital.costumes[role.costume].dressing_time
-      if slots[position].start < dressed_at and (position == first or was_due >= dressed_at) {
-        late.push(role.dancer)
-      }
+    invariant late.is_empty() == every at in timeline.endings.size..position {
+      spares_cast_at(recital, timeline, roster, now, before[second], before, after, at)
     }
+
+    dance = after[position]
+    was = position_before_swap(position, first, second)
+    prove every at in 0..before.size { (before[at] == dance) == (at == was) }
+    made_late = recital.dances[dance].cast.filter(role => {
+      is_late(recital, roster, now, dance, role, slots[position].start)
+        and (position == first
+          or not is_late(recital, roster, now, dance, role, old_slots[was].start))
+    })
+
+    prove made_late.is_empty()
+      == spares_cast_at(recital, timeline, roster, now, before[second], before, after, position)
+    late.append(made_late.map(role => role.dancer))
   }
 
   late.min()
+}
+
+fn is_late(
+  recital: Recital,
+  roster: Roster,
+  now: Time,
+  dance: DanceId,
+  role: Role,
+  due: Planned,
+) -> Bool {
+  proved require recital.is_known(role) and roster.children.size == recital.dancers.size
+  claim result == is_late_for(recital, roster, now, dance, role, due)
+
+  arrives_at = roster.expected_at(role.dancer, now) else return false
+  not roster.is_excused(role.dancer, dance)
+    and due < arrives_at + recital.costumes[role.costume].dressing_time
 }

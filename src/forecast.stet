@@ -6,6 +6,7 @@ import ./child { Change, Child }
 import ./floor { Floor }
 import ./next_dance { is_dressed_for_next }
 import ./recital { DanceId, DancerId, Recital, Time, horizon }
+import ./roster { Roster }
 
 pub const forecast_dances = 8
 
@@ -48,7 +49,11 @@ pub fn Start.wait(self) -> Wait {
 // Supposes that any hold ends now, that everything takes its usual time, and that just the children
 // who are expected arrive.
 pub fn play_forward(take floor: Floor, recital: Recital) -> Forecast {
+  spec next = (old floor.order).dances.get((old floor.stage).started())
+
   proved require floor.is_sound(recital)
+  claim if result.starts.first()?.trouble is some(trouble) { next == trouble.dance }
+  claim if result.starts.is_empty() and result.stuck is some(trouble) { next == trouble.dance }
 
   present = floor.now
   expected = floor.roster.expected_children(present)
@@ -56,6 +61,9 @@ pub fn play_forward(take floor: Floor, recital: Recital) -> Forecast {
 
   var starts = List<Start>()
   while starts.size < forecast_dances and not floor.upcoming().is_empty() {
+    invariant if starts.is_empty() { floor.order.dances.get(floor.stage.started()) == next }
+    invariant if starts.first()?.trouble is some(trouble) { next == trouble.dance }
+
     start = play_to_next_start(edit floor, recital, present, expected) catch stuck {
       return Forecast { starts, stuck }
     }
@@ -78,6 +86,13 @@ fn play_to_next_start(
   proved require has_nothing_overdue(floor, present, floor.now)
   claim floor.is_sound(recital) and not floor.stage.is_held
   claim has_nothing_overdue(floor, present, floor.now)
+  claim if fails stuck {
+    stuck.dance == floor.order.dances[(old floor.stage).started()]
+  }
+
+  claim if succeeds and result?.trouble is some(delay) {
+    delay.dance == floor.order.dances[(old floor.stage).started()]
+  }
 
   position = floor.stage.started()
   dance = floor.order.dances[position]
@@ -87,6 +102,7 @@ fn play_to_next_start(
   var trouble: Trouble? = none
   loop {
     invariant floor.stage.started() == position and floor.order.dances == old floor.order.dances
+    invariant if trouble is some(delay) { delay.dance == dance }
 
     // Each pass moves the clock on, ends the dance on stage, or gets a child dressed.
     decreases (
@@ -170,16 +186,19 @@ fn next_event(floor: Floor, recital: Recital, dance: DanceId, present: Time) -> 
     if earliest > floor.now { times.push(earliest) }
   }
 
-  for _, at in floor.roster.arrivals {
-    if at > floor.now { times.push(at) }
-  }
-
+  if floor.roster.next_arrival(floor.now) is some(at) { times.push(at) }
   times.min()
 }
 
 // Moves the clock on, and checks in whoever is expected by then.
 fn pass_time(edit floor: Floor, until: Time) {
+  claim only_checks_in(old floor.roster, floor.roster)
+  claim if until <= old floor.now { identical(floor.roster, old floor.roster) }
+
   for dancer in floor.roster.arrivals.keys() {
+    invariant only_checks_in(old floor.roster, floor.roster)
+    invariant if until <= floor.now { identical(floor.roster, old floor.roster) }
+
     if floor.roster.is_expected_by(dancer, floor.now, until) { floor.roster.check_in(dancer, none) }
   }
 

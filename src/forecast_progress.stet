@@ -16,6 +16,14 @@ spec fn has_something_due(floor: Floor, present: Time) -> Bool {
     }
 }
 
+// Each child is as she was, or has arrived and has no call yet.
+spec fn only_checks_in(before: Roster, after: Roster) -> Bool {
+  after.has_same_people_as(before) and every dancer, child in after.children {
+    child == before.children[dancer]
+      or (child.status is :waiting and not before.children[dancer].is_here())
+  }
+}
+
 proof fn fewer_are_undressed(before: Floor, after: Floor, recital: Recital) {
   require every dancer in 0..recital.dancers.size {
     if is_undressed(after, recital, dancer) { is_undressed(before, recital, dancer) }

@@ -93,6 +93,12 @@ pub fn Roster.expected_children(self, now: Time) -> Set<DancerId> {
   Set.of(@arrivals.keys().filter(dancer => @expected_at(dancer, now) is not none))
 }
 
+pub fn Roster.next_arrival(self, now: Time) -> Time? {
+  claim if result is some(at) { at > now }
+
+  @arrivals.values().filter(at => at > now).min()
+}
+
 pub fn Roster.mark_expected(edit self, dancer: DancerId, at: Time) {
   require @has_child(dancer)
 
