@@ -1,5 +1,6 @@
 // A small backstage program. It runs a short recital on a pretend clock, with volunteers who finish
 // each change on time and a stage manager who approves every proposal, and prints each new call.
+// Dot is late, and Eve never comes.
 #include "backstage.h"
 
 #include <stdio.h>
@@ -12,7 +13,7 @@
 // The arguments for "%.*s", since the library's text has no zero byte after it.
 #define PRINTED(text) (int)(text).size, (text).data
 
-enum { AVA, BEA, CAL, DOT, DANCER_COUNT };
+enum { AVA, BEA, CAL, DOT, EVE, DANCER_COUNT };
 enum { PAT };
 enum { TUTU, TAILS, BEE };
 
@@ -21,6 +22,7 @@ static backstage_Dancer dancers[] = {
     {.name = TEXT("Bea"), .min_change = 90},
     {.name = TEXT("Cal"), .min_change = 60},
     {.name = TEXT("Dot"), .min_change = 180},
+    {.name = TEXT("Eve"), .min_change = 60},
 };
 static backstage_Helper helpers[] = {{.name = TEXT("Pat")}};
 static backstage_Costume costumes[] = {
@@ -32,7 +34,7 @@ static backstage_Role swans[] = {{AVA, TUTU}, {BEA, TUTU}};
 static backstage_Role top_hats[] = {{AVA, TAILS}, {CAL, TAILS}};
 static backstage_Role solo[] = {{BEA, TUTU}};
 static backstage_Role bumblebee[] = {{DOT, BEE}};
-static backstage_Role finale[] = {{AVA, TUTU}, {BEA, TUTU}, {CAL, TAILS}, {DOT, BEE}};
+static backstage_Role finale[] = {{AVA, TUTU}, {BEA, TUTU}, {CAL, TAILS}, {DOT, BEE}, {EVE, BEE}};
 static backstage_Dance dances[] = {
     {.title = TEXT("Little Swans"), .length = 120, .cast = LIST(swans), .is_pinned = true},
     {.title = TEXT("Top Hats"), .length = 150, .cast = LIST(top_hats)},
@@ -83,6 +85,12 @@ static void check_in(int64_t dancer) {
   report((backstage_Report){.kind = backstage_Report_checked_in, .checked_in = {.dancer = dancer}});
 }
 
+static void expect_child(int64_t dancer, uint32_t at) {
+  report((backstage_Report){.kind = backstage_Report_expected, .expected = {dancer, at}});
+  print_time();
+  printf("** %.*s is expected at %u:%02u\n", PRINTED(dancers[dancer].name), at / 60, at % 60);
+}
+
 // Stands in for the volunteers, who report whatever is due.
 static void play_volunteers(void) {
   backstage_CallList calls = backstage_Show_calls(&show);
@@ -111,11 +119,20 @@ static void play_stage_manager(void) {
   print_time();
   printf("** %.*s won't be ready for %.*s: ", PRINTED(dancers[trouble.dancer].name),
          PRINTED(dances[trouble.dance].title));
-  if (remedy.kind == backstage_Remedy_swap) {
+  switch (remedy.kind) {
+  case backstage_Remedy_swap:
     printf("swap %.*s with %.*s\n", PRINTED(dances[remedy.swap.postpone].title),
            PRINTED(dances[remedy.swap.bring_forward].title));
-  } else {
+    break;
+  case backstage_Remedy_announce:
     printf("announce for %u seconds\n", remedy.announce);
+    break;
+  case backstage_Remedy_excuse_from:
+    printf("go on without %.*s\n", PRINTED(dancers[remedy.excuse_from.dancer].name));
+    break;
+  case backstage_Remedy_cut:
+    printf("cut %.*s\n", PRINTED(dances[remedy.cut].title));
+    break;
   }
 
   decide(backstage_approval(&remedy));
@@ -170,10 +187,11 @@ int main(void) {
   check_in(BEA);
   check_in(CAL);
 
-  const uint32_t curtain = 4 * 60, dot_arrives = 10 * 60;
+  const uint32_t curtain = 4 * 60, phone_rings = 5 * 60, dot_arrives = 10 * 60;
   for (; !backstage_Show_stage(&show).is_over; now++) {
     report((backstage_Report){.kind = backstage_Report_tick});
     if (now == curtain) decide((backstage_Decision){.kind = backstage_Decision_go});
+    if (now == phone_rings) expect_child(DOT, dot_arrives);
     if (now == dot_arrives) check_in(DOT);
     play_volunteers();
     if (now >= curtain) play_stage_manager();

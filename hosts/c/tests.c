@@ -117,6 +117,28 @@ static void test_a_swap_is_proposed_and_approved(uint32_t now) {
   backstage_drop_Show(&show);
 }
 
+static void test_a_late_child_is_waited_for_until_the_deadline(void) {
+  backstage_Show show = new_show(&recital);
+  report(&show, 0, REPORT(helper_checked_in, 0));
+  report(&show, 0, REPORT(expected, {AVA, 120}));
+  report(&show, 0, REPORT(expected, {BEA, UINT32_MAX}));
+  decide(&show, 0, go);
+  expect_refusal(backstage_Show_decide(&show, 0, &DECISION(swap, {TAP, SOLO})),
+                 "dancer 1 wouldn't arrive in time");
+
+  backstage_ProposalOrNone proposal = backstage_Show_proposal(&show);
+  assert(proposal.is_some && proposal.value.trouble.cause.kind == backstage_Cause_late);
+  assert(proposal.value.trouble.cause.late == 210);
+
+  report(&show, 120, tick);
+  proposal = backstage_Show_proposal(&show);
+  assert(proposal.is_some && proposal.value.remedy.kind == backstage_Remedy_cut);
+  decide(&show, 120, backstage_approval(&proposal.value.remedy));
+  expect_refusal(backstage_Show_decide(&show, 120, &DECISION(excuse_from, {AVA, SWANS})),
+                 "dance 0 isn't still to come");
+  backstage_drop_Show(&show);
+}
+
 enum { BIG_DANCERS = 400, BIG_HELPERS = 20, BIG_DANCES = 100, BIG_CAST = 20 };
 
 // Each child is in five numbers, and needs a helper and a new costume for each. Each fifth of the
@@ -194,5 +216,6 @@ int main(void) {
   test_a_show_outlives_the_callers_recital();
   test_a_swap_is_proposed_and_approved(0);
   test_a_swap_is_proposed_and_approved(UINT32_MAX);
+  test_a_late_child_is_waited_for_until_the_deadline();
   test_swaps_shorten_a_big_show();
 }
