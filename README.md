@@ -1,6 +1,6 @@
 # Recital Backstage Caller
 
-A library for a C backstage program. It tells volunteers which children to dress, line up and send on. When a costume change or a missing dancer threatens the show, it proposes a nearby swap or a short announcement. Your program keeps the screens and the clock, and the stage manager approves each change.
+A library for a C backstage program. It tells volunteers which children to dress, line up and send on. When a costume change or a missing dancer threatens the show, it proposes a nearby swap or a short announcement. It plans around children who are late, and says when to go on without one. Your program keeps the screens and the clock, and the stage manager approves each change.
 
 ## Build it, and try the demo
 
@@ -13,10 +13,14 @@ The demo runs a recital of five numbers. Here's part of it:
      4:00  ** Ava won't be ready for Top Hats: swap Top Hats with Bea's Solo
      4:00  Ava: go on for Little Swans
      4:00  Bea: go on for Little Swans
+     5:00  ** Dot is expected at 10:00
      6:00  Ava: put on tails in the hall, with no helper
      6:00  Bea: go on for Bea's Solo
      7:00  Ava: line up for Top Hats
-     7:40  ** Dot won't be ready for Bumblebee: announce for 60 seconds
+     7:40  ** Dot won't be ready for Bumblebee: announce for 35 seconds
+      ...
+    14:35  ** Eve won't be ready for Finale: go on without Eve
+    14:35  Ava: go on for Finale
 
 ## Call it from C
 
@@ -25,8 +29,8 @@ Start from [hosts/c/caller.c](hosts/c/caller.c). The generated dist/c/backstage.
 | Function | What it does |
 |-|-|
 | `Show_new` | Takes the dancers, helpers, costumes and dances. There may be a million dances at most. The show starts on hold, with nobody checked in. |
-| `Show_report` | Takes news: `tick`, `checked_in`, `went_missing`, `helper_checked_in`, `helper_left`, `change_finished` or `dance_ended`. |
-| `Show_decide` | Takes the stage manager's word: `go`, `hold`, `swap`, `decline`, `announce`, `end_announcement`, `excuse` (go on without a child) or `cut`. |
+| `Show_report` | Takes news: `tick`, `checked_in`, `went_missing`, `helper_checked_in`, `helper_left`, `change_finished`, `dance_ended` or `expected` (when an absent child will arrive). |
+| `Show_decide` | Takes the stage manager's word: `go`, `hold`, `swap`, `decline`, `announce`, `end_announcement`, `excuse` (go on without a child), `excuse_from` (the same, for one dance) or `cut`. |
 | `Show_calls` | Lists every call that stands now: `dress`, `line_up` or `go_on`. Redraw your screens from it after each report or decision. |
 | `Show_proposal` | Says who won't be ready, and what would help. To approve it, pass `approval(&remedy)` to `Show_decide`. |
 | `Show_forecast` | Says when the next eight dances should go on, and who will hold them up. |
@@ -34,7 +38,7 @@ Start from [hosts/c/caller.c](hosts/c/caller.c). The generated dist/c/backstage.
 | `explain_refusal`, `explain_bad_recital` | Put a failure into English. |
 
 - An id is a position in one of the recital's lists. An intermission is a pinned dance with no cast.
-- Times are whole seconds on a clock of yours that never goes back. Report a `tick` about once a second, since that's how an announcement or a minimum changing time runs out.
+- Times are whole seconds on a clock of yours that never goes back. Report a `tick` about once a second, since that's how an announcement, a minimum changing time, an expected time or a deadline runs out.
 - After `go`, each dance is sent on as soon as the stage is free and its cast is ready.
 - Free each show, list, forecast and text that you're given with its `drop_` function. Don't use a show from another thread during a report or a decision.
 - A wrong id or an untimely report is refused. Text that isn't UTF-8, or a `kind` that doesn't exist, aborts the process unless the call is inside `backstage_TRY`. The sample caller uses that for `Show_new`, so if a name, a title or a station isn't UTF-8, it says so and exits with status 1.
@@ -49,18 +53,32 @@ A swap that puts off a missing child's dance always counts as helping. It can le
 
 A swap has to leave every child her changing time. If it sends a child who's already dressed, or dressing, back to change, that time counts from the swap, and every later swap has to leave it to her, including the stage manager's own. A swap is checked when it's decided, so a proposal that's approved too late, or after a dance has ended early, can be refused with `too_little_changing_time`. A cut or an early ending can still bring her dance sooner, and the stage doesn't wait out the time from the swap.
 
-With 400 children in five numbers each, working out a proposal took up to 8 ms with 20 helpers or more, and up to 80 ms with five. The time also grows with the square of the number of dances, and was 0.3 seconds for 10,000.
+### Late children
+
+A dance's *deadline* is 120 seconds after the dance before it or the last hold ends, whichever is later, and never before it's due on. The forecast supposes that each expected child checks in at her time, in no costume, and a wait for her has the cause `late`. It stops, as `missing`, at a dance that needs a child who isn't expected by its deadline.
+
+For a late child, a swap helps if it lessens the waiting up to and including her dance's present place, even if a later dance then waits. That can lead to a proposal to undo it, and then to make it again, until you decline one. After three swaps have postponed a dance, no more are proposed for an absent child of its cast who isn't expected.
+
+A swap is refused with `not_in_time` if an expected child couldn't arrive and dress for the dance that it brings forward, or for one that she was in time for. Dances that she's excused from don't count.
+
+Once the deadline has come, one of these takes an announcement's place:
+- If one of the cast is here, it proposes to excuse the first missing child from that dance. For a pinned dance, it does so at once if she's expected after the deadline. The excuse ends if she checks in.
+- If none is here, it proposes to cut the dance, unless one of them is expected within 300 seconds.
+
+### Speed
+
+With 400 children in five numbers each, working out a proposal took up to 8 ms with 20 helpers or more, and up to 80 ms with five. With 40 of them late, it took up to about twice as long. The time also grows with the square of the number of dances, and was 0.3 seconds for 10,000.
 
 ## What's proved
 
 The claims are on `Show` and its functions, in [backstage.stet](backstage.stet). They hold for any recital and any series of reports and decisions. They take the reports to be true, and go by the dances' stated lengths.
 
 **Calls**
-- The list of calls never names a child twice, or a helper twice, and names only those who are here.
+- The list of calls never names a child twice, or a helper twice, and names only those who are here. So a child who's only expected is never called.
 - A child is called to dress or line up only for her own next dance. She's told to put on her costume for it, and lines up only in that costume, once the dance is one of the next two.
 - A call to dress names a helper just when the costume needs one.
 - A child is sent on only as a dance of hers begins, and only if she's here, in the right costume, and past her minimum changing time.
-- A dance begins only with its whole unexcused cast, and not if they're all excused. It's the next in the order, and waits for a hold, an approved announcement and the dance before it. Once those are over and its cast is ready, it does begin.
+- A dance begins only with its whole unexcused cast, and not if they're all excused. A child counts as excused only if the stage manager has excused her, from that dance or altogether, since she last checked in. The dance is the next in the order, and waits for a hold, an approved announcement and the dance before it. Once those are over and its cast is ready, it does begin.
 
 **Swaps and cuts**
 - The order starts as printed, and only the stage manager's swap or cut changes it. Every dance is in it exactly once, unless she cuts it.
@@ -69,15 +87,19 @@ The claims are on `Show` and its functions, in [backstage.stet](backstage.stet).
 - After such a swap, every coming costume change has the dancer's minimum and the costume's dressing time. The exception is between two dances that were already too close, and those get no closer.
 - If such a swap gives a child who's dressed or dressing for her next dance a next dance in another costume, she has her minimum and that costume's dressing time between the swap and when that dance is due on.
 - From then until she next goes on, every swap leaves her that much time, counted from the last swap that sent her back, even if she finishes early, goes missing or is excused. She needs none for the old costume if she has it on. If she's already short, a swap may leave her as short for the same costume, but no shorter.
-- The stage manager's swap is accepted whenever it meets those four rules, so long as it names two coming dances in their present order and the clock hasn't gone back. Any two of a child's dances in different costumes count as a change, even with another of hers between them.
+- After a swap, each expected child is in time for the dance that it names to bring forward, if it's hers, and for each that she was in time for. In time means that it's due on no sooner than her time plus its costume's dressing time, so she may still wait for a helper or her minimum. Dances that she's excused from don't count.
+- The stage manager's swap is accepted whenever it meets those five rules, so long as it names two coming dances in their present order and the clock hasn't gone back. Any two of a child's dances in different costumes count as a change, even with another of hers between them.
 
 **Proposals**
 - A proposed swap is of three places at most, and has never been declined. A proposed announcement is of 15 to 120 seconds.
+- Once three swaps have postponed a dance, no swap is proposed for a trouble of that dance that names an absent child who isn't expected.
+- An excuse or a cut is proposed only for the next dance, and only at the times and for the casts that "Late children" gives. An announcement is never proposed when one of them applies.
 - `approval` gives the remedy that was proposed, and that's accepted if nothing has happened and the clock hasn't moved since.
 
 **The records that those rules go by**
 - Who is here, who is on stage, what each child has on, and when and in what she last came off, all follow from the reports, the decisions and the calls, as [src/roster_record.stet](src/roster_record.stet) sets out.
-- What's on stage, when it's due to end, and when each earlier dance ended, follow from the reports, the decisions and the clock, as [src/stage_record.stet](src/stage_record.stet) sets out. The times that a swap is judged by follow from that record, and `Show_stage` gives it as it is.
+- When each child is expected, and which single dances she's excused from, follow from the reports and the decisions, as [src/absence_record.stet](src/absence_record.stet) sets out.
+- What's on stage, when it's due to end, and when the last hold and each earlier dance ended, follow from the reports, the decisions and the clock, as [src/stage_record.stet](src/stage_record.stet) sets out. The times that a swap is judged by, and the next dance's deadline, follow from that record. What `Show_stage` gives agrees with it.
 
 **Failures**
 - A recital is accepted just when it's valid. A report or a decision is accepted just when the clock hasn't gone back and it makes sense, by `is_possible` and `is_allowed` in [src/events.stet](src/events.stet). One that's refused changes nothing.
@@ -89,9 +111,10 @@ These are tested by examples, and some also by random evenings in which an obser
 
 - That a child who's free does get her call to dress or line up, when her change is due, and who gets a helper first.
 - That everyone gets dressed if the show stops for long enough.
-- That forecasts come true. If helpers are short and two things end in the same second, a forecast can be out, since who gets a helper then depends on which is reported first.
-- That a proposal is made when one is needed, that it helps, and which is chosen.
-- That the show gets finished.
-- Which reason a refusal gives, and its English.
+- That expecting a child changes no one else's call.
+- That forecasts come true, where they stop, and which cause they give. If helpers are short and two things happen in the same second, a forecast can be out, since who gets a helper then depends on which is reported first. So can one in which an excused child arrives in the second that her dance could go on.
+- That a proposal is made when one is needed, that it helps, and which is chosen, including which child is excused first.
+- That the show gets finished, even if some children never come.
+- Which reason a refusal gives, whom it names, and its English.
 
 The C interface, and what the sample caller says of text that isn't UTF-8, are tested by test/hosts.sh. `stet build` doesn't run the proofs, so run `stet prove` after a change.
