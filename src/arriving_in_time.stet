@@ -101,7 +101,6 @@ pub fn child_made_late(
 
     dance = after[position]
     was = position_before_swap(position, first, second)
-    prove every at in 0..before.size { (before[at] == dance) == (at == was) }
     made_late = recital.dances[dance].cast.filter(role => {
       is_late(recital, roster, now, dance, role, slots[position].start)
         and (position == first

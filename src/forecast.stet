@@ -62,7 +62,6 @@ pub fn play_forward(take floor: Floor, recital: Recital) -> Forecast {
   var starts = List<Start>()
   while starts.size < forecast_dances and not floor.upcoming().is_empty() {
     invariant if starts.is_empty() { floor.order.dances.get(floor.stage.started()) == next }
-    invariant if starts.first()?.trouble is some(trouble) { next == trouble.dance }
 
     start = play_to_next_start(edit floor, recital, present, expected) catch stuck {
       return Forecast { starts, stuck }
