@@ -1,7 +1,7 @@
 # Notes
 
 ## Open questions
-- Should a swap that helps a late child be proposed again once it has been made and undone? It counts as helping whatever it does to later dances, and a later dance's trouble can then be eased by undoing it. So the two can be proposed in turn until one is declined or her time comes, and each approval counts as a postponement. That's kept, since the rule says "whenever". It's rare, and tests/proposing_for_absentees.tests has an example. One way out is to judge a repeated swap as for changing.
+- Should a dance that went on without an excused child be danced again when she arrives? She missed it too, but restoring it would put it in the running order twice, against SPEC.md and rule 4. So only a dance that's cut can be restored, and any other is refused with `not_cut`. To keep a group dance for a late child, swap it or cut it before it goes on. A second performance would need that rule changed.
 
 ## Rules that always hold
 1. No child or helper is called to two places at once.
@@ -20,6 +20,8 @@
 14. No swap, whoever thought of it, takes the time that she needs from a child whom an earlier swap sent back to change.
 15. No swap names a dance to bring forward that an expected, unexcused child can't be in time for, or makes her late for one that she was in time for.
 16. A child who's only expected is never called anywhere.
+17. A restore never interrupts what's on stage, or changes the sequence of the other dances.
+18. No swap that has been accepted is proposed again.
 
 ## Other rules
 - Each dancer has her own minimum changing time, and each costume has a dressing time. A swap has to leave the larger of the two, and exactly that much is enough. A dancer who stays in the same costume needs no time, so she may dance twice in a row.
@@ -27,7 +29,7 @@
 - A printed order that's already too tight for someone is accepted, and the stage waits for her. A swap may leave such a change as short as it was, but never shortens it or makes a new one.
 - A child is dressed or dressing if she's here, isn't on stage, and is wearing, or is called to put on, the costume for her next dance. If a swap gives her a next dance in another costume, her changing time counts from the swap until that dance is due on, even if she hasn't danced yet. That's a new change, so it gets no allowance for one that was already too tight.
 - For later swaps, her time counts from the last swap that sent her back, until she next goes on. That's so even if she finishes early, goes missing or is excused. She needs no time for her old costume while she still has it on, or once she's reported in it again. If she's already short, a swap may leave her as short for the same costume, but no shorter.
-- A cut, or a dance or an announcement that ends early, can still bring her dance sooner. The stage then waits until she's dressed and has had her minimum since her last dance, and not since she was sent back.
+- A cut, a restore, or a dance or an announcement that ends early, can still bring her dance sooner. The stage then waits until she's dressed and has had her minimum since her last dance, and not since she was sent back.
 - For a swap, a dance is due on by the stated lengths, counting an approved announcement, and supposing that a hold ends now.
 - Two dances may swap across a pinned number, including an intermission.
 - The library sends the next cast on as soon as the stage is free and they're ready, unless the stage manager holds the show.
@@ -41,17 +43,21 @@
 - A change that's overdue is expected to run over by as much again, and by 30 seconds at least.
 - A dance whose whole cast is excused, from it or altogether, doesn't go on. It waits until one of them checks in, or it's cut.
 - An excused child's changing times still limit swaps, since she may come back.
-- A cut is final. It may drop a pinned number or shorten a change, and the stage then waits for the child.
+- A cut stands until the dance is restored. It may drop a pinned number or shorten a change, and the stage then waits for the child.
+- A restore puts a cut dance just ahead of a coming one, pinned or not, or else last, even once the show is over. It isn't refused for changing time or an absent child.
+- A restored dance keeps its pin, its count of postponements, and the swaps of it that were accepted or declined. It keeps its excuses too, except that a child's check-in ends hers even while it's cut.
+- A restore can give a dressed child a next dance in another costume. As with a cut, she's called to change, and doesn't count as sent back by a swap.
+- A restore's refusal is the first of these that applies: `clock_went_back`, `no_such_dance`, `not_cut`, and `not_upcoming` for the dance that it's to go ahead of, even one that doesn't exist.
 - An approved announcement counts as changing time, and runs even if the child turns up, unless the stage manager ends it. There's one at a time.
 - A swap that puts off a missing child's dance is proposed even if it leaves the stage empty. Between two such swaps, the one with less waiting before her dance wins, so a move of one place beats a move of three that costs five seconds.
 - Only one thing is proposed at a time, and only a swap can be declined. While anything else is proposed for the next dance, no swap is proposed for a later dance's trouble.
-- A declined swap isn't proposed again, but the stage manager can still make it. Her own swaps may be of any distance.
+- A swap that has been declined or accepted, even one of the stage manager's own, isn't proposed again with the same dance postponed and the same one brought forward. Its undoing may be, and she can still make either. Her own swaps may be of any distance.
 - A forecast stops at 2^56 seconds. Like the limit of a million dances, that's there so that no sum of times can overflow.
 - No time is allowed for walking to the wings. If the stage is empty, a swap can send on a dressed cast that hadn't lined up.
 - Only an absent child, missing or excused, can be expected, and only later than now. A new time replaces the old. It lapses when the clock reaches it, she checks in or she's reported missing, but not when she's excused.
 - Only an absent child can be excused from one dance, which has to be a coming one of hers. That follows the dance wherever it moves, until she checks in.
 - An expected child is in time for a dance that's due on no sooner than her time plus its costume's dressing time. Helpers and her minimum don't come into it. A swap that's refused for this, and for nothing else, names the lowest-numbered such child.
-- A dance's deadline is 120 seconds after the dance before it or the last hold ends, whichever is later, and never before it's due on. A hold is supposed to end now, and a `go` with no hold changes nothing. A swap or a cut doesn't start the 120 seconds again.
+- A dance's deadline is 120 seconds after the dance before it or the last hold ends, whichever is later, and never before it's due on. A hold is supposed to end now, and a `go` with no hold changes nothing. A swap, a cut or a restore doesn't start the 120 seconds again.
 - A forecast has each expected child check in at her time, in no costume, which ends her excuses. She does so before a dance that's due in that same second goes on.
 - A forecast stops at the first missing, unexcused child in a cast who isn't expected by the dance's deadline. If the whole cast is excused, it's enough that one of them is expected by then.
 - Any wait that names a child who's now expected is `late`, even one for a later change of hers. A swap helps with it if it lessens the total waiting up to and including that dance's present place, and the forecast still gets that far.
