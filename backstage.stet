@@ -56,7 +56,7 @@ export fn Show.new(recital: Recital) -> Show fails BadRecital {
     result.floor.order.dances == range_list(0, recital.dances.size)
       and result.floor.declined.is_empty()
       and result.floor.sent_back.is_empty()
-      and result.floor.postponed.is_empty()
+      and result.floor.accepted.is_empty()
       and result.floor.roster.arrivals.is_empty()
       and result.floor.roster.excused_from.is_empty()
   }
@@ -87,7 +87,7 @@ export fn Show.report(edit self, now: Seconds, report: Report) fails Refusal {
   claim identical(@recital, old @recital)
   claim identical(@floor.order, old @floor.order)
   claim identical(@floor.declined, old @floor.declined)
-  claim @floor.postponed == old @floor.postponed
+  claim @floor.accepted == old @floor.accepted
   claim if succeeds { @floor.keeps_sent_back_until_on(old @floor) }
   claim if succeeds { @floor.has_sent_on_whole_cast(@recital, old @floor) }
   claim if succeeds {
@@ -215,10 +215,9 @@ export fn Show.decide(edit self, now: Seconds, decision: Decision) fails Refusal
     }
   }
 
-  // Each accepted swap postpones the one dance that it names.
-  claim @floor.postponed
-    == old @floor.postponed
-      + (if succeeds and decision is :swap(swap) { [swap.postpone] } else { [] })
+  // An accepted swap is remembered for good, and no other counts as accepted.
+  claim @floor.accepted
+    == old @floor.accepted + (if succeeds and decision is :swap(swap) { [swap] } else { [] })
 
   // A declined swap is remembered for good, and no other counts as declined.
   claim every swap: Swap {
@@ -279,7 +278,7 @@ export fn Show.proposal(self) -> Proposal? {
 
   // After three postponements, a swap is proposed only for a child who's here or expected.
   claim if result is some(Proposal { trouble, remedy: :swap(_) })
-      and @floor.postponed.count(dance => dance == trouble.dance) >= 3
+      and @floor.accepted.count(swap => swap.postpone == trouble.dance) >= 3
       and @floor.roster.children.get(trouble.dancer) is some(child)
       and child.status is :missing | :excused {
     @floor.roster.arrivals.get(trouble.dancer) is some(at) and at > @floor.now

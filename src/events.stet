@@ -36,7 +36,7 @@ pub type Decision =
   | hold
   // Lets a child's dances go on without her, until she next checks in.
   | excuse(DancerId)
-  // Approves a proposed swap, or makes one of the stage manager's own.
+  // Approves a proposed swap, or makes one of the stage manager's own. It isn't proposed again.
   | swap(Swap)
   // Turns a swap down, so that it isn't proposed again.
   | decline(Swap)
@@ -178,7 +178,7 @@ pub fn apply_decision(edit floor: Floor, recital: Recital, now: Time, decision: 
       (first, second) = swaps.check_swap(swap, floor, recital)
       before = floor.order.dances
       floor.order.swap(first, second)
-      floor.postponed.push(swap.postpone)
+      floor.accepted.push(swap)
       swaps.note_who_is_sent_back(edit floor, recital, before)
     }
     :decline(swap) => {

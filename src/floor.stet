@@ -19,8 +19,8 @@ pub data Floor {
   declined: Set<Swap> = Set(),
   // The children whom a swap has sent back to change, and who haven't gone on since.
   sent_back: Map<DancerId, SentBack> = Map(),
-  // The dance that each accepted swap has named to postpone.
-  postponed: List<DanceId> = [],
+  // Each swap that has been made, as often as it was.
+  accepted: List<Swap> = [],
 }
 
 // What holds between any two events, and throughout a forecast.

@@ -26,11 +26,11 @@ pub type Remedy = swap(Swap) | announce(Seconds) | excuse_from(Absence) | cut(Da
 
 pub data Proposal { trouble: Trouble, remedy: Remedy }
 
-// The swap moves its dances by three places at most, and the stage manager hasn't declined it.
+// The swap moves its dances by three places at most, and has been neither declined nor accepted.
 pub spec fn is_nearby_and_new(swap: Swap, floor: Floor) -> Bool {
   first = floor.order.dances.find(swap.postpone) else return false
   second = floor.order.dances.find(swap.bring_forward) else return false
-  1 <= second - first <= 3 and not floor.declined.has(swap)
+  1 <= second - first <= 3 and not floor.declined.has(swap) and not floor.accepted.has(swap)
 }
 
 // Deals with the earliest trouble that something can be done about.
@@ -70,7 +70,7 @@ fn has_slid_enough(trouble: Trouble, floor: Floor) -> Bool {
   floor.roster.children.get(trouble.dancer) is some(child)
     and not child.is_here()
     and floor.roster.expected_at(trouble.dancer, floor.now) is none
-    and floor.postponed.count(dance => dance == trouble.dance) >= most_postponements
+    and floor.accepted.count(swap => swap.postpone == trouble.dance) >= most_postponements
 }
 
 fn announcement_for(cause: Cause) -> Seconds {
@@ -99,7 +99,7 @@ fn best_swap(floor: Floor, recital: Recital, current: Forecast, troubled: Int) -
 
     for second in first + 1..min(first + swap_reach + 1, upcoming.size) {
       swap = Swap { postpone: upcoming[first], bring_forward: upcoming[second] }
-      if floor.declined.has(swap) { continue }
+      if floor.declined.has(swap) or floor.accepted.has(swap) { continue }
       outlook = forecast_after(swap, floor, recital) else continue
       if is_improvement(outlook, current, troubled) {
         candidates.push(Candidate { swap, distance: second - first, outlook })

@@ -20,7 +20,7 @@ pub const finale = 6
 
 pub const leotard = 0
 
-fn number(cast: [Int], length: Seconds = 150) -> Dance {
+pub fn number(cast: [Int], length: Seconds = 150) -> Dance {
   dance(cast.map(dancer => (dancer, leotard)), length)
 }
 

@@ -53,8 +53,7 @@ test "it also moves again if she's here, or is expected only after its deadline"
   expect show.proposal()?.remedy is some(:swap(_))
 }
 
-// This follows from the rules as they stand, and is an open question in NOTES.md.
-test "two late children can have a swap and its undoing proposed in turn, until one is declined" {
+test "two late children can have a swap and its undoing proposed, but only once each" {
   dances = [dance([]), dance([]), dance([(bea, red)]), pinned(dance([(ava, red)]))]
   var show = open_show(dances, missing: [ava, bea])
   show.decide(0, :excuse(bea))
@@ -62,11 +61,10 @@ test "two late children can have a swap and its undoing proposed in turn, until 
   show.report(0, expected(ava, 450))
 
   // Waiting for Bea moves the deadline for Ava's dance from 420 to 520.
-  for swap in [trade(1, 2), trade(2, 1), trade(1, 2), trade(2, 1)] {
+  for swap in [trade(1, 2), trade(2, 1)] {
     expect show.proposal()?.remedy == :swap(swap)
     show.decide(0, :swap(swap))
   }
 
-  show.decide(0, :decline(trade(1, 2)))
   expect show.proposal() is none
 }

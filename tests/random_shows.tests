@@ -67,7 +67,7 @@ data Evening {
   // Each dance that has gone on, and when.
   starts: List<(Int, Int)> = [],
   endings: List<Int> = [],
-  swap_count: Int = 0,
+  swaps: List<Swap> = [],
   postponements: Map<Int, Int> = Map(),
 }
 
@@ -212,7 +212,7 @@ fn Evening.observe_entrance(edit self) {
 }
 
 fn Evening.observe_swap(edit self, swap: Swap, before: Show) {
-  @swap_count += 1
+  @swaps.push(swap)
   @postponements.increment(swap.postpone)
   expect @made_late(swap, before, @show.running_order()) is none
   for position, dance in before.running_order() {
@@ -444,7 +444,8 @@ fn Evening.observe_proposal(self) {
   if trouble.cause is :late(_) | :changing(_) { expect is_expected == (trouble.cause is :late(_)) }
 
   match proposal.remedy {
-    :swap(_) => {
+    :swap(swap) => {
+      expect not @swaps.has(swap)
       postponements = @postponements.get(trouble.dance) else 0
       expect postponements < 3 or is_expected or @children[trouble.dancer].is_here
     }
@@ -560,7 +561,7 @@ test "the rules hold through any evening, and the show can always be finished" {
 }
 
 test "the random evenings make plenty of swaps" {
-  expect List.filled_by(100, seed => chaotic_evening(seed).swap_count).sum() >= 100
+  expect List.filled_by(100, seed => chaotic_evening(seed).swaps.size).sum() >= 100
 }
 
 test "the rules hold when children keep wandering off, and one swap follows another" {

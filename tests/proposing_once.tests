@@ -1,0 +1,44 @@
+import ./late_show { ava, bea }
+import ./shows { arrives, expected, trade }
+import ./solo_show { hoops, jig, solo, with_solo_next }
+import /src/events { Report }
+
+test "a swap that was made and undone isn't proposed again, but the stage manager can make it" {
+  var untouched = with_solo_next()
+  untouched.report(1010, expected(ava, 1240))
+  expect untouched.proposal()?.remedy == :swap(trade(solo, jig))
+
+  var show = with_solo_next()
+  show.decide(1010, :swap(trade(solo, jig)))
+  show.decide(1010, :swap(trade(jig, solo)))
+  show.report(1010, expected(ava, 1240))
+  expect show.proposal()?.remedy == :swap(trade(solo, hoops))
+  show.decide(1010, :swap(trade(solo, jig)))
+}
+
+test "whatever the trouble, an announcement is proposed once each swap that helps has been made" {
+  (news, length) = each<(Report, u32)>((:tick, 60), (expected(ava, 1160), 70), (arrives(ava), 50))
+  var show = with_solo_next()
+  show.report(1140, news)
+  for other in [jig, hoops] {
+    expect show.proposal()?.remedy is some(:swap(_))
+    show.decide(1140, :swap(trade(solo, other)))
+
+    // This leaves Ava the time to arrive, so that the swap can be undone.
+    show.decide(1140, :announce(70))
+    show.decide(1140, :swap(trade(other, solo)))
+    show.decide(1140, :end_announcement)
+  }
+
+  expect show.proposal()?.remedy == :announce(length)
+}
+
+test "a swap's undoing may still be proposed, even if it was once refused" {
+  var show = with_solo_next()
+  expect show.decide(1010, :swap(trade(jig, solo))) fails :not_in_that_order
+  show.decide(1010, :swap(trade(solo, jig)))
+  show.decide(1010, :cut(hoops))
+  show.report(1020, arrives(ava))
+  show.report(1020, :went_missing(bea))
+  expect show.proposal()?.remedy == :swap(trade(jig, solo))
+}
