@@ -17,6 +17,12 @@ pub data Dressed { dancer: DancerId, costume: CostumeId }
 
 pub data Arrival { dancer: DancerId, at: Seconds }
 
+pub data Restore {
+  dance: DanceId,
+  // The coming dance that it goes just ahead of, or none to put it last.
+  ahead_of: DanceId? = none,
+}
+
 pub type Report =
   // Nothing has happened, but time has passed.
   | tick
@@ -44,10 +50,12 @@ pub type Decision =
   | announce(Seconds)
   // Ends an announcement early, or drops one that hasn't begun.
   | end_announcement
-  // Drops a dance that hasn't gone on, for good.
+  // Drops a dance that hasn't gone on.
   | cut(DanceId)
   // Lets one coming dance go on without an absent child, unless she checks in first.
   | excuse_from(Absence)
+  // Puts a dance that's cut back in the running order.
+  | restore(Restore)
 
 // Lets one claim speak of both.
 pub spec type Event = report(Report) | decision(Decision)
@@ -90,6 +98,11 @@ pub spec fn is_allowed(decision: Decision, floor: Floor, recital: Recital) -> Bo
         and floor.is_to_come(absence.dance)
         and recital.dances.get(absence.dance) is some(dance)
         and any role in dance.cast { role.dancer == absence.dancer }
+    }
+    :restore(restore) => {
+      0 <= restore.dance < recital.dances.size
+        and not floor.order.dances.has(restore.dance)
+        and if restore.ahead_of is some(next) { floor.is_to_come(next) } else { true }
     }
   }
 }
@@ -199,6 +212,17 @@ pub fn apply_decision(edit floor: Floor, recital: Recital, now: Time, decision: 
       cast = recital.dances[dance].cast
       if not cast.any(role => role.dancer == dancer) { fail :not_in_cast(dancer) }
       floor.roster.excuse_from(Absence { dancer, dance })
+    }
+    :restore(Restore { dance, ahead_of }) => {
+      if not recital.has_dance(dance) { fail :no_such_dance(dance) }
+      if not floor.order.is_cut[dance] { fail :not_cut(dance) }
+      position = if ahead_of is some(next) {
+        floor.upcoming_position(next)
+      } else {
+        floor.order.dances.size
+      }
+
+      floor.order.restore(dance, position)
     }
   }
 

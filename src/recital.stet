@@ -88,6 +88,7 @@ BadRecital is Shown {
 pub fn Recital.has_dancer(self, dancer: DancerId) -> Bool { 0 <= dancer < @dancers.size }
 pub fn Recital.has_helper(self, helper: HelperId) -> Bool { 0 <= helper < @helpers.size }
 pub fn Recital.has_costume(self, costume: CostumeId) -> Bool { 0 <= costume < @costumes.size }
+pub fn Recital.has_dance(self, dance: DanceId) -> Bool { 0 <= dance < @dances.size }
 
 // Every dance has a length and a proper cast, and someone can help with each costume that needs it.
 pub spec fn Recital.is_valid(self) -> Bool {

@@ -23,6 +23,9 @@ pub type Refusal =
   | not_in_cast(DancerId)
   // The swap would put a dance of hers on before she could arrive and dress.
   | not_in_time(DancerId)
+  | no_such_dance(DanceId)
+  // The dance to restore is in the running order, whether it has gone on or is still to come.
+  | not_cut(DanceId)
 
 Refusal is Shown {
   fn text(self) -> Text {
@@ -43,6 +46,8 @@ Refusal is Shown {
       :not_later_than_now => "the expected time isn't later than now"
       :not_in_cast(dancer) => "dancer {dancer} isn't in that dance"
       :not_in_time(dancer) => "dancer {dancer} wouldn't arrive in time"
+      :no_such_dance(dance) => "there's no dance {dance}"
+      :not_cut(dance) => "dance {dance} isn't cut, and can't be in the running order twice"
     }
   }
 }

@@ -1,4 +1,4 @@
-// The order of the dances, and the only two ways in which it changes.
+// The order of the dances, and the only three ways in which it changes.
 import ./recital { DanceId, Recital }
 
 pub type RunningOrder {
@@ -42,4 +42,12 @@ pub fn RunningOrder.cut(edit self, position: Int) {
 
   dance = @dances.remove(position)
   @is_cut[dance] = true
+}
+
+pub fn RunningOrder.restore(edit self, dance: DanceId, position: Int) {
+  require 0 <= dance < @is_cut.size and @is_cut[dance]
+  require 0 <= position <= @dances.size
+
+  @dances.insert(position, dance)
+  @is_cut[dance] = false
 }

@@ -28,4 +28,6 @@ test explain_refusal {
   :not_later_than_now       => "the expected time isn't later than now"
   :not_in_cast(2)           => "dancer 2 isn't in that dance"
   :not_in_time(2)           => "dancer 2 wouldn't arrive in time"
+  :no_such_dance(1)         => "there's no dance 1"
+  :not_cut(1)               => "dance 1 isn't cut, and can't be in the running order twice"
 }

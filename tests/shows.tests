@@ -1,7 +1,7 @@
 // Short ways to set up a Show and to name its calls.
 import /backstage { Show }
 import /src/child { Call, Change }
-import /src/events { Arrival, CheckIn, Decision, Dressed, Report }
+import /src/events { Arrival, CheckIn, Decision, Dressed, Report, Restore }
 import /src/recital { Dance, Seconds }
 import /src/roster { Absence }
 import /src/samples { studio }
@@ -18,6 +18,10 @@ pub fn dressed(dancer: Int, costume: Int) -> Report {
 }
 
 pub fn excuse_from(dancer: Int, dance: Int) -> Decision { :excuse_from(Absence { dancer, dance }) }
+
+pub fn restore(dance: Int, ahead_of: Int? = none) -> Decision {
+  :restore(Restore { dance, ahead_of })
+}
 
 pub fn dress(dancer: Int, dance: Int, costume: Int, due: Int, helper: Int? = none) -> Call {
   Call { dancer, dance, task: :dress(Change { costume, helper, due }) }
