@@ -1,10 +1,10 @@
 // Runs random recitals through a chaotic evening. An observer keeps her own notes, from the reports
 // and the calls alone, and checks the rules after every step.
 import random { Rng }
-import ./shows { arrives, dressed, excuse_from, trade }
+import ./shows { arrives, dressed, excuse_from, restore, trade }
 import /backstage { Show, StageView, approval }
 import /src/child { Call }
-import /src/events { Arrival, Decision, Report }
+import /src/events { Arrival, Decision, Report, Restore }
 import /src/proposal { Remedy }
 import /src/recital { Costume, Dance, Dancer, Helper, Recital, Role }
 import /src/refusal { Refusal }
@@ -131,11 +131,13 @@ fn Evening.decide(edit self, decision: Decision) {
   before = @show
   @show.decide(u32(@now), decision) catch refusal {
     if decision is :swap(swap) { @observe_refused_swap(swap, refusal) }
+    if decision is :restore(asked) { expect not @can_restore(asked, before) }
     return
   }
 
   if decision is :swap(swap) { @observe_swap(swap, before) }
   if decision is :cut(dance) { @cut.push(dance) }
+  if decision is :restore(asked) { @observe_restore(asked, before) }
   if decision is :excuse_from(absence) {
     @children[absence.dancer].excused_from.push(absence.dance)
   }
@@ -208,6 +210,27 @@ fn Evening.observe_entrance(edit self) {
     }
 
     @children[role.dancer].sent_back = none
+  }
+}
+
+fn Evening.can_restore(self, asked: Restore, before: Show) -> Bool {
+  if not @cut.has(asked.dance) { return false }
+  next = asked.ahead_of else return true
+  before.running_order()[@starts.size..].has(next)
+}
+
+fn Evening.observe_restore(edit self, asked: Restore, before: Show) {
+  expect @can_restore(asked, before)
+  @cut.retain(dance => dance != asked.dance)
+
+  order = @show.running_order()
+  expect order.filter(dance => dance != asked.dance) == before.running_order()
+  expect order.get(position_in(order, asked.dance) + 1) == asked.ahead_of
+
+  activity = before.stage().activity
+  if activity is :dance(_) or (activity is :announcement(end) and end > @now) {
+    expect @show.stage().activity == activity
+    expect before.calls().all(call => call.task is not :go_on or @show.calls().has(call))
   }
 }
 
@@ -523,6 +546,17 @@ fn Evening.swap_by_hand(edit self, edit rng: Rng) {
   @decide(:swap(trade(coming[rng.below(second)], coming[second])))
 }
 
+// The stage manager tries to cut a dance, or to restore one, which is most often one that's cut.
+fn Evening.cut_or_restore(edit self, edit rng: Rng) {
+  dance = rng.below(@recital.dances.size + 2) - 1
+  ahead_of: Int? = if rng.below(3) == 0 { none } else { rng.below(@recital.dances.size + 2) - 1 }
+  match rng.below(5) {
+    0 | 1 => @decide(:cut(dance))
+    2 => @decide(restore(dance, ahead_of))
+    else => @decide(restore(rng.choice(@cut) else dance, ahead_of))
+  }
+}
+
 // A child wanders off, a parent phones, or the stage manager excuses a child from a dance.
 fn Evening.hear_of_an_absence(edit self, edit rng: Rng) {
   dancer = rng.below(dancer_count)
@@ -686,6 +720,29 @@ test "the rules hold when children are late, and the show ends even if they neve
     evening.approve_everything()
     evening.pass_time(35)
   }
+}
+
+test "the rules hold when dances are cut and restored, and in the end each can be danced once" {
+  var rng = random.new(each(0..500))
+  var evening = Evening.new(edit rng, 1 + rng.below(3))
+  for _ in 0..40 {
+    evening.cut_or_restore(edit rng)
+    evening.hear_of_an_absence(edit rng)
+    evening.swap_by_hand(edit rng)
+    evening.do_anything(edit rng)
+  }
+
+  evening.gather_everyone()
+  for dance in copy evening.cut { evening.decide(restore(dance)) }
+  midnight = evening.now + 20_000
+  while not evening.show.stage().is_over {
+    expect evening.now < midnight
+    evening.approve_everything()
+    evening.pass_time(35)
+  }
+
+  expect evening.starts.map(start => start.0) == evening.show.running_order()
+  expect evening.starts.size == evening.recital.dances.size
 }
 
 // In a tie, a child checks in before anything else is reported, as the forecast supposes.

@@ -139,6 +139,24 @@ static void test_a_late_child_is_waited_for_until_the_deadline(void) {
   backstage_drop_Show(&show);
 }
 
+static void test_cut_dances_are_restored(void) {
+  backstage_Show show = new_show(&recital);
+  decide(&show, 0, DECISION(cut, SWANS));
+  decide(&show, 0, DECISION(cut, SOLO));
+  expect_refusal(backstage_Show_decide(&show, 0, &DECISION(restore, {.dance = INT64_MAX})),
+                 "there's no dance 9223372036854775807");
+  expect_refusal(backstage_Show_decide(&show, 0, &DECISION(restore, {SOLO, {true, SWANS}})),
+                 "dance 0 isn't still to come");
+  decide(&show, 0, DECISION(restore, {.dance = SWANS}));
+  decide(&show, 0, DECISION(restore, {.dance = SOLO, .ahead_of = {true, TAP}}));
+
+  backstage_IntList order = backstage_Show_running_order(&show);
+  assert(order.size == 3);
+  assert(order.data[0] == SOLO && order.data[1] == TAP && order.data[2] == SWANS);
+  backstage_drop_IntList(&order);
+  backstage_drop_Show(&show);
+}
+
 enum { BIG_DANCERS = 400, BIG_HELPERS = 20, BIG_DANCES = 100, BIG_CAST = 20 };
 
 // Each child is in five numbers, and needs a helper and a new costume for each. Each fifth of the
@@ -217,5 +235,6 @@ int main(void) {
   test_a_swap_is_proposed_and_approved(0);
   test_a_swap_is_proposed_and_approved(UINT32_MAX);
   test_a_late_child_is_waited_for_until_the_deadline();
+  test_cut_dances_are_restored();
   test_swaps_shorten_a_big_show();
 }
