@@ -136,9 +136,13 @@ export fn Show.decide(edit self, now: Seconds, decision: Decision) fails Refusal
     keeps_excuses(old @floor.roster, @floor.roster, :decision(decision))
   }
 
-  claim if decision is not :swap(_) | :cut(_) { identical(@floor.order, before) }
+  claim if decision is not :swap(_) | :cut(_) | :restore(_) { identical(@floor.order, before) }
   claim every dance, is_cut in @floor.order.is_cut {
-    is_cut == (before.is_cut[dance] or (succeeds and decision == :cut(dance)))
+    if succeeds and decision is :restore(restore) and restore.dance == dance {
+      not is_cut
+    } else {
+      is_cut == (before.is_cut[dance] or (succeeds and decision == :cut(dance)))
+    }
   }
 
   // A swap trades just the two dances that it names.
@@ -151,6 +155,34 @@ export fn Show.decide(edit self, now: Seconds, decision: Decision) fails Refusal
     before.dances.find(dance) is some(position)
       and position >= (old @floor.stage).started()
       and @floor.order.dances == before.dances[..position] + before.dances[position + 1..]
+  }
+
+  // A restore adds just the dance that it names, where it says, and leaves the others in sequence.
+  claim if succeeds and decision is :restore(restore) {
+    (if restore.ahead_of is some(next) {
+      before.dances.find(next)
+    } else {
+      some(before.dances.size)
+    }) is some(position)
+      and position >= (old @floor.stage).started()
+      and @floor.order.dances
+        == before.dances[..position] + [restore.dance] + before.dances[position..]
+  }
+
+  // A restore stops no dance or announcement, and takes no child off the stage.
+  claim if decision is :restore(_) {
+    activity = old @floor.stage.activity
+    if activity is :dance(_) or (activity is :announcement(end) and now < end) {
+      @floor.stage.activity == activity
+    }
+  }
+
+  claim if decision is :restore(_) {
+    every dancer, child in old @floor.roster.children {
+      if place_of(child) is :on_stage(_) {
+        place_of(@floor.roster.children[dancer]) == place_of(child)
+      }
+    }
   }
 
   claim if succeeds and decision is :swap(_) {

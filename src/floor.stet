@@ -146,6 +146,7 @@ pub fn Floor.advance(edit self, recital: Recital) {
   claim not @is_idle_without_cause(recital)
   claim @calls_each_for_her_next_dance(recital)
   claim dispatch.begins_only_needed_changes(old @roster, @roster, recital, @upcoming(), @now)
+  claim if (old self).gives_helpers_where_needed(recital) { @gives_helpers_where_needed(recital) }
   claim @roster.has_same_people_as(old @roster)
   claim @keeps_sent_back_until_on(old self)
   claim every dancer, child in old @roster.children {

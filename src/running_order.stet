@@ -12,6 +12,7 @@ pub type RunningOrder {
   }
   claim every dance in @dances { 0 <= dance < @is_cut.size }
   claim has_no_repeats(@dances)
+  claim @dances.size == @is_cut.count(is_cut => not is_cut)
   claim @dances.size <= @is_cut.size
 
 pub spec fn has_no_repeats(dances: [DanceId]) -> Bool {
