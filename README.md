@@ -1,6 +1,6 @@
 # Recital Backstage Caller
 
-A library for a C backstage program. It tells volunteers which children to dress, line up and send on. When a costume change or a missing dancer threatens the show, it proposes a nearby swap or a short announcement. It plans around children who are late, and says when to go on without one. Your program keeps the screens and the clock, and the stage manager approves each change.
+A library for a C backstage program. It tells volunteers which children to dress, line up and send on. When a costume change or a missing dancer threatens the show, it proposes a nearby swap or a short announcement. It plans around children who are late, says when to go on without one, and can put back a dance that was cut. Your program keeps the screens and the clock, and the stage manager approves each change.
 
 ## Build it, and try the demo
 
@@ -30,7 +30,7 @@ Start from [hosts/c/caller.c](hosts/c/caller.c). The generated dist/c/backstage.
 |-|-|
 | `Show_new` | Takes the dancers, helpers, costumes and dances. There may be a million dances at most. The show starts on hold, with nobody checked in. |
 | `Show_report` | Takes news: `tick`, `checked_in`, `went_missing`, `helper_checked_in`, `helper_left`, `change_finished`, `dance_ended` or `expected` (when an absent child will arrive). |
-| `Show_decide` | Takes the stage manager's word: `go`, `hold`, `swap`, `decline`, `announce`, `end_announcement`, `excuse` (go on without a child), `excuse_from` (the same, for one dance) or `cut`. |
+| `Show_decide` | Takes the stage manager's word: `go`, `hold`, `swap`, `decline`, `announce`, `end_announcement`, `excuse` (go on without a child), `excuse_from` (the same, for one dance), `cut` or `restore` (put back a dance that was cut). |
 | `Show_calls` | Lists every call that stands now: `dress`, `line_up` or `go_on`. Redraw your screens from it after each report or decision. |
 | `Show_proposal` | Says who won't be ready, and what would help. To approve it, pass `approval(&remedy)` to `Show_decide`. |
 | `Show_forecast` | Says when the next eight dances should go on, and who will hold them up. |
@@ -49,21 +49,29 @@ It watches the next three dances, and plays the show forward to find a wait, inc
 
 It tries swaps of up to three places, and proposes the one that leaves the stage empty least, counting up to the first dance that can't go on at all. If no swap helps, or the wait is 15 seconds or less, it proposes an announcement of 15 to 120 seconds once that dance is next.
 
+A swap that has been declined or accepted is never proposed again with the same dance postponed and the same one brought forward. Its undoing may be, and the stage manager can still make either.
+
 A swap that puts off a missing child's dance always counts as helping. It can leave the stage empty, even for minutes, while the other cast dresses.
 
-A swap has to leave every child her changing time. If it sends a child who's already dressed, or dressing, back to change, that time counts from the swap, and every later swap has to leave it to her, including the stage manager's own. A swap is checked when it's decided, so a proposal that's approved too late, or after a dance has ended early, can be refused with `too_little_changing_time`. A cut or an early ending can still bring her dance sooner, and the stage doesn't wait out the time from the swap.
+A swap has to leave every child her changing time. If it sends a child who's already dressed, or dressing, back to change, that time counts from the swap, and every later swap has to leave it to her, including the stage manager's own. A swap is checked when it's decided, so a proposal that's approved too late, or after a dance has ended early, can be refused with `too_little_changing_time`. A cut, a restore or an early ending can still bring her dance sooner, and the stage doesn't wait out the time from the swap.
 
 ### Late children
 
 A dance's *deadline* is 120 seconds after the dance before it or the last hold ends, whichever is later, and never before it's due on. The forecast supposes that each expected child checks in at her time, in no costume, and a wait for her has the cause `late`. It stops, as `missing`, at a dance that needs a child who isn't expected by its deadline.
 
-For a late child, a swap helps if it lessens the waiting up to and including her dance's present place, even if a later dance then waits. That can lead to a proposal to undo it, and then to make it again, until you decline one. After three swaps have postponed a dance, no more are proposed for an absent child of its cast who isn't expected.
+For a late child, a swap helps if it lessens the waiting up to and including her dance's present place, even if a later dance then waits. That can lead to a proposal to undo it, but not to make it again. After three swaps have postponed a dance, no more are proposed for an absent child of its cast who isn't expected.
 
 A swap is refused with `not_in_time` if an expected child couldn't arrive and dress for the dance that it brings forward, or for one that she was in time for. Dances that she's excused from don't count.
 
 Once the deadline has come, one of these takes an announcement's place:
 - If one of the cast is here, it proposes to excuse the first missing child from that dance. For a pinned dance, it does so at once if she's expected after the deadline. The excuse ends if she checks in.
 - If none is here, it proposes to cut the dance, unless one of them is expected within 300 seconds.
+
+### Restoring a dance
+
+`restore` takes a `dance` that was cut, and the coming dance that it goes just `ahead_of`, or none to put it last, even when the show is over. It's then a coming dance like any other, and keeps its pin, its count of postponements, and any excuses that a check-in hasn't ended. It isn't refused for changing time or an absent child, since the stage waits as usual. It doesn't restart the deadline's 120 seconds, so if its cast is still away, another cut may be proposed at once.
+
+It's refused with `no_such_dance`, with `not_cut`, or with `not_upcoming` if `ahead_of` isn't still to come. A dance that went on without an excused child isn't cut, so it can't be restored.
 
 ### Speed
 
@@ -80,9 +88,11 @@ The claims are on `Show` and its functions, in [backstage.stet](backstage.stet).
 - A child is sent on only as a dance of hers begins, and only if she's here, in the right costume, and past her minimum changing time.
 - A dance begins only with its whole unexcused cast, and not if they're all excused. A child counts as excused only if the stage manager has excused her, from that dance or altogether, since she last checked in. The dance is the next in the order, and waits for a hold, an approved announcement and the dance before it. Once those are over and its cast is ready, it does begin.
 
-**Swaps and cuts**
-- The order starts as printed, and only the stage manager's swap or cut changes it. Every dance is in it exactly once, unless she cuts it.
+**Swaps, cuts and restores**
+- The order starts as printed, and only the stage manager's swap, cut or restore changes it. Every dance is in it exactly once, unless she has cut it and hasn't restored it since.
 - A swap trades just the two coming dances that it names. A cut drops just the coming dance that it names, and leaves the others in their order.
+- A restore adds just the dance that it names, just ahead of the coming dance that it names or else last, and leaves the others in their sequence. It stops no dance or announcement, and takes no child off the stage. It's accepted whenever the dance is cut, any that it's to go ahead of is still to come, and the clock hasn't gone back.
+- A cut or a restore changes no pin, excuse or count of postponements, and doesn't restart the deadline's 120 seconds.
 - A swap, proposed or approved, leaves every pinned number in its place.
 - After such a swap, every coming costume change has the dancer's minimum and the costume's dressing time. The exception is between two dances that were already too close, and those get no closer.
 - If such a swap gives a child who's dressed or dressing for her next dance a next dance in another costume, she has her minimum and that costume's dressing time between the swap and when that dance is due on.
@@ -91,7 +101,7 @@ The claims are on `Show` and its functions, in [backstage.stet](backstage.stet).
 - The stage manager's swap is accepted whenever it meets those five rules, so long as it names two coming dances in their present order and the clock hasn't gone back. Any two of a child's dances in different costumes count as a change, even with another of hers between them.
 
 **Proposals**
-- A proposed swap is of three places at most, and has never been declined. A proposed announcement is of 15 to 120 seconds.
+- A proposed swap is of three places at most, and has never been declined or accepted, even as one of the stage manager's own. A proposed announcement is of 15 to 120 seconds.
 - Once three swaps have postponed a dance, no swap is proposed for a trouble of that dance that names an absent child who isn't expected.
 - An excuse or a cut is proposed only for the next dance, and only at the times and for the casts that "Late children" gives. An announcement is never proposed when one of them applies.
 - `approval` gives the remedy that was proposed, and that's accepted if nothing has happened and the clock hasn't moved since.
