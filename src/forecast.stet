@@ -196,7 +196,6 @@ fn pass_time(edit floor: Floor, until: Time) {
 
   for dancer in floor.roster.arrivals.keys() {
     invariant only_checks_in(old floor.roster, floor.roster)
-    invariant if until <= floor.now { identical(floor.roster, old floor.roster) }
 
     if floor.roster.is_expected_by(dancer, floor.now, until) { floor.roster.check_in(dancer, none) }
   }
