@@ -179,6 +179,10 @@ pub fn apply_decision(edit floor: Floor, recital: Recital, now: Time, decision: 
     keeps_roster_record(recital, old floor, floor, now, :decision(decision))
   }
 
+  claim if succeeds and (old floor).gives_helpers_where_needed(recital) {
+    floor.gives_helpers_where_needed(recital)
+  }
+
   set_clock(edit floor, now)
   match decision {
     :go => floor.stage.end_hold(now)
