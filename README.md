@@ -88,21 +88,28 @@ The claims are on `Show` and its functions, in [backstage.stet](backstage.stet).
 - A child is sent on only as a dance of hers begins, and only if she's here, in the right costume, and past her minimum changing time.
 - A dance begins only with its whole unexcused cast, and not if they're all excused. A child counts as excused only if the stage manager has excused her, from that dance or altogether, since she last checked in. The dance is the next in the order, and waits for a hold, an approved announcement and the dance before it. Once those are over and its cast is ready, it does begin.
 
-**Swaps, cuts and restores**
+**The running order**
 - The order starts as printed, and only the stage manager's swap, cut or restore changes it. Every dance is in it exactly once, unless she has cut it and hasn't restored it since.
 - A swap trades just the two coming dances that it names. A cut drops just the coming dance that it names, and leaves the others in their order.
 - A restore adds just the dance that it names, just ahead of the coming dance that it names or else last, and leaves the others in their sequence. It stops no dance or announcement, and takes no child off the stage. It's accepted whenever the dance is cut, any that it's to go ahead of is still to come, and the clock hasn't gone back.
 - A cut or a restore changes no pin, excuse or count of postponements, and doesn't restart the deadline's 120 seconds.
-- A swap, proposed or approved, leaves every pinned number in its place.
-- After such a swap, every coming costume change has the dancer's minimum and the costume's dressing time. The exception is between two dances that were already too close, and those get no closer.
-- If such a swap gives a child who's dressed or dressing for her next dance a next dance in another costume, she has her minimum and that costume's dressing time between the swap and when that dance is due on.
-- From then until she next goes on, every swap leaves her that much time, counted from the last swap that sent her back, even if she finishes early, goes missing or is excused. She needs none for the old costume if she has it on. If she's already short, a swap may leave her as short for the same costume, but no shorter.
-- After a swap, each expected child is in time for the dance that it names to bring forward, if it's hers, and for each that she was in time for. In time means that it's due on no sooner than her time plus its costume's dressing time, so she may still wait for a helper or her minimum. Dances that she's excused from don't count.
-- The stage manager's swap is accepted whenever it meets those five rules, so long as it names two coming dances in their present order and the clock hasn't gone back. Any two of a child's dances in different costumes count as a change, even with another of hers between them.
+
+**What a swap protects**
+
+These hold for every swap, whether it's proposed or the stage manager's own. A child's *changing time* is her minimum or the new costume's dressing time, whichever is longer.
+1. Every pinned number stays in its place.
+2. A child has her changing time before each coming dance, counted from any earlier dance of hers in another costume. Two dances that were already too close may stay so, but get no closer.
+3. A swap *sends a child back* if she's dressed or dressing for her next dance, and it gives her a next dance in another costume. She then has her changing time between the swap and when that dance is due on.
+4. Until she next goes on, later swaps leave her that time too, counted from the last swap that sent her back. That's so even if she finishes early, goes missing or is excused. She needs none for the old costume if she has it on. If she's already short, she may be left as short for the same costume, but no shorter.
+5. An expected child can arrive and dress before the dance that's brought forward is due on, if it's hers. She also stays in time for each dance that she was in time for. This leaves out her minimum, and dances that she's excused from.
+
+The stage manager's swap is accepted whenever it meets those five rules, so long as it names two coming dances in their present order and the clock hasn't gone back.
+
+The rules don't promise that a child will be ready, and the stage waits if she isn't. They allow no time to wait for a helper, and a cut or a restore isn't held to them. Nor do they keep time for a child who has checked in and is still getting into her first costume. If a cut or a restore makes her change again, she doesn't count as sent back, so a later swap may leave her less than her changing time from then.
 
 **Proposals**
-- A proposed swap is of three places at most, and has never been declined or accepted, even as one of the stage manager's own. A proposed announcement is of 15 to 120 seconds.
-- Once three swaps have postponed a dance, no swap is proposed for a trouble of that dance that names an absent child who isn't expected.
+- A proposed swap is of three places at most, and has never been declined or accepted, even as one of the stage manager's own. Its undoing counts as a different swap. A proposed announcement is of 15 to 120 seconds.
+- Once three swaps have postponed a dance, no proposed swap gives as its reason that the dance is waiting for an absent child who isn't expected.
 - An excuse or a cut is proposed only for the next dance, and only at the times and for the casts that "Late children" gives. An announcement is never proposed when one of them applies.
 - `approval` gives the remedy that was proposed, and that's accepted if nothing has happened and the clock hasn't moved since.
 
@@ -113,7 +120,7 @@ The claims are on `Show` and its functions, in [backstage.stet](backstage.stet).
 
 **Failures**
 - A recital is accepted just when it's valid. A report or a decision is accepted just when the clock hasn't gone back and it makes sense, by `is_possible` and `is_allowed` in [src/events.stet](src/events.stet). One that's refused changes nothing.
-- No call panics or loops forever. That leaves out running out of memory or stack, and a C value that's malformed, such as a `kind` that doesn't exist. It doesn't say how long a call takes.
+- No call panics or loops forever. That leaves out running out of memory or stack, and a C value that's malformed, such as text that isn't UTF-8 or a `kind` that doesn't exist. It doesn't say how long a call takes.
 
 ## What's only tested
 
