@@ -203,7 +203,7 @@ export fn Show.decide(edit self, now: Seconds, decision: Decision) fails Refusal
       )
   }
 
-  // No swap, whoever thought of it, takes her time from a child whom an earlier one sent back.
+  // No swap, whoever thought of it, takes her time from a child who has been sent back.
   claim if succeeds and decision is :swap(_) {
     spares_those_sent_back(
       @recital,
@@ -228,9 +228,9 @@ export fn Show.decide(edit self, now: Seconds, decision: Decision) fails Refusal
     )
   }
 
-  // A child counts as sent back from the last swap that sent her back, until she next goes on.
-  claim if succeeds and decision is not :swap(_) { @floor.keeps_sent_back_until_on(old @floor) }
-  claim if succeeds and decision is :swap(_) {
+  // A child counts as sent back from the last decision of any kind that sent her back, until she
+  // next goes on.
+  claim if succeeds {
     every dancer, child in @floor.roster.children {
       if place_of(child) is :on_stage(_) {
         @floor.sent_back.get(dancer) is none

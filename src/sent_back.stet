@@ -4,7 +4,8 @@ part of changing_time
 // When a swap last sent a child back, and the costume that she was in or getting into.
 pub data SentBack { at: Time, from: CostumeId }
 
-// The new order sends this child back from this costume.
+// She's in or getting into this costume for her next dance, and the new order gives her a next
+// dance in another.
 pub spec fn is_sent_back(
   recital: Recital,
   timeline: Timeline,
@@ -17,6 +18,9 @@ pub spec fn is_sent_back(
     and is_backstage_in(child, role.costume)
     and is_her_next_role(recital, timeline, before, role)
     and not is_her_next_role(recital, timeline, after, role)
+    and any costume: CostumeId {
+      is_her_next_role(recital, timeline, after, Role { dancer: role.dancer, costume })
+    }
 }
 
 // A child who has been sent back has her whole changing time between then and her next dance in

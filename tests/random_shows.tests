@@ -49,7 +49,7 @@ data Sighting {
   putting_on: Int? = none,
   // The costume that she last danced in, and the last time that she was seen on stage.
   danced: (Int, Int)? = none,
-  // The costume that a swap has sent her back from since then, and when it did.
+  // The costume that she has been sent back from since then, and when.
   sent_back: (Int, Int)? = none,
 }
 
@@ -145,6 +145,10 @@ fn Evening.decide(edit self, decision: Decision) {
   if decision is :excuse(dancer) {
     @children[dancer].is_here = false
     @children[dancer].is_excused = true
+  }
+
+  for sent in @sent_back_by(before, @show.running_order()) {
+    @children[sent.dancer].sent_back = (sent.from, @now)
   }
 
   @observe(before)
@@ -256,10 +260,7 @@ fn Evening.observe_swap(edit self, swap: Swap, before: Show) {
   }
 
   expect not @hurries_someone_sent_back(before, @show.running_order())
-  for sent in @sent_back_by(before, @show.running_order()) {
-    expect sent.has_time
-    @children[sent.dancer].sent_back = (sent.from, @now)
-  }
+  expect @sent_back_by(before, @show.running_order()).all(sent => sent.has_time)
 }
 
 // A swap of two coming dances is refused only if it would move a pinned number, rush a child or
@@ -343,7 +344,7 @@ fn Evening.sent_back_by(self, before: Show, order: [Int]) -> List<SendingBack> {
     if not child.is_here or is_on_stage { continue }
 
     (was, _) = @next_entrance(dancer, before.running_order(), before.stage()) else continue
-    (costume, due) = @next_entrance(dancer, order, before.stage()) else panic("a dance is lost")
+    (costume, due) = @next_entrance(dancer, order, before.stage()) else continue
     if (child.putting_on else child.wearing) == was and costume != was {
       has_time = due - @now >= @time_needed(dancer, costume)
       sent.push(SendingBack { dancer, from: was, has_time })
@@ -647,6 +648,25 @@ test "the rules hold when many things are reported in the same second" {
     } else {
       evening.pass_time(60)
     }
+  }
+}
+
+test "the rules hold when swaps come hard on the heels of cuts and restores" {
+  var rng = random.new(each(0..500))
+  var recital = random_recital(edit rng, 1)
+
+  // Only two children dance, so that few swaps are refused for any other reason.
+  for edit dancer in recital.dancers { dancer.min_change *= 2 }
+  for edit dance in recital.dances {
+    dance.cast = List.filled(rng.below(2), Role { dancer: rng.below(2), costume: rng.below(2) })
+  }
+
+  var evening = Evening.of(recital, edit rng)
+  evening.gather_everyone()
+  for _ in 0..20 {
+    for _ in 0..2 { evening.cut_or_restore(edit rng) }
+    evening.pass_time(rng.below(20))
+    for _ in 0..4 { evening.swap_by_hand(edit rng) }
   }
 }
 
