@@ -1,7 +1,7 @@
 # Notes
 
 ## Open questions
-- Should a dance that went on without an excused child be danced again when she arrives? She missed it too, but restoring it would put it in the running order twice, against SPEC.md and rule 4. So only a dance that's cut can be restored, and any other is refused with `not_cut`. To keep a group dance for a late child, swap it or cut it before it goes on. A second performance would need that rule changed.
+- Should a child count as sent back if a restore gives her a dance when she had none to come? She may have on the costume for a dance that was cut a moment before. But she isn't dressed for a next dance, so she doesn't count, and a swap may then leave her less than her changing time. It would count if the restore came before the cut.
 
 ## Rules that always hold
 1. No child or helper is called to two places at once.
@@ -17,7 +17,7 @@
 11. A swap moves only the two dances that it names, and a cut leaves the others in their order.
 12. A proposed swap is of three places at most, and hasn't been declined.
 13. No call panics or loops forever.
-14. No swap, whoever thought of it, takes the time that she needs from a child whom an earlier swap sent back to change.
+14. No swap, whoever thought of it, takes the time that she needs from a child who was sent back to change, whether by a swap, a cut or a restore.
 15. No swap names a dance to bring forward that an expected, unexcused child can't be in time for, or makes her late for one that she was in time for.
 16. A child who's only expected is never called anywhere.
 17. A restore never interrupts what's on stage, or changes the sequence of the other dances.
@@ -28,7 +28,8 @@
 - Any two of a child's dances in different costumes count as a change, even one that she may not make. So if she's cast in red and then twice in blue, the second blue dance can't move too near the red one. A dance that went on without her counts too.
 - A printed order that's already too tight for someone is accepted, and the stage waits for her. A swap may leave such a change as short as it was, but never shortens it or makes a new one.
 - A child is dressed or dressing if she's here, isn't on stage, and is wearing, or is called to put on, the costume for her next dance. If a swap gives her a next dance in another costume, her changing time counts from the swap until that dance is due on, even if she hasn't danced yet. That's a new change, so it gets no allowance for one that was already too tight.
-- For later swaps, her time counts from the last swap that sent her back, until she next goes on. That's so even if she finishes early, goes missing or is excused. She needs no time for her old costume while she still has it on, or once she's reported in it again. If she's already short, a swap may leave her as short for the same costume, but no shorter.
+- A cut or a restore that gives a dressed or dressing child a next dance in another costume sends her back too, but isn't refused for it.
+- For later swaps, her time counts from the last swap, cut or restore that sent her back, until she next goes on. That's so even if she finishes early, goes missing or is excused. She needs no time for her old costume while she still has it on, or once she's reported in it again. If she's already short, a swap may leave her as short for the same costume, but no shorter.
 - A cut, a restore, or a dance or an announcement that ends early, can still bring her dance sooner. The stage then waits until she's dressed and has had her minimum since her last dance, and not since she was sent back.
 - For a swap, a dance is due on by the stated lengths, counting an approved announcement, and supposing that a hold ends now.
 - Two dances may swap across a pinned number, including an intermission.
@@ -46,7 +47,6 @@
 - A cut stands until the dance is restored. It may drop a pinned number or shorten a change, and the stage then waits for the child.
 - A restore puts a cut dance just ahead of a coming one, pinned or not, or else last, even once the show is over. It isn't refused for changing time or an absent child.
 - A restored dance keeps its pin, its count of postponements, and the swaps of it that were accepted or declined. It keeps its excuses too, except that a child's check-in ends hers even while it's cut.
-- A restore can give a dressed child a next dance in another costume. As with a cut, she's called to change, and doesn't count as sent back by a swap.
 - A restore's refusal is the first of these that applies: `clock_went_back`, `no_such_dance`, `not_cut`, and `not_upcoming` for the dance that it's to go ahead of, even one that doesn't exist.
 - An approved announcement counts as changing time, and runs even if the child turns up, unless the stage manager ends it. There's one at a time.
 - A swap that puts off a missing child's dance is proposed even if it leaves the stage empty. Between two such swaps, the one with less waiting before her dance wins, so a move of one place beats a move of three that costs five seconds.

@@ -53,7 +53,7 @@ A swap that has been declined or accepted is never proposed again with the same 
 
 A swap that puts off a missing child's dance always counts as helping. It can leave the stage empty, even for minutes, while the other cast dresses.
 
-A swap has to leave every child her changing time. If it sends a child who's already dressed, or dressing, back to change, that time counts from the swap, and every later swap has to leave it to her, including the stage manager's own. A swap is checked when it's decided, so a proposal that's approved too late, or after a dance has ended early, can be refused with `too_little_changing_time`. A cut, a restore or an early ending can still bring her dance sooner, and the stage doesn't wait out the time from the swap.
+A swap has to leave every child her changing time. If it sends a child who's already dressed, or dressing, back to change, that time counts from the swap, and every later swap has to leave it to her, including the stage manager's own. A cut or a restore that sends her back counts in the same way for later swaps, though it's never refused for that. A swap is checked when it's decided, so a proposal that's approved too late, or after a dance has ended early, can be refused with `too_little_changing_time`. A cut, a restore or an early ending can still bring her dance sooner, and the stage doesn't wait out the time from when she was sent back.
 
 ### Late children
 
@@ -99,13 +99,13 @@ The claims are on `Show` and its functions, in [backstage.stet](backstage.stet).
 These hold for every swap, whether it's proposed or the stage manager's own. A child's *changing time* is her minimum or the new costume's dressing time, whichever is longer.
 1. Every pinned number stays in its place.
 2. A child has her changing time before each coming dance, counted from any earlier dance of hers in another costume. Two dances that were already too close may stay so, but get no closer.
-3. A swap *sends a child back* if she's dressed or dressing for her next dance, and it gives her a next dance in another costume. She then has her changing time between the swap and when that dance is due on.
-4. Until she next goes on, later swaps leave her that time too, counted from the last swap that sent her back. That's so even if she finishes early, goes missing or is excused. She needs none for the old costume if she has it on. If she's already short, she may be left as short for the same costume, but no shorter.
+3. A swap, a cut or a restore *sends a child back* if she's dressed or dressing for her next dance, and it gives her a next dance in another costume. If a swap does, she has her changing time between the swap and when that dance is due on.
+4. Until she next goes on, later swaps leave her that time too, counted from the last swap, cut or restore that sent her back. That's so even if she finishes early, goes missing or is excused. She needs none for the old costume if she has it on. If she's already short, she may be left as short for the same costume, but no shorter.
 5. An expected child can arrive and dress before the dance that's brought forward is due on, if it's hers. She also stays in time for each dance that she was in time for. This leaves out her minimum, and dances that she's excused from.
 
 The stage manager's swap is accepted whenever it meets those five rules, so long as it names two coming dances in their present order and the clock hasn't gone back.
 
-The rules don't promise that a child will be ready, and the stage waits if she isn't. They allow no time to wait for a helper, and a cut or a restore isn't held to them. Nor do they keep time for a child who has checked in and is still getting into her first costume. If a cut or a restore makes her change again, she doesn't count as sent back, so a later swap may leave her less than her changing time from then.
+The rules don't promise that a child will be ready, and the stage waits if she isn't. They allow no time to wait for a helper, and a cut or a restore isn't held to them. Nor do they keep time for a child who has checked in and is still getting into her first costume, or for one who had no dance to come until a restore gave her one.
 
 **Proposals**
 - A proposed swap is of three places at most, and has never been declined or accepted, even as one of the stage manager's own. Its undoing counts as a different swap. A proposed announcement is of 15 to 120 seconds.

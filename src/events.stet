@@ -184,6 +184,7 @@ pub fn apply_decision(edit floor: Floor, recital: Recital, now: Time, decision: 
   }
 
   set_clock(edit floor, now)
+  before = floor.order.dances
   match decision {
     :go => floor.stage.end_hold(now)
     :hold => floor.stage.hold()
@@ -193,10 +194,8 @@ pub fn apply_decision(edit floor: Floor, recital: Recital, now: Time, decision: 
     }
     :swap(swap) => {
       (first, second) = swaps.check_swap(swap, floor, recital)
-      before = floor.order.dances
       floor.order.swap(first, second)
       floor.accepted.push(swap)
-      swaps.note_who_is_sent_back(edit floor, recital, before)
     }
     :decline(swap) => {
       _ = floor.upcoming_position(swap.postpone)
@@ -230,6 +229,7 @@ pub fn apply_decision(edit floor: Floor, recital: Recital, now: Time, decision: 
     }
   }
 
+  if floor.order.dances != before { swaps.note_who_is_sent_back(edit floor, recital, before) }
   floor.advance(recital)
 }
 

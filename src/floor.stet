@@ -17,7 +17,7 @@ pub data Floor {
   stage: Stage,
   // The swaps that the stage manager has turned down.
   declined: Set<Swap> = Set(),
-  // The children whom a swap has sent back to change, and who haven't gone on since.
+  // The children who have been sent back to change, and who haven't gone on since.
   sent_back: Map<DancerId, SentBack> = Map(),
   // Each swap that has been made, as often as it was.
   accepted: List<Swap> = [],

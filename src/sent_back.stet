@@ -1,7 +1,8 @@
-// Remembers whom a swap has sent back to change, so that no later swap takes her time away.
+// Remembers whom a swap, a cut or a restore has sent back to change, so that no later swap takes
+// her time away.
 part of changing_time
 
-// When a swap last sent a child back, and the costume that she was in or getting into.
+// When a child was last sent back, and the costume that she was in or getting into.
 pub data SentBack { at: Time, from: CostumeId }
 
 // She's in or getting into this costume for her next dance, and the new order gives her a next
@@ -18,8 +19,8 @@ pub spec fn is_sent_back(
     and is_backstage_in(child, role.costume)
     and is_her_next_role(recital, timeline, before, role)
     and not is_her_next_role(recital, timeline, after, role)
-    and any costume: CostumeId {
-      is_her_next_role(recital, timeline, after, Role { dancer: role.dancer, costume })
+    and any position in timeline.endings.size..after.size {
+      is_her_next(recital, timeline, after, position, role.dancer)
     }
 }
 
@@ -77,32 +78,84 @@ spec fn is_due_by(
   }
 }
 
-// The costume that a new order sends a child back from, if it does.
+// For each child, the costume that a new order sends her back from, if it does.
 pub fn sent_back_from(
   recital: Recital,
   timeline: Timeline,
   children: [Child],
   before: [DanceId],
   after: [DanceId],
-  dancer: DancerId,
-) -> CostumeId? {
-  proved require recital.has_dances(before) and recital.has_dances(after)
-  proved require children.get(dancer) is some(hers)
-    and (hers.change() is none or hers.wearing is none)
-  claim every from: CostumeId {
-    (result == from)
-      == is_sent_back(recital, timeline, children, before, after, Role { dancer, costume: from })
+) -> List<CostumeId?> {
+  proved require recital.is_valid() and recital.has_dances(before) and recital.has_dances(after)
+  proved require children.size == recital.dancers.size
+  claim result.size == children.size
+  claim every dancer, from in result {
+    every costume: CostumeId {
+      (from == costume)
+        == is_sent_back(recital, timeline, children, before, after, Role { dancer, costume })
+    }
   }
 
-  child = children[dancer]
-  costume = try (child.change()?.costume else child.wearing)
-  role = Role { dancer, costume }
-  if child.is_dressed_or_dressing(costume)
-      and due_if_next(recital, timeline, before, role) is not none
-      and due_if_next(recital, timeline, after, role) is none {
-    costume
+  old_roles = next_roles(recital, timeline, before)
+  new_roles = next_roles(recital, timeline, after)
+  List.filled_by(children.size, dancer => {
+    from = try old_roles[dancer]?.costume
+    to = try new_roles[dancer]?.costume
+    if from != to and children[dancer].is_dressed_or_dressing(from) { from } else { none }
+  })
+}
+
+// Where a child's next dance is in the order, and her costume for it.
+data NextRole { position: Int, costume: CostumeId }
+
+// Indexed by DancerId, with none for a child who has no dance to come.
+fn next_roles(recital: Recital, timeline: Timeline, order: [DanceId]) -> List<NextRole?> {
+  proved require recital.is_valid() and recital.has_dances(order)
+  claim result.size == recital.dancers.size
+  claim every dancer, next in result {
+    is_first_before(recital, timeline, order, order.size, dancer, next)
+  }
+
+  var roles: List<NextRole?> = List.filled(recital.dancers.size, none)
+  for position in timeline.endings.size..order.size {
+    invariant every dancer, next in roles {
+      is_first_before(recital, timeline, order, position, dancer, next)
+    }
+
+    cast = recital.dances[order[position]].cast
+    for at, role in cast {
+      invariant every dancer, next in roles {
+        is_first_before(recital, timeline, order, position, dancer, next)
+      }
+
+      invariant every earlier in 0..at { roles[cast[earlier].dancer] is not none }
+
+      if roles[role.dancer] is none {
+        roles[role.dancer] = NextRole { position, costume: role.costume }
+      }
+    }
+  }
+
+  roles
+}
+
+// It's her next role, or else she's in none of the coming dances before `limit`.
+spec fn is_first_before(
+  recital: Recital,
+  timeline: Timeline,
+  order: [DanceId],
+  limit: Int,
+  dancer: DancerId,
+  next: NextRole?,
+) -> Bool {
+  if next is some(NextRole { position, costume }) {
+    timeline.endings.size <= position < order.size
+      and is_her_next(recital, timeline, order, position, dancer)
+      and cast_of(recital, order[position]).has(Role { dancer, costume })
   } else {
-    none
+    every position in timeline.endings.size..limit {
+      not dances_at(recital, order, position, dancer)
+    }
   }
 }
 

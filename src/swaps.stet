@@ -103,8 +103,9 @@ pub fn check_swap(swap: Swap, floor: Floor, recital: Recital) -> (Int, Int) fail
   (first, second)
 }
 
-// Call this after a swap, with the order as it was, and before the calls are brought up to date.
+// Call this with the order as it was, and before the calls are brought up to date.
 pub fn note_who_is_sent_back(edit floor: Floor, recital: Recital, before: [DanceId]) {
+  proved require recital.is_valid() and floor.roster.children.size == recital.dancers.size
   proved require recital.has_dances(before) and recital.has_dances(floor.order.dances)
   claim every dancer in 0..floor.roster.children.size {
     is_noted_if_sent_back(
@@ -118,14 +119,12 @@ pub fn note_who_is_sent_back(edit floor: Floor, recital: Recital, before: [Dance
   }
 
   timeline = floor.stage.timeline(floor.now)
-  for dancer in 0..floor.roster.children.size {
+  costumes = sent_back_from(recital, timeline, floor.roster.children, before, floor.order.dances)
+  for dancer, costume in costumes {
     invariant every other in dancer..floor.roster.children.size {
       floor.sent_back.get(other) == (old floor.sent_back).get(other)
     }
 
-    from = sent_back_from(
-      recital, timeline, floor.roster.children, before, floor.order.dances, dancer,
-    ) else continue
-    floor.sent_back[dancer] = SentBack { at: floor.now, from }
+    if costume is some(from) { floor.sent_back[dancer] = SentBack { at: floor.now, from } }
   }
 }

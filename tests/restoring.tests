@@ -86,7 +86,6 @@ test "a restore that can't be made is refused with its reason, and changes nothi
   expect refusal == reason and show == with_solo_cut()
 }
 
-// This is the open question in NOTES.md.
 test "a dance that went on without a child can't be restored, or it'd be in the order twice" {
   var show = open_show([dance([(ava, red), (bea, red)])], missing: [ava])
   show.decide(0, excuse_from(ava, 0))
@@ -115,13 +114,16 @@ test "a restore may leave too little changing time, and the stage then waits" {
   expect forecast_times(show) == [(2, 160), (1, 260)]
 }
 
-test "a restore may send a dressed child back to change, and that doesn't limit later swaps" {
+test "a restore may send a dressed child back to change, and that limits later swaps" {
   var show = open_show([dance([], 10), dance([]), dance([(ava, red)]), dance([(ava, blue)])])
   show.decide(0, :cut(3))
   show.decide(0, restore(3, 2))
   expect show.calls() == [dress(ava, 3, blue, due: 30)]
-  show.decide(0, :swap(trade(1, 3)))
-  expect forecast_times(show) == [(3, 30), (1, 130), (2, 230)]
+  expect show.decide(0, :swap(trade(1, 3))) fails :too_little_changing_time
+
+  // A cut can still bring her dance sooner, and it goes on once she's dressed.
+  show.decide(0, :cut(1))
+  expect forecast_times(show) == [(3, 30), (2, 190)]
 }
 
 test "a restored dance keeps its pin" {

@@ -64,3 +64,11 @@ test "a swap can't take her time from a child whom a cut sent back" {
   exact.decide(1060, :cut(1))
   exact.decide(1080, :swap(trade(3, 4)))
 }
+
+test "a cut that leaves her no dance doesn't send her back, and nor does a restore that follows" {
+  var show = with_swans_next()
+  show.decide(1061, :cut(4))
+  show.decide(1061, :cut(1))
+  show.decide(1061, restore(4))
+  show.decide(1080, :swap(trade(3, 4)))
+}
