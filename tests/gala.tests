@@ -1,7 +1,8 @@
 // A recital in which dances last 150 seconds, and costumes and minimums take 60, unless a test
 // changes them.
-import ./shows { arrives }
-import /backstage { Show }
+import ./shows { arrives, dressed }
+import /backstage { Show, approval }
+import /src/proposal { Remedy }
 import /src/recital { Costume, Dance, Dancer, Helper, Recital, Seconds }
 import /src/samples { dance }
 
@@ -48,4 +49,39 @@ pub fn opened(recital: Recital, absent: [Int] = []) -> Show {
   var show = gathered(recital, absent)
   show.decide(1000, :go)
   show
+}
+
+pub data Playing {
+  // When each dance went on, leaving out any that had already.
+  starts: List<Int> = [],
+  // Each proposal that was approved, and when.
+  approved: List<(Int, Remedy)> = [],
+}
+
+// Plays the show out a second at a time, with each change and ending reported when it's due.
+pub fn play_out(take show: Show, from: Seconds, is_approving: Bool) -> Playing {
+  var playing = Playing {}
+  started = show.stage().next_position
+  for now in from..from + 10_000 {
+    show.report(now, :tick)
+    if show.stage().activity is :dance(on) and on.due <= now {
+      show.report(now, :dance_ended(on.dance))
+    }
+
+    for call in show.calls() {
+      if call.task is :dress(change) and change.due <= now {
+        show.report(now, dressed(call.dancer, change.costume))
+      }
+    }
+
+    while is_approving and show.proposal() is some(proposal) {
+      show.decide(now, approval(proposal.remedy))
+      playing.approved.push((Int(now), proposal.remedy))
+    }
+
+    if show.stage().next_position > started + playing.starts.size { playing.starts.push(now) }
+    if show.stage().is_over { return playing }
+  }
+
+  panic("the show never ends")
 }

@@ -1,0 +1,36 @@
+// Swaps that leave the dance at which the forecast stops in its place.
+import ./gala { ava, bea, cy, di, gala, number, opened, play_out, tutu }
+import ./shows { arrives, expected, trade }
+import /src/roster { Absence }
+import /src/samples { pinned }
+
+test "a swap isn't proposed just to empty the stage until a late child's deadline has moved" {
+  var recital = gala([
+    pinned(number([cy])),
+    number([di], length: 240),
+    number([bea], tutu),
+    pinned(number([ava, cy])),
+  ])
+  recital.costumes[tutu].dressing_time = 240
+
+  var show = opened(recital, absent: [ava, bea])
+  show.report(1140, arrives(bea))
+  show.report(1140, expected(ava, each(u32(1661), 1890)))
+  expect show.proposal() is none
+
+  playing = play_out(show, from: 1140, is_approving: true)
+  expect playing.approved == [(1390, :excuse_from(Absence { dancer: ava, dance: 3 }))]
+  expect playing.starts == [1150, 1390, 1540]
+}
+
+test "a swap is proposed if it gets the forecast past a pinned dance, and adds no waiting" {
+  recital = gala([
+    pinned(number([cy])),
+    number([di]),
+    pinned(number([ava, cy])),
+    number([bea], length: 240),
+  ])
+  var show = opened(recital, absent: [ava])
+  show.report(1010, expected(ava, 1450))
+  expect show.proposal()?.remedy == :swap(trade(1, 3))
+}
