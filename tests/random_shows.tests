@@ -472,12 +472,29 @@ fn Evening.observe_proposal(self) {
       expect not @swaps.has(swap)
       postponements = @postponements.get(trouble.dance) else 0
       expect postponements < 3 or is_expected or @children[trouble.dancer].is_here
+      @observe_stop(swap, trouble.dance)
     }
     :announce(_) => expect @way_to_go_without() is none
     :excuse_from(_) | :cut(_) => {
       expect @way_to_go_without() == proposal.remedy and trouble.cause is :missing
     }
   }
+}
+
+// A proposed swap that leaves a stopped dance in its place adds no waiting before it. If that dance
+// is the reason for the swap, the forecast gets past it.
+fn Evening.observe_stop(self, swap: Swap, reason: Int) {
+  forecast = @show.forecast()
+  stopped = forecast.stuck?.dance else return
+  if stopped == swap.postpone or stopped == swap.bring_forward { return }
+
+  var trial = copy @show
+  trial.decide(u32(@now), :swap(swap))
+  order = trial.running_order()
+  starts = trial.forecast().starts
+  sooner = starts.filter(start => position_in(order, start.dance) < position_in(order, stopped))
+  expect sooner.sum(start => Int(start.wait())) <= forecast.starts.sum(start => Int(start.wait()))
+  if reason == stopped { expect starts.any(start => start.dance == stopped) }
 }
 
 // What should be proposed for the next dance in place of an announcement.
@@ -739,6 +756,31 @@ test "the rules hold when children are late, and the show ends even if they neve
     expect evening.now < midnight
     evening.approve_everything()
     evening.pass_time(35)
+  }
+}
+
+test "the rules hold for each swap that's proposed in turn while children trickle in" {
+  var rng = random.new(each(0..3000))
+  var recital = random_recital(edit rng, 1 + rng.below(2))
+
+  // Small casts let most swaps through, and slow costumes make the stage wait.
+  for edit costume in recital.costumes { costume.dressing_time *= 3 }
+  for edit dance in recital.dances {
+    dance.cast = [Role { dancer: rng.below(dancer_count), costume: rng.below(costume_count) }]
+  }
+
+  var evening = Evening.of(recital, edit rng)
+  if rng.below(3) == 0 { evening.decide(:hold) }
+  for _ in 0..10 {
+    evening.pass_time(rng.below(60))
+    evening.hear_of_an_absence(edit rng)
+    evening.report(arrives(rng.below(2 * dancer_count)))
+
+    var declining = copy evening
+    while declining.show.proposal()?.remedy is some(:swap(swap)) {
+      declining.observe_proposal()
+      declining.decide(:decline(swap))
+    }
   }
 }
 
