@@ -22,6 +22,7 @@
 16. A child who's only expected is never called anywhere.
 17. A restore never interrupts what's on stage, or changes the sequence of the other dances.
 18. No swap that has been accepted is proposed again.
+19. No swap is proposed that leaves a stopped dance in its place and adds waiting before it.
 
 ## Other rules
 - Each dancer has her own minimum changing time, and each costume has a dressing time. A swap has to leave the larger of the two, and exactly that much is enough. A dancer who stays in the same costume needs no time, so she may dance twice in a row.
@@ -50,6 +51,7 @@
 - A restore's refusal is the first of these that applies: `clock_went_back`, `no_such_dance`, `not_cut`, and `not_upcoming` for the dance that it's to go ahead of, even one that doesn't exist.
 - An approved announcement counts as changing time, and runs even if the child turns up, unless the stage manager ends it. There's one at a time.
 - A swap that puts off a missing child's dance is proposed even if it leaves the stage empty. Between two such swaps, the one with less waiting before her dance wins, so a move of one place beats a move of three that costs five seconds.
+- A dance is stopped if the forecast stops at it. A swap for its trouble that leaves it in its place has to get the forecast past it. A swap for an earlier wait needn't, but is held to rule 19 too, even if it would help a late child.
 - Only one thing is proposed at a time, and only a swap can be declined. While anything else is proposed for the next dance, no swap is proposed for a later dance's trouble.
 - A swap that has been declined or accepted, even one of the stage manager's own, isn't proposed again with the same dance postponed and the same one brought forward. Its undoing may be, and she can still make either. Her own swaps may be of any distance.
 - A forecast stops at 2^56 seconds. Like the limit of a million dances, that's there so that no sum of times can overflow.

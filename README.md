@@ -51,7 +51,7 @@ It tries swaps of up to three places, and proposes the one that leaves the stage
 
 A swap that has been declined or accepted is never proposed again with the same dance postponed and the same one brought forward. Its undoing may be, and the stage manager can still make either.
 
-A swap that puts off a missing child's dance always counts as helping. It can leave the stage empty, even for minutes, while the other cast dresses.
+A swap that puts off a missing child's dance always counts as helping. It can leave the stage empty, even for minutes, while the other cast dresses. One that leaves the dance at which the forecast stops in its place helps that dance only if the forecast then gets past it. Whatever it's for, such a swap is never proposed if it adds to the total waiting before that dance.
 
 A swap has to leave every child her changing time. If it sends a child who's already dressed, or dressing, back to change, that time counts from the swap, and every later swap has to leave it to her, including the stage manager's own. A cut or a restore that sends her back counts in the same way for later swaps, though it's never refused for that. A swap is checked when it's decided, so a proposal that's approved too late, or after a dance has ended early, can be refused with `too_little_changing_time`. A cut, a restore or an early ending can still bring her dance sooner, and the stage doesn't wait out the time from when she was sent back.
 
@@ -131,6 +131,7 @@ These are tested by examples, and some also by random evenings in which an obser
 - That expecting a child changes no one else's call.
 - That forecasts come true, where they stop, and which cause they give. If helpers are short and two things happen in the same second, a forecast can be out, since who gets a helper then depends on which is reported first. So can one in which an excused child arrives in the second that her dance could go on.
 - That a proposal is made when one is needed, that it helps, and which is chosen, including which child is excused first.
+- That no proposed swap leaves the dance at which the forecast stops in its place, and adds waiting before it.
 - That the show gets finished, even if some children never come.
 - Which reason a refusal gives, whom it names, and its English.
 

@@ -101,6 +101,7 @@ fn best_swap(floor: Floor, recital: Recital, current: Forecast, troubled: Int) -
       swap = Swap { postpone: upcoming[first], bring_forward: upcoming[second] }
       if floor.declined.has(swap) or floor.accepted.has(swap) { continue }
       outlook = forecast_after(swap, floor, recital) else continue
+      if adds_waiting_before_a_stop(swap, outlook, current) { continue }
       if is_improvement(outlook, current, troubled) {
         candidates.push(Candidate { swap, distance: second - first, outlook })
       }
@@ -121,6 +122,14 @@ fn forecast_after(swap: Swap, floor: Floor, recital: Recital) -> Forecast? {
   var swapped = floor
   swapped.order.swap(first, second)
   play_forward(swapped, recital)
+}
+
+// Waiting moves a stopped dance's deadline, so a swap that only empties the stage can seem to get
+// the forecast further. That's so whichever trouble the swap is for.
+fn adds_waiting_before_a_stop(swap: Swap, outlook: Forecast, current: Forecast) -> Bool {
+  stopped = current.stuck?.dance else return false
+  if stopped == swap.postpone or stopped == swap.bring_forward { return false }
+  total_wait(outlook.starts.first_items(current.starts.size)) > total_wait(current.starts)
 }
 
 // A swap has to ease the trouble at hand, and not just move it to a later dance. For a late child,

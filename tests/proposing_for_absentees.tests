@@ -54,14 +54,14 @@ test "it also moves again if she's here, or is expected only after its deadline"
 }
 
 test "two late children can have a swap and its undoing proposed, but only once each" {
-  dances = [dance([]), dance([]), dance([(bea, red)]), pinned(dance([(ava, red)]))]
+  dances = [dance([]), dance([], 50), pinned(dance([(ava, red)])), dance([(bea, red)], 150)]
   var show = open_show(dances, missing: [ava, bea])
   show.decide(0, :excuse(bea))
-  show.report(0, expected(bea, 170))
-  show.report(0, expected(ava, 450))
+  show.report(0, expected(bea, 100))
+  show.report(0, expected(ava, 250))
 
-  // Waiting for Bea moves the deadline for Ava's dance from 420 to 520.
-  for swap in [trade(1, 2), trade(2, 1)] {
+  // Bringing Bea's dance forward trades a wait of 130 seconds for Ava for one of 30 for Bea.
+  for swap in [trade(1, 3), trade(3, 1)] {
     expect show.proposal()?.remedy == :swap(swap)
     show.decide(0, :swap(swap))
   }

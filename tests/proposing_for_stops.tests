@@ -1,5 +1,5 @@
 // Swaps that leave the dance at which the forecast stops in its place.
-import ./gala { ava, bea, cy, di, gala, number, opened, play_out, tutu }
+import ./gala { ava, bea, cy, di, gala, number, opened, play_out, tails, tutu }
 import ./shows { arrives, expected, trade }
 import /src/roster { Absence }
 import /src/samples { pinned }
@@ -33,4 +33,24 @@ test "a swap is proposed if it gets the forecast past a pinned dance, and adds n
   var show = opened(recital, absent: [ava])
   show.report(1010, expected(ava, 1450))
   expect show.proposal()?.remedy == :swap(trade(1, 3))
+}
+
+test "a swap for an earlier wait can't add waiting before a stopped dance either" {
+  var recital = gala([
+    pinned(number([cy])),
+    number([cy], tails),
+    number([bea], tutu),
+    number([di], length: 60),
+    pinned(number([ava])),
+  ])
+  recital.costumes[tutu].dressing_time = 360
+
+  var show = opened(recital, absent: [ava, bea])
+  show.report(1000, arrives(bea))
+  show.report(1000, expected(ava, 1700))
+  expect show.proposal()?.remedy == :announce(60)
+
+  // This gets past Ava's dance only by trading Cy's 60 seconds for 150 of waiting for Bea.
+  show.decide(1000, :swap(trade(1, 3)))
+  expect show.forecast().starts.map(start => Int(start.wait())) == [0, 150, 0, 100]
 }
