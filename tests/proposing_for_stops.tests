@@ -1,8 +1,10 @@
 // Swaps that leave the dance at which the forecast stops in its place.
-import ./gala { ava, bea, cy, di, gala, number, opened, play_out, tails, tutu }
+import ./gala {
+  ava, bea, cy, di, gala, gathered, gown, leotard, number, opened, play_out, tails, tutu,
+}
 import ./shows { arrives, expected, trade }
 import /src/roster { Absence }
-import /src/samples { pinned }
+import /src/samples { dance, pinned }
 
 test "a swap isn't proposed just to empty the stage until a late child's deadline has moved" {
   var recital = gala([
@@ -53,4 +55,29 @@ test "a swap for an earlier wait can't add waiting before a stopped dance either
   // This gets past Ava's dance only by trading Cy's 60 seconds for 150 of waiting for Bea.
   show.decide(1000, :swap(trade(1, 3)))
   expect show.forecast().starts.map(start => Int(start.wait())) == [0, 150, 0, 100]
+}
+
+test "during a hold, a swap is judged with the calls that it would bring about" {
+  var recital = gala([
+    pinned(number([cy], length: 100)),
+    pinned(number([cy], tutu, length: 300)),
+    dance([(bea, leotard), (di, tails)]),
+    pinned(number([], length: 100)),
+    pinned(number([], length: 100)),
+    number([bea], gown),
+    pinned(number([ava])),
+  ])
+  recital.costumes[tutu].needs_helper = true
+  recital.costumes[gown].needs_helper = true
+  recital.costumes[gown].dressing_time = 200
+  recital.costumes[tails].dressing_time = 480
+
+  var show = gathered(recital, absent: [ava, di])
+  show.report(0, arrives(di))
+  expect show.forecast().starts.sum(start => Int(start.wait())) == 80
+  expect show.proposal() is none
+
+  // No helper is kept during a hold, so Pat would be with Bea when Cy came off.
+  show.decide(0, :swap(trade(2, 5)))
+  expect show.forecast().starts.sum(start => Int(start.wait())) == 160
 }
