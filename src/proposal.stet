@@ -121,6 +121,9 @@ fn forecast_after(swap: Swap, floor: Floor, recital: Recital) -> Forecast? {
   (first, second) = check_swap(swap, floor, recital) catch _ { return none }
   var swapped = floor
   swapped.order.swap(first, second)
+
+  // A swap's calls are made at once, so they may take a helper who'd be kept once the hold ended.
+  if swapped.stage.is_held { swapped.advance(recital) }
   play_forward(swapped, recital)
 }
 
