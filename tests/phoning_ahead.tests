@@ -1,7 +1,10 @@
 // A late child who isn't needed for a while has no say in the swap for another child's change.
+import random
 import ./gala { ava, bea, cy, di, gala, number, opened, tails }
 import ./shows { expected, trade }
+import /backstage { Show }
 import /src/samples { pinned }
+import /src/swaps { Swap }
 
 test "reporting a late child's time doesn't stop a swap that's needed well before her dance" {
   var recital = gala([
@@ -26,4 +29,34 @@ test "reporting a late child's time doesn't stop a swap that's needed well befor
 
   starts = show.forecast().starts
   expect starts[0].at == 1270 and starts[4].at == solo_starts
+}
+
+// The swaps that are proposed, as each is declined in turn, for the dances before this one.
+fn swaps_offered(take show: Show, before: Int) -> List<Swap> {
+  var swaps = List<Swap>()
+  while show.proposal() is some(proposal)
+      and proposal.remedy is :swap(swap)
+      and proposal.trouble.dance < before {
+    swaps.push(swap)
+    show.decide(1000, :decline(swap))
+  }
+
+  swaps
+}
+
+test "her time changes no swap, or their ranking, for a change more than three places before hers" {
+  var rng = random.new(each(0..2000))
+  var dances = List.filled_by(10, _ => {
+    number([bea + rng.below(3)], rng.below(2), length: u32(30 + 30 * rng.below(5)))
+  })
+
+  solo = 5 + rng.below(4)
+  dances[solo] = number([ava])
+  var recital = gala(dances)
+  for edit dancer in recital.dancers { dancer.min_change = u32(60 * rng.below(4)) }
+
+  untold = opened(recital, absent: [ava])
+  var told = copy untold
+  told.report(1000, expected(ava, u32(1200 + 10 * rng.below(90))))
+  expect swaps_offered(told, before: solo - 3) == swaps_offered(untold, before: solo - 3)
 }
