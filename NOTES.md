@@ -64,6 +64,7 @@
 - A forecast has each expected child check in at her time, in no costume, which ends her excuses. She does so before a dance that's due in that same second goes on.
 - A forecast stops at the first missing, unexcused child in a cast who isn't expected by the dance's deadline. If the whole cast is excused, it's enough that one of them is expected by then.
 - Any wait that names a child who's now expected is `late`, even one for a later change of hers. A swap helps with it if it lessens the total waiting up to and including that dance's present place, and the forecast still gets that far.
+- In judging and choosing swaps for a `changing` wait, each forecast ends just before the first dance that's more than three places after the waiting one and needs a child who's now expected and unexcused. Rule 19 still goes by the whole forecast.
 - Once three accepted swaps have named a dance to postpone, no swap is proposed for its trouble while that names an absent child who isn't expected. The count is never reset.
 - In place of an announcement, if one of the cast is here, it proposes to excuse the first missing, unexcused child from the dance. That's at the deadline, or at once if the dance is pinned and she's expected after the deadline. The proposal's trouble names her too, even if the forecast stops at another child.
 - In place of an announcement, if none of the cast is here at the deadline, it proposes to cut the dance, even a pinned one, unless one of them is expected within 300 seconds of now.

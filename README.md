@@ -59,6 +59,8 @@ A swap has to leave every child her changing time. If it sends a child who's alr
 
 A dance's *deadline* is 120 seconds after the dance before it or the last hold ends, whichever is later, and never before it's due on. The forecast supposes that each expected child checks in at her time, in no costume, and a wait for her has the cause `late`. It stops, as `missing`, at a dance that needs a child who isn't expected by its deadline.
 
+A swap for a `changing` wait is judged only up to the first dance that's more than three places later and needs an expected, unexcused child, so that her wait doesn't count against it. The forecast that's shown still goes further.
+
 For a late child, a swap helps if it lessens the waiting up to and including her dance's present place, even if a later dance then waits. That can lead to a proposal to undo it, but not to make it again. After three swaps have postponed a dance, no more are proposed for an absent child of its cast who isn't expected.
 
 A swap is refused with `not_in_time` if an expected child couldn't arrive and dress for the dance that it brings forward, or for one that she was in time for. Dances that she's excused from don't count.

@@ -80,7 +80,7 @@ fn announcement_for(cause: Cause) -> Seconds {
   }
 }
 
-data Candidate { swap: Swap, distance: Int, outlook: Forecast }
+data Candidate { swap: Swap, distance: Int, total_wait: Int, dances_reached: Int }
 
 // Tries moving each dance up to the troubled one, since that one may be pinned. The best swap
 // leaves the stage empty least, then gives someone who's missing longest to turn up, and then is
@@ -92,6 +92,7 @@ fn best_swap(floor: Floor, recital: Recital, current: Forecast, troubled: Int) -
   claim if result is some(swap) { is_nearby_and_new(swap, floor) }
 
   upcoming = floor.upcoming()
+  counted = dances_that_count(floor, recital, current, troubled)
   var candidates = List<Candidate>()
   for first in reverse 0..=troubled {
     invariant every candidate in candidates { is_harmless(candidate.swap, floor, recital) }
@@ -102,15 +103,44 @@ fn best_swap(floor: Floor, recital: Recital, current: Forecast, troubled: Int) -
       if floor.declined.has(swap) or floor.accepted.has(swap) { continue }
       outlook = forecast_after(swap, floor, recital) else continue
       if adds_waiting_before_a_stop(swap, outlook, current) { continue }
-      if is_improvement(outlook, current, troubled) {
-        candidates.push(Candidate { swap, distance: second - first, outlook })
+
+      starts = outlook.starts.first_items(counted)
+      if is_improvement(starts, current.starts.first_items(counted), troubled) {
+        candidates.push(Candidate {
+          swap,
+          distance: second - first,
+          total_wait: total_wait(starts),
+          dances_reached: starts.size,
+        })
       }
     }
   }
 
-  candidates.min_by(
-    option => (total_wait(option.outlook.starts), -option.outlook.starts.size, option.distance)
-  )?.swap
+  candidates.min_by(option => (option.total_wait, -option.dances_reached, option.distance))?.swap
+}
+
+// How many dances of a forecast a swap is judged by. The time that it saves on a change would seem
+// to be lost again in waiting for a late child, though one who's out of its reach can have a swap
+// of her own later. So those dances end before hers.
+fn dances_that_count(floor: Floor, recital: Recital, current: Forecast, troubled: Int) -> Size {
+  require 0 <= troubled < watched_dances
+  proved require floor.is_sound(recital)
+  claim result > troubled
+
+  if trouble_at(current, troubled)?.cause is not some(:changing(_)) { return forecast_dances }
+
+  upcoming = floor.upcoming()
+  for ahead in troubled + swap_reach + 1..min(forecast_dances, upcoming.size) {
+    dance = upcoming[ahead]
+    needs_a_late_child = recital.dances[dance].cast.any(role => {
+      floor.roster.expected_at(role.dancer, floor.now) is not none
+        and floor.roster.is_missing_from(role.dancer, dance)
+    })
+
+    if needs_a_late_child { return ahead }
+  }
+
+  forecast_dances
 }
 
 // Returns none if the swap isn't allowed.
@@ -137,18 +167,16 @@ fn adds_waiting_before_a_stop(swap: Swap, outlook: Forecast, current: Forecast) 
 
 // A swap has to ease the trouble at hand, and not just move it to a later dance. For a late child,
 // what happens after her dance's present place doesn't count.
-fn is_improvement(outlook: Forecast, current: Forecast, troubled: Int) -> Bool {
-  require 0 <= troubled <= current.starts.size
+fn is_improvement(outlook: [Start], current: [Start], troubled: Int) -> Bool {
+  require 0 <= troubled <= current.size
+  require outlook.size <= forecast_dances and current.size <= forecast_dances
 
-  if outlook.starts.size <= troubled { return false }
-  if current.starts.size == troubled { return true }
-  if total_wait(outlook.starts[..troubled + 1]) >= total_wait(current.starts[..troubled + 1]) {
-    return false
-  }
-
-  if current.starts[troubled].trouble?.cause is some(:late(_)) { return true }
-  if outlook.starts.size != current.starts.size { return outlook.starts.size > current.starts.size }
-  total_wait(outlook.starts) < total_wait(current.starts)
+  if outlook.size <= troubled { return false }
+  if current.size == troubled { return true }
+  if total_wait(outlook[..troubled + 1]) >= total_wait(current[..troubled + 1]) { return false }
+  if current[troubled].trouble?.cause is some(:late(_)) { return true }
+  if outlook.size != current.size { return outlook.size > current.size }
+  total_wait(outlook) < total_wait(current)
 }
 
 fn total_wait(starts: [Start]) -> Int {

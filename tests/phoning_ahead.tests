@@ -1,7 +1,7 @@
 // A late child who isn't needed for a while has no say in the swap for another child's change.
 import random
 import ./gala { ava, bea, cy, di, gala, number, opened, tails }
-import ./shows { expected, trade }
+import ./shows { excuse_from, expected, trade }
 import /backstage { Show }
 import /src/samples { pinned }
 import /src/swaps { Swap }
@@ -29,6 +29,27 @@ test "reporting a late child's time doesn't stop a swap that's needed well befor
 
   starts = show.forecast().starts
   expect starts[0].at == 1270 and starts[4].at == solo_starts
+}
+
+// Swapping dances 1 and 2 would end Bea's wait of 60 seconds. Ava shares the dance at this place
+// with Cy, and would be dressed for it just as it goes on without that swap.
+fn with_ava_due_at(place: Int) -> Show {
+  var dances = [pinned(number([bea])), number([bea], tails)] + List.filled(5, number([di]))
+  dances[place] = pinned(number([ava, cy]))
+  var show = opened(gala(dances), absent: [ava])
+  show.report(1000, expected(ava, u32(1000 + 150 * place)))
+  show
+}
+
+test "a late child's wait still counts against a swap if her dance is within three places" {
+  expect with_ava_due_at(4).proposal()?.remedy == :announce(60)
+  expect with_ava_due_at(5).proposal()?.remedy == :swap(trade(1, 2))
+}
+
+test "it also counts if she's excused, and would arrive in time to hold the dance up" {
+  var show = with_ava_due_at(5)
+  show.decide(1000, each(excuse_from(ava, 5), :excuse(ava)))
+  expect show.proposal()?.remedy == :announce(60)
 }
 
 // The swaps that are proposed, as each is declined in turn, for the dances before this one.
