@@ -177,6 +177,7 @@ fn Evening.observe(edit self, before: Show) {
   expect helpers.all(helper => @helpers_here.has(helper))
   expect (@show.running_order() + @cut).sorted() == List.filled_by(@recital.dances.size, id => id)
   @observe_uncalled(calls, is_helper_free: helpers.size < @helpers_here.size)
+  @observe_helpers(before)
 }
 
 // A child who's here is left without a call only for a reason.
@@ -197,6 +198,76 @@ fn Evening.observe_uncalled(self, calls: [Call], is_helper_free: Bool) {
       break
     }
   }
+}
+
+// A helper is called only if enough stay free for the quick changes that would need one meanwhile.
+fn Evening.observe_helpers(self, before: Show) {
+  calls = @show.calls()
+  coming = copy @show.running_order()[@starts.size..]
+  under_way = before.calls().map(call => (call.dancer, call.task))
+  begun =
+    calls.filter(call => call.helper() is not none and not under_way.has((call.dancer, call.task)))
+
+  free = @helpers_here.size - calls.count(call => call.helper() is not none)
+  for call in begun {
+    :dress(change) = call.task else panic("a helper is only called to dress")
+    ahead = position_in(coming, call.dance)
+
+    // Earlier dances are served first, so these helpers were still free at her turn.
+    called_later = begun.count(other => {
+      (position_in(coming, other.dance), other.dancer) > (ahead, call.dancer)
+    })
+
+    expect free + called_later >= @helpers_to_keep(ahead, until: change.due)
+  }
+}
+
+// How many quick changes, for the next `count` dances, have their last moment before this time.
+fn Evening.helpers_to_keep(self, count: Int, until: Int) -> Int {
+  if @is_stalled() { return 0 }
+
+  order = @show.running_order()
+  stage = @show.stage()
+  times = @timetable(order, stage)
+  var needed = 0
+  for position in @starts.size..@starts.size + count {
+    for role in @recital.dances[order[position]].cast {
+      costume = @recital.costumes[role.costume]
+      if not @children[role.dancer].is_here or not costume.needs_helper { continue }
+
+      (previous, worn) = @dance_before(position, role.dancer) else continue
+      last_moment = max(times[previous].1, times[position].0 - costume.dressing_time)
+      if worn != role.costume and last_moment < until { needed += 1 }
+    }
+  }
+
+  needed
+}
+
+// The position of the last dance before this one that she has yet to come off, and her costume.
+fn Evening.dance_before(self, position: Int, dancer: Int) -> (Int, Int)? {
+  order = @show.running_order()
+  is_on_stage = @show.calls().any(call => call.dancer == dancer and call.task is :go_on)
+  for earlier in reverse (if is_on_stage { @starts.size - 1 } else { @starts.size })..position {
+    if @recital.dances[order[earlier]].cast.first_where(role => role.dancer == dancer)
+        is some(hers) {
+      return (earlier, hers.costume)
+    }
+  }
+
+  none
+}
+
+// The stage is empty for a hold or an absent child.
+fn Evening.is_stalled(self) -> Bool {
+  stage = @show.stage()
+  if stage.activity is not :empty { return false }
+  if stage.is_held { return true }
+
+  next = @show.running_order().get(@starts.size) else return false
+  cast = @recital.dances[next].cast.map(role => @children[role.dancer])
+  cast.all(child => not child.is_here)
+    or cast.any(child => not child.is_here and not child.may_miss(next))
 }
 
 fn Evening.observe_entrance(edit self) {
@@ -684,6 +755,24 @@ test "the rules hold when swaps come hard on the heels of cuts and restores" {
     for _ in 0..2 { evening.cut_or_restore(edit rng) }
     evening.pass_time(rng.below(20))
     for _ in 0..4 { evening.swap_by_hand(edit rng) }
+  }
+}
+
+test "the rules hold when helpers are short, and announcements come and go" {
+  var rng = random.new(each(0..500))
+  var recital = random_recital(edit rng, 1 + rng.below(2))
+  for edit costume in recital.costumes { costume.needs_helper = true }
+
+  var evening = Evening.of(recital, edit rng)
+  evening.gather_everyone()
+  for _ in 0..40 {
+    // She comes back out of costume, and so wants a helper at any point in a dance.
+    dancer = rng.below(dancer_count)
+    evening.report(:went_missing(dancer))
+    evening.report(arrives(dancer))
+    evening.decide(:announce(u32(rng.below(120))))
+    if rng.below(2) == 0 { evening.decide(:end_announcement) }
+    evening.pass_time(rng.below(100))
   }
 }
 
