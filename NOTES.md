@@ -23,6 +23,7 @@
 17. A restore never interrupts what's on stage, or changes the sequence of the other dances.
 18. No swap that has been accepted is proposed again.
 19. No swap is proposed that leaves a stopped dance in its place and adds waiting before it.
+20. Approving an announcement never gives away a helper whom a quick change needs by its last moment.
 
 ## Other rules
 - Each dancer has her own minimum changing time, and each costume has a dressing time. A swap has to leave the larger of the two, and exactly that much is enough. A dancer who stays in the same costume needs no time, so she may dance twice in a row.
@@ -38,6 +39,7 @@
 - The library sends the next cast on as soon as the stage is free and they're ready, unless the stage manager holds the show.
 - A child is called only for her own next dance. She's called to dress as soon as she's free, and to line up once she's dressed and that dance is one of the next two.
 - Any helper can dress any child, one at a time. The earliest dance is served first, and a free helper is kept back if a quick change for an earlier dance would otherwise lack one at the last moment that it could begin.
+- A quick change's last moment is when her previous dance ends, whatever announcement follows, or its dressing time before the stage is free for her next, whichever is later.
 - No helper is kept back for a queue: each quick change is reckoned as if it had a helper to itself. If two children need the only helper one after the other, the stage may wait.
 - No helper is kept back while the stage is empty for a hold or an absent child, as it is before the show opens.
 - A change that's interrupted, as when its helper leaves, starts again from the beginning.

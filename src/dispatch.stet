@@ -2,9 +2,10 @@
 // helpers go to the earliest dances first.
 import ./child { Call, Change, Child, Exit }
 import ./next_dance { is_dressed_for_next, is_for_her_next_dance, is_next_role, sits_out }
-import ./recital { DanceId, FreeAt, Planned, Recital, Role, Time }
+import ./recital { DanceId, Planned, Recital, Role, Time }
 import ./roster { Roster }
 import ./sighting { follows, sighting_of }
+import ./stage { Stage }
 
 // The casts of this many dances stand by.
 const standby_dances = 2
@@ -59,8 +60,8 @@ pub fn update_calls(
   edit roster: Roster,
   recital: Recital,
   upcoming: [DanceId],
+  stage: Stage,
   now: Time,
-  stage_free_at: FreeAt,
   is_stalled: Bool,
 ) {
   proved require recital.is_valid() and recital.has_dances(upcoming)
@@ -69,7 +70,7 @@ pub fn update_calls(
   claim every child in roster.children { is_for_her_next_dance(child, recital, upcoming) }
   claim begins_only_needed_changes(old roster, roster, recital, upcoming, now)
 
-  entrances = plan_entrances(roster, recital, upcoming, stage_free_at)
+  entrances = plan_entrances(roster, recital, upcoming, stage, now)
   withdraw_outdated_calls(edit roster, entrances)
 
   var reservations = List<Reservation>()
@@ -96,17 +97,21 @@ fn plan_entrances(
   roster: Roster,
   recital: Recital,
   upcoming: [DanceId],
-  stage_free_at: FreeAt,
+  stage: Stage,
+  now: Time,
 ) -> List<Entrance> {
   proved require recital.is_valid() and recital.has_dances(upcoming)
   proved require roster.children.size == recital.dancers.size
   claim every entrance in result { recital.is_known(entrance.role) }
   claim every entrance in result { is_planned_right(entrance, recital, upcoming) }
 
+  // A child can begin changing when her dance ends, whatever announcement follows.
+  dance_ends = stage.activity_ends(now)
   var exits: List<Exit?> = roster.children.map(child => {
-    if child.is_on_stage() { Exit { at: stage_free_at, costume: try child.wearing } } else { none }
+    if child.is_on_stage() { Exit { at: dance_ends, costume: try child.wearing } } else { none }
   })
 
+  stage_free_at = stage.free_at(now)
   var entrances = List<Entrance>(), at: Planned = stage_free_at
   for ahead, dance in upcoming {
     // With max_dances, this is why the sum fits.

@@ -169,8 +169,8 @@ pub fn Floor.advance(edit self, recital: Recital) {
     edit @roster,
     recital,
     @order.dances[@stage.started()..],
+    @stage,
     @now,
-    @stage.free_at(@now),
     @is_stalled(recital),
   )
 }

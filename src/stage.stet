@@ -64,15 +64,18 @@ pub fn Stage.started(self) -> Int {
 
 pub fn Stage.is_open(self) -> Bool { @activity is :empty and not @is_held }
 
-// When the next dance could go on, supposing that a hold or an overrun ends now.
-pub fn Stage.free_at(self, now: Time) -> FreeAt {
-  activity_ends = match @activity {
+// When whatever has the stage should be over, supposing that an overrun ends now.
+pub fn Stage.activity_ends(self, now: Time) -> Due {
+  match @activity {
     :empty => now
     :dance(performance) => max(now, performance.due)
     :announcement(end) => max(now, end)
   }
+}
 
-  activity_ends + (@next_announcement else 0)
+// When the next dance could go on, supposing that a hold or an overrun ends now.
+pub fn Stage.free_at(self, now: Time) -> FreeAt {
+  @activity_ends(now) + (@next_announcement else 0)
 }
 
 // The next dance's deadline, supposing that a hold or an overrun ends now.
