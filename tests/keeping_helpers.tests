@@ -1,7 +1,8 @@
 // The last moment at which a quick change could begin, which is when its helper has to be free.
-import ./gala { ava, bea, gala, number, opened, play_out, tutu }
-import ./shows { arrives }
+import ./gala { ava, bea, cy, gala, gown, number, opened, pat, play_out, tails, tutu }
+import ./shows { arrives, dress }
 import /backstage { Show }
+import /src/recital { Seconds }
 import /src/samples { pinned }
 
 // Pat is kept for Ava, who comes off at 1150, when Bea checks in at 1140. Each needs 100 seconds.
@@ -30,4 +31,37 @@ test "an announcement frees her only if it's long enough for both changes" {
   var show = with_pat_kept()
   show.decide(1140, :announce(length))
   expect show.calls().any(call => call.dancer == bea) == (length == 190)
+}
+
+const solo = 3
+
+// It's 1150, and Bea has just checked in. Tap waits for Ava until 1390, so Cy needs Pat at 1540.
+fn with_tap_waiting(gown_time: Seconds, is_for_her_minimum: Bool = true) -> Show {
+  dances = [number([ava]), number([ava, cy], tails), number([cy], tutu), number([bea], gown)]
+  var recital = gala(dances.map(pinned))
+  for costume in [tutu, gown] { recital.costumes[costume].needs_helper = true }
+  recital.costumes[gown].dressing_time = gown_time
+  if is_for_her_minimum {
+    recital.dancers[ava].min_change = 240
+  } else {
+    recital.costumes[tails].dressing_time = 240
+  }
+
+  var show = opened(recital, absent: [bea])
+  show.report(1150, :dance_ended(0))
+  show.report(1150, arrives(bea))
+  show
+}
+
+test "a helper isn't kept for a change that the stage's waiting has put off" {
+  show = with_tap_waiting(gown_time: 200, is_for_her_minimum: each(true, false))
+  expect show.calls().has(dress(bea, solo, gown, due: 1350, helper: pat))
+  expect play_out(show, from: 1150, is_approving: false).starts == [1390, 1600, 1750]
+}
+
+test "she's still kept if she wouldn't be back by then" {
+  expect with_tap_waiting(gown_time: 390)
+    .calls()
+    .has(dress(bea, solo, gown, due: 1540, helper: pat))
+  expect with_tap_waiting(gown_time: 391).calls().all(call => call.dancer != bea)
 }
