@@ -60,8 +60,8 @@ test "a helper isn't kept for a change that the stage's waiting has put off" {
 }
 
 test "she's still kept if she wouldn't be back by then" {
-  expect with_tap_waiting(gown_time: 390)
-    .calls()
-    .has(dress(bea, solo, gown, due: 1540, helper: pat))
-  expect with_tap_waiting(gown_time: 391).calls().all(call => call.dancer != bea)
+  exact = with_tap_waiting(gown_time: 390)
+  expect exact.calls().has(dress(bea, solo, gown, due: 1540, helper: pat))
+  short = with_tap_waiting(gown_time: 391)
+  expect short.calls().all(call => call.dancer != bea)
 }

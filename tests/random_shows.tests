@@ -200,48 +200,77 @@ fn Evening.observe_uncalled(self, calls: [Call], is_helper_free: Bool) {
   }
 }
 
-// A helper is called only if enough stay free for the quick changes that would need one meanwhile.
+// A child who needs a helper gets one just when enough would stay free for the quick changes that
+// need one meanwhile.
 fn Evening.observe_helpers(self, before: Show) {
+  order = @show.running_order()
   calls = @show.calls()
-  coming = copy @show.running_order()[@starts.size..]
   under_way = before.calls().map(call => (call.dancer, call.task))
   begun =
     calls.filter(call => call.helper() is not none and not under_way.has((call.dancer, call.task)))
 
-  free = @helpers_here.size - calls.count(call => call.helper() is not none)
-  for call in begun {
-    :dress(change) = call.task else panic("a helper is only called to dress")
-    ahead = position_in(coming, call.dance)
+  // Earlier dances are served first, so this is how many are free at each child's turn.
+  var free = @helpers_here.size - calls.count(call => call.helper() is not none) + begun.size
+  for position in @starts.size..order.size {
+    for role in @recital.dances[order[position]].cast {
+      child = @children[role.dancer]
+      costume = @recital.costumes[role.costume]
+      is_served = begun.any(call => call.dancer == role.dancer)
+      if not is_served and calls.any(call => call.dancer == role.dancer) { continue }
+      if not child.is_here or not costume.needs_helper or child.wearing == role.costume { continue }
+      if free == 0 or @dance_before(position, role.dancer) is not none { continue }
 
-    // Earlier dances are served first, so these helpers were still free at her turn.
-    called_later = begun.count(other => {
-      (position_in(coming, other.dance), other.dancer) > (ahead, call.dancer)
-    })
-
-    expect free + called_later >= @helpers_to_keep(ahead, until: change.due)
+      expect is_served == (free > @helpers_to_keep(position, until: @now + costume.dressing_time))
+      if is_served { free -= 1 }
+    }
   }
 }
 
-// How many quick changes, for the next `count` dances, have their last moment before this time.
-fn Evening.helpers_to_keep(self, count: Int, until: Int) -> Int {
+// How many quick changes, for the dances before a position, have their last moment before a time.
+fn Evening.helpers_to_keep(self, before: Int, until: Int) -> Int {
   if @is_stalled() { return 0 }
 
   order = @show.running_order()
-  stage = @show.stage()
-  times = @timetable(order, stage)
+  times = @timetable(order, @show.stage())
+  var ends = times[..@starts.size].map(time => time.1), stage_free = times[@starts.size].0
   var needed = 0
-  for position in @starts.size..@starts.size + count {
-    for role in @recital.dances[order[position]].cast {
-      costume = @recital.costumes[role.costume]
-      if not @children[role.dancer].is_here or not costume.needs_helper { continue }
+  for position in @starts.size..before {
+    dance = @recital.dances[order[position]]
+    var start = stage_free
+    for role in dance.cast.filter(role => @children[role.dancer].is_here) {
+      some((previous, worn)) = @dance_before(position, role.dancer) else {
+        start = max(start, @could_be_ready(role))
+        continue
+      }
 
-      (previous, worn) = @dance_before(position, role.dancer) else continue
-      last_moment = max(times[previous].1, times[position].0 - costume.dressing_time)
-      if worn != role.costume and last_moment < until { needed += 1 }
+      if worn == role.costume { continue }
+      start = max(start, ends[previous] + @time_needed(role.dancer, role.costume))
+      costume = @recital.costumes[role.costume]
+      last_moment = max(ends[previous], stage_free - costume.dressing_time)
+      if costume.needs_helper and last_moment < until { needed += 1 }
     }
+
+    stage_free = start + dance.length
+    ends.push(stage_free)
   }
 
   needed
+}
+
+// When a child who's backstage could go on in her next role, with helpers to spare.
+fn Evening.could_be_ready(self, role: Role) -> Int {
+  child = @children[role.dancer]
+  var ready = @now
+  if child.wearing != role.costume { ready += @recital.costumes[role.costume].dressing_time }
+  for call in @show.calls() {
+    if call.dancer == role.dancer and call.task is :dress(change) { ready = change.due }
+  }
+
+  if child.danced is some((costume, came_off)) and costume != role.costume {
+    ready = max(ready, came_off + @recital.dancers[role.dancer].min_change)
+  }
+
+  ready
 }
 
 // The position of the last dance before this one that she has yet to come off, and her costume.
