@@ -40,6 +40,7 @@
 - A child is called only for her own next dance. She's called to dress as soon as she's free, and to line up once she's dressed and that dance is one of the next two.
 - Any helper can dress any child, one at a time. The earliest dance is served first, and a free helper is kept back if a quick change for an earlier dance would otherwise lack one at the last moment that it could begin.
 - A quick change's last moment is when her previous dance ends, whatever announcement follows, or its dressing time before the stage is free for her next, whichever is later.
+- That moment counts the waits for all the dances before the one that it's for. Each is supposed to go on once the stage is free and those of its cast who are here could be ready, with helpers to spare. That goes by their minimums, the due times of changes under way, even overdue ones, and the dressing times of changes not begun.
 - No helper is kept back for a queue: each quick change is reckoned as if it had a helper to itself. If two children need the only helper one after the other, the stage may wait.
 - No helper is kept back while the stage is empty for a hold or an absent child, as it is before the show opens.
 - A change that's interrupted, as when its helper leaves, starts again from the beginning.

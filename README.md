@@ -129,6 +129,7 @@ The rules don't promise that a child will be ready, and the stage waits if she i
 These are tested by examples, and some also by random evenings in which an observer checks the rules from outside.
 
 - That a child who's free does get her call to dress or line up, when her change is due, and who gets a helper first.
+- That a free helper is kept back just when a quick change would need her by its last moment, which counts the waits before it. So approving an announcement doesn't give her away.
 - That everyone gets dressed if the show stops for long enough.
 - That expecting a child changes no one else's call.
 - That forecasts come true, where they stop, and which cause they give. If helpers are short and two things happen in the same second, a forecast can be out, since who gets a helper then depends on which is reported first. So can one in which an excused child arrives in the second that her dance could go on.

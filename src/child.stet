@@ -1,5 +1,5 @@
 // Where one child is, and what she has on.
-import ./recital { CostumeId, DanceId, DancerId, Due, HelperId, Planned, Recital, Role, Time }
+import ./recital { CostumeId, DanceId, DancerId, Due, HelperId, Recital, Role, Time }
 
 // A costume change that's under way, at the costume's station.
 pub data Change {
@@ -28,7 +28,7 @@ pub type Status =
   | called(Call)
 
 // When a child came off the stage, and in what.
-pub data Exit { at: Planned, costume: CostumeId }
+pub data Exit { at: Time, costume: CostumeId }
 
 pub data Child {
   status: Status = :missing,

@@ -1,8 +1,8 @@
 // Decides who dresses and who lines up. A child is only ever called for her own next dance, and
 // helpers go to the earliest dances first.
-import ./child { Call, Change, Child, Exit }
+import ./child { Call, Change, Child }
 import ./next_dance { is_dressed_for_next, is_for_her_next_dance, is_next_role, sits_out }
-import ./recital { DanceId, Planned, Recital, Role, Time }
+import ./recital { CostumeId, DanceId, Planned, Recital, Role, Time, horizon }
 import ./roster { Roster }
 import ./sighting { follows, sighting_of }
 import ./stage { Stage }
@@ -10,16 +10,19 @@ import ./stage { Stage }
 // The casts of this many dances stand by.
 const standby_dances = 2
 
-// A role in a dance that hasn't gone on. Its times suppose that the stage never waits.
+// A role in a dance that hasn't gone on.
 data Entrance {
   dance: DanceId,
   role: Role,
   // How many dances go on before this one.
   ahead: Int,
-  at: Planned,
+  // This counts the waits for those dances, and not any for this one.
+  stage_free_at: Planned,
   // How she'll come off her previous dance, or none if that's already over.
-  after: Exit?,
+  after: PlannedExit?,
 }
+
+data PlannedExit { at: Planned, costume: CostumeId }
 
 // A change that can't begin yet, and will hold up its dance unless it has a helper in time.
 data Reservation { ahead: Int, needed_by: Int }
@@ -93,6 +96,8 @@ pub fn update_calls(
   }
 }
 
+// Supposes that each dance goes on once the stage is free, and those of its cast who are here could
+// be ready.
 fn plan_entrances(
   roster: Roster,
   recital: Recital,
@@ -107,29 +112,63 @@ fn plan_entrances(
 
   // A child can begin changing when her dance ends, whatever announcement follows.
   dance_ends = stage.activity_ends(now)
-  var exits: List<Exit?> = roster.children.map(child => {
-    if child.is_on_stage() { Exit { at: dance_ends, costume: try child.wearing } } else { none }
+  var exits: List<PlannedExit?> = roster.children.map(child => {
+    if not child.is_on_stage() { return none }
+    PlannedExit { at: dance_ends, costume: try child.wearing }
   })
 
-  stage_free_at = stage.free_at(now)
-  var entrances = List<Entrance>(), at: Planned = stage_free_at
+  var entrances = List<Entrance>(), stage_free_at: Planned = stage.free_at(now)
   for ahead, dance in upcoming {
-    // With max_dances, this is why the sum fits.
-    invariant at <= stage_free_at + ahead * u32.max_value()
+    // With max_dances, these are why the sums fit. Each dance adds a change and its length at most.
+    invariant stage_free_at <= 3 * horizon + ahead * 2 * u32.max_value()
+    invariant every exit in exits {
+      if exit is some(hers) { hers.at <= stage_free_at }
+    }
+
     invariant every dancer, exit in exits {
       exit is not none or sits_out(recital, upcoming, ahead, dancer)
     }
 
-    end = at + recital.dances[dance].length
-    for role in recital.dances[dance].cast {
-      entrances.push(Entrance { dance, role, ahead, at, after: exits[role.dancer] })
-      exits[role.dancer] = Exit { at: end, costume: role.costume }
+    cast = recital.dances[dance].cast
+    var start: Int = stage_free_at
+    for role in cast {
+      child = roster.children[role.dancer]
+      if child.is_here() {
+        start = max(start, ready_at(recital, child, role, exits[role.dancer], now))
+      }
     }
 
-    at = end
+    end = start + recital.dances[dance].length
+    for role in cast {
+      entrances.push(Entrance { dance, role, ahead, stage_free_at, after: exits[role.dancer] })
+      exits[role.dancer] = PlannedExit { at: end, costume: role.costume }
+    }
+
+    stage_free_at = end
   }
 
   entrances
+}
+
+// When a child could go on in a role, with helpers to spare.
+fn ready_at(recital: Recital, child: Child, role: Role, after: PlannedExit?, now: Time) -> Int {
+  proved require recital.is_known(role)
+
+  dressing_time = recital.costumes[role.costume].dressing_time
+  if after is some(exit) {
+    if exit.costume == role.costume { return exit.at }
+    return exit.at + max(dressing_time, recital.dancers[role.dancer].min_change)
+  }
+
+  dressed_at = if child.wearing == role.costume {
+    now
+  } else if child.change() is some(change) and change.costume == role.costume {
+    change.due
+  } else {
+    now + dressing_time
+  }
+
+  max(dressed_at, child.earliest_entrance(recital, role) else now)
 }
 
 spec fn is_on_stage_or_changing_for(child: Child, entrances: [Entrance]) -> Bool {
@@ -191,7 +230,7 @@ fn reservation_for(recital: Recital, entrance: Entrance) -> Reservation? {
   if exit.costume == entrance.role.costume or not costume.needs_helper { return none }
   Reservation {
     ahead: entrance.ahead,
-    needed_by: max(exit.at, entrance.at - costume.dressing_time),
+    needed_by: max(exit.at, entrance.stage_free_at - costume.dressing_time),
   }
 }
 

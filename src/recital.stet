@@ -16,7 +16,7 @@ pub type Due = Int where 0 <= it <= 2 * horizon
 // When the stage should come free.
 pub type FreeAt = Int where 0 <= it <= 3 * horizon
 
-// When any dance should begin or end, if the stage never waits.
+// When any dance should begin or end.
 pub type Planned = Int where 0 <= it <= 4 * horizon
 
 // Each id is a position in one of the Recital's lists.
