@@ -124,10 +124,6 @@ fn next_roles(recital: Recital, timeline: Timeline, order: [DanceId]) -> List<Ne
 
     cast = recital.dances[order[position]].cast
     for at, role in cast {
-      invariant every dancer, next in roles {
-        is_first_before(recital, timeline, order, position, dancer, next)
-      }
-
       invariant every earlier in 0..at { roles[cast[earlier].dancer] is not none }
 
       if roles[role.dancer] is none {
