@@ -2,6 +2,7 @@
 
 ## Open questions
 - Should a child count as sent back if a restore gives her a dance when she had none to come? She may have on the costume for a dance that was cut a moment before. But she isn't dressed for a next dance, so she doesn't count, and a swap may then leave her less than her changing time. It would count if the restore came before the cut.
+- Should rule 19 also stop a swap that's for an earlier dance's wait? It's worded for every swap, so it does, even where the stopped dance is far off and the swap would otherwise help.
 
 ## Rules that always hold
 1. No child or helper is called to two places at once.
@@ -55,7 +56,7 @@
 - A restore's refusal is the first of these that applies: `clock_went_back`, `no_such_dance`, `not_cut`, and `not_upcoming` for the dance that it's to go ahead of, even one that doesn't exist.
 - An approved announcement counts as changing time, and runs even if the child turns up, unless the stage manager ends it. There's one at a time.
 - A swap that puts off a missing child's dance is proposed even if it leaves the stage empty. Between two such swaps, the one with less waiting before her dance wins, so a move of one place beats a move of three that costs five seconds.
-- A dance is stopped if the forecast stops at it. A swap for its trouble that leaves it in its place has to get the forecast past it. A swap for an earlier wait needn't, but is held to rule 19 too, even if it would help a late child.
+- A dance is stopped if the forecast stops at it. A swap for its trouble that leaves it in its place has to get the forecast past it. A swap for an earlier wait needn't.
 - Only one thing is proposed at a time, and only a swap can be declined. While anything else is proposed for the next dance, no swap is proposed for a later dance's trouble.
 - A swap that has been declined or accepted, even one of the stage manager's own, isn't proposed again with the same dance postponed and the same one brought forward. Its undoing may be, and she can still make either. Her own swaps may be of any distance.
 - A forecast stops at 2^56 seconds. Like the limit of a million dances, that's there so that no sum of times can overflow.
