@@ -35,7 +35,7 @@
 - For later swaps, her time counts from the last swap, cut or restore that sent her back, until she next goes on. That's so even if she finishes early, goes missing or is excused. She needs no time for her old costume while she still has it on, or once she's reported in it again. If she's already short, a swap may leave her as short for the same costume, but no shorter.
 - A cut, a restore, or a dance or an announcement that ends early, can still bring her dance sooner. The stage then waits until she's dressed and has had her minimum since her last dance, and not since she was sent back.
 - For a swap, a dance is due on by the stated lengths, counting an approved announcement, and supposing that a hold ends now.
-- During a hold, a swap is judged as if it were approved, and the hold then ended.
+- Whether a swap would help during a hold is judged as if it were approved, and the hold then ended.
 - Two dances may swap across a pinned number, including an intermission.
 - The library sends the next cast on as soon as the stage is free and they're ready, unless the stage manager holds the show.
 - A child is called only for her own next dance. She's called to dress as soon as she's free, and to line up once she's dressed and that dance is one of the next two.
