@@ -1,17 +1,16 @@
 // The last moment at which a quick change could begin, which is when its helper has to be free.
-import ./gala { ava, bea, cy, gala, gown, number, opened, pat, play_out, tails, tutu }
-import ./shows { arrives, dress }
+import ./shows { arrives, dress, play_out }
+import ./studio { ava, bea, cy, dance, gown, opened, pat, pinned, studio, tails, tutu }
 import /backstage { Show }
 import /src/recital { Seconds }
-import /src/samples { pinned }
 
 // Pat is kept for Ava, who comes off at 1150, when Bea checks in at 1140. Each needs 100 seconds.
 fn with_pat_kept() -> Show {
-  var recital = gala([number([ava]), number([ava], tutu), number([bea], tutu)].map(pinned))
+  var recital = studio([dance([ava]), dance([ava], tutu), dance([bea], tutu)].map(pinned))
   recital.costumes[tutu].dressing_time = 100
   recital.costumes[tutu].needs_helper = true
 
-  var show = opened(recital, absent: [bea])
+  var show = opened(recital, absent: [bea], helpers: [pat])
   show.report(1140, arrives(bea))
   show
 }
@@ -37,9 +36,9 @@ const solo = 3
 
 // It's 1150, and Bea has just checked in. Tap waits for Ava until 1390, so Cy needs Pat at 1540.
 fn with_tap_waiting(gown_time: Seconds, is_for_her_minimum: Bool = true) -> Show {
-  dances = [number([ava]), number([ava, cy], tails), number([cy], tutu), number([bea], gown)]
-  var recital = gala(dances.map(pinned))
-  for costume in [tutu, gown] { recital.costumes[costume].needs_helper = true }
+  dances = [dance([ava]), dance([ava, cy], tails), dance([cy], tutu), dance([bea], gown)]
+  var recital = studio(dances.map(pinned))
+  recital.costumes[tutu].needs_helper = true
   recital.costumes[gown].dressing_time = gown_time
   if is_for_her_minimum {
     recital.dancers[ava].min_change = 240
@@ -47,7 +46,7 @@ fn with_tap_waiting(gown_time: Seconds, is_for_her_minimum: Bool = true) -> Show
     recital.costumes[tails].dressing_time = 240
   }
 
-  var show = opened(recital, absent: [bea])
+  var show = opened(recital, absent: [bea], helpers: [pat])
   show.report(1150, :dance_ended(0))
   show.report(1150, arrives(bea))
   show

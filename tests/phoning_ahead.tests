@@ -1,21 +1,20 @@
 // A late child who isn't needed for a while has no say in the swap for another child's change.
 import random
-import ./gala { ava, bea, cy, di, gala, number, opened, tails }
 import ./shows { excuse_from, expected, trade }
+import ./studio { ava, bea, cy, dance, di, opened, pinned, studio, tails }
 import /backstage { Show }
-import /src/samples { pinned }
 import /src/swaps { Swap }
 
 test "reporting a late child's time doesn't stop a swap that's needed well before her dance" {
-  var recital = gala([
-    pinned(number([bea])),
-    number([bea], tails),
-    number([cy]),
-    number([di]),
-    number([cy]),
-    number([ava]),
-    number([di]),
-    pinned(number([cy])),
+  var recital = studio([
+    pinned(dance([bea])),
+    dance([bea], tails),
+    dance([cy]),
+    dance([di]),
+    dance([cy]),
+    dance([ava]),
+    dance([di]),
+    pinned(dance([cy])),
   ])
   recital.dancers[bea].min_change = 120
 
@@ -34,9 +33,9 @@ test "reporting a late child's time doesn't stop a swap that's needed well befor
 // Swapping dances 1 and 2 would end Bea's wait of 60 seconds. Ava shares the dance at this place
 // with Cy, and would be dressed for it just as it goes on without that swap.
 fn with_ava_due_at(place: Int) -> Show {
-  var dances = [pinned(number([bea])), number([bea], tails)] + List.filled(5, number([di]))
-  dances[place] = pinned(number([ava, cy]))
-  var show = opened(gala(dances), absent: [ava])
+  var dances = [pinned(dance([bea])), dance([bea], tails)] + List.filled(5, dance([di]))
+  dances[place] = pinned(dance([ava, cy]))
+  var show = opened(studio(dances), absent: [ava])
   show.report(1000, expected(ava, u32(1000 + 150 * place)))
   show
 }
@@ -68,13 +67,13 @@ fn swaps_offered(take show: Show, before: Int) -> List<Swap> {
 test "her time changes no swap, or their ranking, for a change more than three places before hers" {
   var rng = random.new(each(0..2000))
   var dances = List.filled_by(10, _ => {
-    number([bea + rng.below(3)], rng.below(2), length: u32(30 + 30 * rng.below(5)))
+    dance([bea + rng.below(3)], rng.below(2), length: u32(30 + 30 * rng.below(5)))
   })
 
   solo = 5 + rng.below(4)
-  dances[solo] = number([ava])
-  var recital = gala(dances)
-  for edit dancer in recital.dancers { dancer.min_change = u32(60 * rng.below(4)) }
+  dances[solo] = dance([ava])
+  var recital = studio(dances)
+  for dancer in ava..=di { recital.dancers[dancer].min_change = u32(60 * rng.below(4)) }
 
   untold = opened(recital, absent: [ava])
   var told = copy untold

@@ -1,17 +1,17 @@
 // Swaps that leave the dance at which the forecast stops in its place.
-import ./gala {
-  ava, bea, cy, di, gala, gathered, gown, leotard, number, opened, play_out, tails, tutu,
+import ./shows { arrives, expected, play_out, trade }
+import ./studio {
+  ava, bea, cy, dance, di, gathered, gown, leotard, mixed_dance, opened, pat, pinned, studio, tails,
+  tutu,
 }
-import ./shows { arrives, expected, trade }
 import /src/roster { Absence }
-import /src/samples { dance, pinned }
 
 test "a swap isn't proposed just to empty the stage until a late child's deadline has moved" {
-  var recital = gala([
-    pinned(number([cy])),
-    number([di], length: 240),
-    number([bea], tutu),
-    pinned(number([ava, cy])),
+  var recital = studio([
+    pinned(dance([cy])),
+    dance([di], length: 240),
+    dance([bea], tutu),
+    pinned(dance([ava, cy])),
   ])
   recital.costumes[tutu].dressing_time = 240
 
@@ -26,24 +26,20 @@ test "a swap isn't proposed just to empty the stage until a late child's deadlin
 }
 
 test "a swap is proposed if it gets the forecast past a pinned dance, and adds no waiting" {
-  recital = gala([
-    pinned(number([cy])),
-    number([di]),
-    pinned(number([ava, cy])),
-    number([bea], length: 240),
-  ])
+  recital =
+    studio([pinned(dance([cy])), dance([di]), pinned(dance([ava, cy])), dance([bea], length: 240)])
   var show = opened(recital, absent: [ava])
   show.report(1010, expected(ava, 1450))
   expect show.proposal()?.remedy == :swap(trade(1, 3))
 }
 
 test "a swap for an earlier wait can't add waiting before a stopped dance either" {
-  var recital = gala([
-    pinned(number([cy])),
-    number([cy], tails),
-    number([bea], tutu),
-    number([di], length: 60),
-    pinned(number([ava])),
+  var recital = studio([
+    pinned(dance([cy])),
+    dance([cy], tails),
+    dance([bea], tutu),
+    dance([di], length: 60),
+    pinned(dance([ava])),
   ])
   recital.costumes[tutu].dressing_time = 360
 
@@ -58,21 +54,20 @@ test "a swap for an earlier wait can't add waiting before a stopped dance either
 }
 
 test "during a hold, a swap is judged with the calls that it would bring about" {
-  var recital = gala([
-    pinned(number([cy], length: 100)),
-    pinned(number([cy], tutu, length: 300)),
-    dance([(bea, leotard), (di, tails)]),
-    pinned(number([], length: 100)),
-    pinned(number([], length: 100)),
-    number([bea], gown),
-    pinned(number([ava])),
+  var recital = studio([
+    pinned(dance([cy], length: 100)),
+    pinned(dance([cy], tutu, length: 300)),
+    mixed_dance([(bea, leotard), (di, tails)]),
+    pinned(dance([], length: 100)),
+    pinned(dance([], length: 100)),
+    dance([bea], gown),
+    pinned(dance([ava])),
   ])
   recital.costumes[tutu].needs_helper = true
-  recital.costumes[gown].needs_helper = true
   recital.costumes[gown].dressing_time = 200
   recital.costumes[tails].dressing_time = 480
 
-  var show = gathered(recital, absent: [ava, di])
+  var show = gathered(recital, absent: [ava, di], helpers: [pat])
   show.report(0, arrives(di))
   expect show.forecast().starts.sum(start => Int(start.wait())) == 80
   expect show.proposal() is none

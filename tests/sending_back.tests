@@ -1,9 +1,8 @@
 // Cuts and restores that send a dressed child back to change.
-import ./gala { ava, bea, cy, di, gala, gathered, number, opened, tails, tutu }
 import ./shows { arrives, dress, restore, trade }
+import ./studio { ava, bea, cy, dance, di, gathered, opened, pinned, studio, tails, tutu }
 import /backstage { Show }
 import /src/recital { Seconds }
-import /src/samples { pinned }
 
 const tap = 1
 const jig = 2
@@ -12,13 +11,13 @@ const intermission = 4
 
 // Ava is in her tutu when Tap is restored at 1070, and Bea goes missing from Jig at 1080.
 fn with_tap_restored(avas_minimum: Seconds) -> Show {
-  var recital = gala([
-    pinned(number([cy])),
-    number([ava], tails),
-    number([bea]),
-    number([di]),
-    pinned(number([], length: 900)),
-    number([ava], tutu),
+  var recital = studio([
+    pinned(dance([cy])),
+    dance([ava], tails),
+    dance([bea]),
+    dance([di]),
+    pinned(dance([], length: 900)),
+    dance([ava], tutu),
   ])
   recital.dancers[ava].min_change = avas_minimum
 
@@ -46,12 +45,12 @@ test "exactly her minimum is enough, counted from the restore" {
 
 // Ava is in her tutu for Swans, which is dance 1. Hoops is dance 3, and her Tap is dance 4.
 fn with_swans_next() -> Show {
-  var recital = gala([
-    pinned(number([cy])),
-    number([ava], tutu),
-    number([bea]),
-    number([di]),
-    number([ava], tails),
+  var recital = studio([
+    pinned(dance([cy])),
+    dance([ava], tutu),
+    dance([bea]),
+    dance([di]),
+    dance([ava], tails),
   ])
   recital.dancers[ava].min_change = 240
   opened(recital)

@@ -1,7 +1,8 @@
-// Short ways to set up a Show and to name its calls.
-import /backstage { Show }
+// Short ways to name reports, decisions and calls, and to play a show to its end.
+import /backstage { Show, approval }
 import /src/child { Call, Change }
 import /src/events { Arrival, CheckIn, Decision, Dressed, Report, Restore }
+import /src/proposal { Remedy }
 import /src/recital { Dance, Seconds }
 import /src/roster { Absence }
 import /src/samples { studio }
@@ -47,4 +48,39 @@ pub fn open_show(dances: [Dance], missing: [Int] = []) -> Show {
   var show = dressed_show(dances, missing)
   show.decide(0, :go)
   show
+}
+
+pub data Playing {
+  // When each dance went on, leaving out any that had already.
+  starts: List<Int> = [],
+  // Each proposal that was approved, and when.
+  approved: List<(Int, Remedy)> = [],
+}
+
+// Plays the show out a second at a time, with each change and ending reported when it's due.
+pub fn play_out(take show: Show, from: Seconds, is_approving: Bool) -> Playing {
+  var playing = Playing {}
+  started = show.stage().next_position
+  for now in from..from + 10_000 {
+    show.report(now, :tick)
+    if show.stage().activity is :dance(on) and on.due <= now {
+      show.report(now, :dance_ended(on.dance))
+    }
+
+    for call in show.calls() {
+      if call.task is :dress(change) and change.due <= now {
+        show.report(now, dressed(call.dancer, change.costume))
+      }
+    }
+
+    while is_approving and show.proposal() is some(proposal) {
+      show.decide(now, approval(proposal.remedy))
+      playing.approved.push((Int(now), proposal.remedy))
+    }
+
+    if show.stage().next_position > started + playing.starts.size { playing.starts.push(now) }
+    if show.stage().is_over { return playing }
+  }
+
+  panic("the show never ends")
 }
