@@ -1,12 +1,12 @@
-import ./samples { ava, blue, dance, red, studio, tutu }
+import /tests/studio { ava, cape, dance, gown, leotard, mixed_dance, studio }
 
 test "a recital may have no dances, or a number with no cast" {
   studio([]).validate()
-  studio([dance([(ava, red)]), dance([]), dance([(ava, tutu)])]).validate()
+  studio([dance([ava]), dance([]), dance([ava], gown)]).validate()
 }
 
 test "a dance needs a length" {
-  expect studio([dance([]), dance([], 0)]).validate() fails :no_length(1)
+  expect studio([dance([]), dance([], length: 0)]).validate() fails :no_length(1)
 }
 
 test "a recital may have a million dances, and no more" {
@@ -16,11 +16,11 @@ test "a recital may have a million dances, and no more" {
 }
 
 test "a cast names known dancers and costumes, and each dancer once" {
-  expect studio([dance([(each(-1, 5), red)])]).validate() fails :no_such_dancer(_)
-  expect studio([dance([(ava, each(-1, 3))])]).validate() fails :no_such_costume(_)
-  expect studio([dance([(ava, red), (ava, blue)])]).validate() fails :cast_twice(_)
+  expect studio([dance([each(-1, 6)])]).validate() fails :no_such_dancer(_)
+  expect studio([dance([ava], each(-1, 5))]).validate() fails :no_such_costume(_)
+  expect studio([mixed_dance([(ava, leotard), (ava, cape)])]).validate() fails :cast_twice(_)
 }
 
 test "a costume can't need a helper when there are none" {
-  expect Recital { ..studio([]), helpers: [] }.validate() fails :no_helpers_for(2)
+  expect Recital { ..studio([]), helpers: [] }.validate() fails :no_helpers_for(4)
 }

@@ -1,37 +1,37 @@
 import ./child { Change }
-import ./samples { ava, bea, blue, dance, pat, red, studio, tutu }
+import /tests/studio { ava, bea, cape, dance, gown, leotard, mixed_dance, pat, studio }
 
-const into_tutu = Call {
+const into_gown = Call {
   dancer: ava,
   dance: 0,
-  task: :dress(Change { costume: tutu, helper: pat, due: 90 }),
+  task: :dress(Change { costume: gown, helper: pat, due: 90 }),
 }
 
 fn pat_dressing_ava() -> Roster {
   var roster = Roster.new(studio([]))
   roster.check_in_helper(pat)
-  roster.check_in(ava, red)
-  roster.issue(into_tutu)
+  roster.check_in(ava, leotard)
+  roster.issue(into_gown)
   roster
 }
 
 test "a change takes a helper until it's finished" {
   var roster = pat_dressing_ava()
-  expect roster.calls() == [into_tutu] and roster.free_helper() is none
+  expect roster.calls() == [into_gown] and roster.free_helper() is none
   expect roster.children[ava].wearing is none
 
-  roster.finish_change(ava, tutu)
+  roster.finish_change(ava, gown)
   expect roster.calls().is_empty() and roster.free_helper() == pat
-  expect roster.children[ava].wearing == tutu
+  expect roster.children[ava].wearing == gown
 }
 
 test "a second check-in, or a late report of another costume, leaves a change alone" {
   var roster = pat_dressing_ava()
   roster.check_in(ava, none)
   roster.check_in_helper(pat)
-  roster.finish_change(ava, red)
+  roster.finish_change(ava, leotard)
   expect roster.children[ava].wearing is none
-  expect roster.calls() == [into_tutu] and roster.free_helper() is none
+  expect roster.calls() == [into_gown] and roster.free_helper() is none
 }
 
 test "a child who goes missing frees her helper" {
@@ -56,19 +56,19 @@ test "an excused child stays excused until she checks in" {
 }
 
 test "a dance waits first for who's missing, and then for who isn't dressed" {
-  recital = studio([dance([(ava, tutu), (bea, red)])])
+  recital = studio([mixed_dance([(ava, gown), (bea, leotard)])])
   var roster = pat_dressing_ava()
   expect roster.waiting_for(recital, 0, 0) == bea
-  roster.check_in(bea, red)
+  roster.check_in(bea, leotard)
   expect roster.waiting_for(recital, 0, 0) == ava
-  roster.finish_change(ava, tutu)
+  roster.finish_change(ava, gown)
   expect roster.waiting_for(recital, 0, 0) is none
 }
 
 test "a dance goes on without an excused child, but not without anyone" {
-  recital = studio([dance([(ava, red), (bea, red)]), dance([(ava, red)]), dance([])])
+  recital = studio([dance([ava, bea]), dance([ava]), dance([])])
   var roster = Roster.new(recital)
-  for dancer in [ava, bea] { roster.check_in(dancer, red) }
+  for dancer in [ava, bea] { roster.check_in(dancer, leotard) }
   roster.excuse(ava, 0)
   expect [0, 1, 2].map(id => roster.waiting_for(recital, id, 0)) == [none, some(ava), none]
 
@@ -77,19 +77,19 @@ test "a dance goes on without an excused child, but not without anyone" {
 }
 
 test "the minimum changing time runs from a child's exit, even one in mid-dance" {
-  recital = studio([dance([(ava, red)]), dance([(ava, blue)]), dance([(ava, red)])])
+  recital = studio([dance([ava]), dance([ava], cape), dance([ava])])
   var roster = Roster.new(recital)
-  roster.check_in(ava, red)
+  roster.check_in(ava, leotard)
   roster.send_on(recital, 0, 0)
   if each(true, false) {
     roster.bring_off(ava, 100)
   } else {
     roster.mark_missing(ava, 100)
-    roster.check_in(ava, red)
+    roster.check_in(ava, leotard)
   }
 
   expect roster.waiting_for(recital, 2, 100) is none
-  roster.finish_change(ava, blue)
+  roster.finish_change(ava, cape)
   expect roster.waiting_for(recital, 1, 159) == ava and roster.waiting_for(recital, 1, 160) is none
 }
 

@@ -1,4 +1,4 @@
-import ./samples { dance, studio }
+import /tests/studio { dance, studio }
 
 test "a swap moves two dances, and a cut closes the gap" {
   var order = RunningOrder.new(studio(List.filled(4, dance([]))))
