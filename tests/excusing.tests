@@ -1,5 +1,6 @@
-import ./late_show { ava, bea, hoops, jig, leotard, opening, solo, swans, without_ava }
 import ./shows { arrives, dressed, excuse_from, go_on, trade }
+import ./studio { ava, bea, leotard }
+import ./without_ava { hoops, jig, opening, solo, swans, without_ava }
 import /backstage { Show }
 import /src/child { Call }
 import /src/forecast { Trouble }
@@ -10,7 +11,7 @@ test "a child can be excused from a dance only if she's absent, and it's a comin
   var show = without_ava(1100)
   expect show.decide(1010, excuse_from(bea, swans)) fails :already_here(1)
   expect show.decide(1010, excuse_from(ava, jig)) fails :not_in_cast(0)
-  expect show.decide(1010, excuse_from(5, swans)) fails :no_such_dancer(5)
+  expect show.decide(1010, excuse_from(6, swans)) fails :no_such_dancer(6)
 
   show.decide(1010, :cut(solo))
   expect show.decide(1010, excuse_from(ava, each(opening, solo, 7, -1))) fails :not_upcoming(_)

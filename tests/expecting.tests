@@ -1,8 +1,6 @@
-import ./late_show {
-  ava, bea, cy, di, ed, finale, hoops, jig, opening, solo, swans, waltz, without_ava,
-}
-import ./shows { excuse_from, expected, open_show, trade }
-import /src/samples { blue, dance, red }
+import ./shows { excuse_from, expected, trade }
+import ./studio { ava, bea, cape, cy, dance, di, leotard, mixed_dance, opened, studio }
+import ./without_ava { finale, hoops, jig, opening, solo, swans, waltz, without_ava }
 
 test "only an absent child can be expected, and only later than now" {
   var show = without_ava(1100)
@@ -10,7 +8,7 @@ test "only an absent child can be expected, and only later than now" {
   expect show.report(1020, expected(ava, 1015)) fails :not_later_than_now
   expect show.report(1010, expected(bea, 1100)) fails :already_here(1)
   expect show.report(1010, expected(cy, 1100)) fails :already_here(2)
-  expect show.report(1010, expected(5, 1100)) fails :no_such_dancer(5)
+  expect show.report(1010, expected(6, 1100)) fails :no_such_dancer(6)
 
   show.decide(1010, :excuse(bea))
   show.report(1010, expected(bea, 1011))
@@ -61,10 +59,11 @@ test "the refusal names the lowest-numbered child, even if another's dance is so
 }
 
 test "any other reason to refuse a swap comes first" {
-  var pinned = without_ava(2000)
-  expect pinned.decide(1020, :swap(trade(jig, finale))) fails :pinned(6)
+  var late = without_ava(2000)
+  expect late.decide(1020, :swap(trade(jig, finale))) fails :pinned(6)
 
-  var tight = open_show([dance([(bea, red)]), dance([]), dance([(ava, red), (bea, blue)])], [ava])
-  tight.report(0, expected(ava, 150))
-  expect tight.decide(0, :swap(trade(1, 2))) fails :too_little_changing_time
+  dances = [dance([bea]), dance([]), mixed_dance([(ava, leotard), (bea, cape)])]
+  var tight = opened(studio(dances), absent: [ava])
+  tight.report(1000, expected(ava, 1200))
+  expect tight.decide(1000, :swap(trade(1, 2))) fails :too_little_changing_time
 }

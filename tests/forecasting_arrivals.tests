@@ -1,9 +1,9 @@
-import ./late_show { ava, bea, cy, opening, solo, swans, without_ava }
-import ./shows { arrives, dressed_show, excuse_from, expected, open_show }
+import ./shows { arrives, excuse_from, expected }
+import ./studio { ava, bea, cape, cy, dance, gathered, gown, opened, pat, studio }
+import ./without_ava { opening, solo, swans, without_ava }
 import /backstage { Show }
 import /src/forecast { Start, Trouble }
 import /src/recital { Seconds }
-import /src/samples { blue, dance, pat, red, tutu }
 
 fn missing(dancer: Int, from: Int) -> Trouble { Trouble { dance: from, dancer, cause: :missing } }
 
@@ -44,7 +44,7 @@ test "the deadline counts from when the dance before really ends" {
 }
 
 test "the deadline counts from the end of a hold, if that's later" {
-  expect_deadline(dressed_show([dance([(ava, red)])], missing: [ava]), now: 50, deadline: 170)
+  expect_deadline(gathered(studio([dance([ava])]), absent: [ava]), now: 50, deadline: 170)
 
   var show = without_ava()
   show.decide(1020, :hold)
@@ -66,8 +66,8 @@ test "an announcement moves the deadline only if it runs past it" {
 }
 
 test "a later dance's deadline allows for the waits before it" {
-  dances = [dance([(bea, red)]), dance([(bea, blue)]), dance([(ava, red)])]
-  expect_deadline(open_show(dances, missing: [ava]), now: 0, deadline: 380)
+  dances = [dance([bea]), dance([bea], cape), dance([ava])]
+  expect_deadline(opened(studio(dances), absent: [ava]), now: 1000, deadline: 1480)
 }
 
 test "the forecast stops at the first of the cast who isn't expected in time" {
@@ -95,18 +95,18 @@ test "a cast who are all excused need just one to be expected by the deadline" {
 }
 
 test "a late child needs a helper like anyone else, and can keep another waiting for one" {
-  var show = open_show([dance([(ava, tutu)], 10), dance([(cy, tutu)])], missing: [ava, cy])
-  show.report(0, expected(ava, 20))
+  var show = opened(studio([dance([ava], gown, length: 10), dance([cy], gown)]), absent: [ava, cy])
+  show.report(1000, expected(ava, 1020))
   expect show.forecast().stuck == Trouble { dance: 0, dancer: ava, cause: :no_helper }
-  show.report(0, :helper_checked_in(pat))
-  show.report(0, expected(cy, 30))
-  expect show.forecast().starts.map(start => start.at) == [110, 200]
-  show.report(0, arrives(cy))
+  show.report(1000, :helper_checked_in(pat))
+  show.report(1000, expected(cy, 1030))
+  expect show.forecast().starts.map(start => start.at) == [1110, 1200]
+  show.report(1000, arrives(cy))
   expect show.forecast().starts[0].trouble?.cause == :late(180)
 }
 
 test "a wait for her second costume counts as late too" {
-  var show = open_show([dance([(ava, red)]), dance([(ava, blue)])], missing: [ava])
-  show.report(0, expected(ava, 10))
-  expect show.forecast().starts.filter_map(start => start.trouble?.cause) == [:late(40), :late(60)]
+  var show = opened(studio([dance([ava]), dance([ava], cape)]), absent: [ava])
+  show.report(1000, expected(ava, 1010))
+  expect show.forecast().starts.filter_map(start => start.trouble?.cause) == [:late(70), :late(60)]
 }

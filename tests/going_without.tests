@@ -1,11 +1,11 @@
-import ./late_show { ava, bea, cy, di, finale, opening, solo, swans, without_ava }
-import ./shows { excuse_from, expected, go_on, open_show }
+import ./shows { excuse_from, expected, go_on }
+import ./studio { ava, bea, cy, dance, di, opened, pinned, studio }
+import ./without_ava { finale, opening, solo, swans, without_ava }
 import /backstage { Show, approval }
 import /src/forecast { Trouble }
 import /src/proposal { Proposal, Remedy }
 import /src/recital { Seconds }
 import /src/roster { Absence }
-import /src/samples { dance, pinned, red }
 
 fn excusing(dancer: Int, from: Int) -> Proposal {
   Proposal {
@@ -63,16 +63,16 @@ test "a pinned dance doesn't wait for a child who's expected after its deadline"
 }
 
 test "children are excused one at a time, in the cast's order, as the rule reaches each" {
-  cast = [(cy, red), (ava, red), (bea, red), (di, red)]
-  var show = open_show([pinned(dance(cast))], missing: [ava, bea, cy])
-  show.report(0, expected(bea, 121))
+  cast = [cy, ava, bea, di]
+  var show = opened(studio([pinned(dance(cast))]), absent: [ava, bea, cy])
+  show.report(1000, expected(bea, 1121))
   expect show.forecast().stuck?.dancer == cy and show.proposal() == excusing(bea, 0)
-  show.decide(0, excuse_from(bea, 0))
-  expect remedy_at(edit show, 119) == :announce(60)
+  show.decide(1000, excuse_from(bea, 0))
+  expect remedy_at(edit show, 1119) == :announce(60)
 
   for dancer in [cy, ava] {
-    expect remedy_at(edit show, 120) == excusing(dancer, 0).remedy
-    show.decide(120, excuse_from(dancer, 0))
+    expect remedy_at(edit show, 1120) == excusing(dancer, 0).remedy
+    show.decide(1120, excuse_from(dancer, 0))
   }
 
   expect show.calls() == [go_on(di, 0)]

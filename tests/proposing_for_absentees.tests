@@ -1,6 +1,6 @@
-import ./late_show { ava, hoops, jig, swans, waltz, without_ava }
-import ./shows { arrives, expected, open_show, trade }
-import /src/samples { bea, cal, dance, pat, pinned, red, tutu }
+import ./shows { arrives, expected, trade }
+import ./studio { ava, bea, cape, cy, dance, gown, opened, pat, pinned, studio }
+import ./without_ava { hoops, jig, swans, waltz, without_ava }
 
 test "a late child's dance is put back just far enough" {
   expect without_ava(1270).proposal()?.remedy == :swap(trade(swans, hoops))
@@ -11,17 +11,17 @@ test "a late child's dance is put back just far enough" {
 
 test "a swap helps a late child even if it makes a later dance wait" {
   dances = [
-    dance([(bea, red), (cal, red)]),
-    dance([(ava, red)], 50),
-    dance([], 30),
-    pinned(dance([(bea, tutu), (cal, tutu)])),
+    dance([bea, cy]),
+    dance([ava], cape, length: 50),
+    dance([], length: 30),
+    pinned(dance([bea, cy], gown)),
   ]
-  var show = open_show(dances, missing: [ava])
-  show.report(0, :helper_checked_in(pat))
-  show.report(0, expected(ava, 130))
+  var show = opened(studio(dances), absent: [ava])
+  show.report(1000, :helper_checked_in(pat))
+  show.report(1000, expected(ava, 1180))
   expect show.forecast().starts.map(start => Int(start.wait())) == [60, 0, 40]
   expect show.proposal()?.remedy == :swap(trade(1, 2))
-  show.decide(0, :swap(trade(1, 2)))
+  show.decide(1000, :swap(trade(1, 2)))
   expect show.forecast().starts.map(start => Int(start.wait())) == [0, 30, 70]
 }
 
@@ -54,16 +54,21 @@ test "it also moves again if she's here, or is expected only after its deadline"
 }
 
 test "two late children can have a swap and its undoing proposed, but only once each" {
-  dances = [dance([]), dance([], 50), pinned(dance([(ava, red)])), dance([(bea, red)], 150)]
-  var show = open_show(dances, missing: [ava, bea])
-  show.decide(0, :excuse(bea))
-  show.report(0, expected(bea, 100))
-  show.report(0, expected(ava, 250))
+  dances = [
+    dance([]),
+    dance([], length: 50),
+    pinned(dance([ava], cape, length: 100)),
+    dance([bea], cape),
+  ]
+  var show = opened(studio(dances), absent: [ava, bea])
+  show.decide(1000, :excuse(bea))
+  show.report(1000, expected(bea, 1150))
+  show.report(1000, expected(ava, 1300))
 
   // Bringing Bea's dance forward trades a wait of 130 seconds for Ava for one of 30 for Bea.
   for swap in [trade(1, 3), trade(3, 1)] {
     expect show.proposal()?.remedy == :swap(swap)
-    show.decide(0, :swap(swap))
+    show.decide(1000, :swap(swap))
   }
 
   expect show.proposal() is none

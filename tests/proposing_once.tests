@@ -1,14 +1,24 @@
-import ./late_show { ava, bea }
 import ./shows { arrives, expected, trade }
-import ./solo_show { hoops, jig, solo, with_solo_next }
+import ./studio { ava, bea, cy, dance, di, opened, pinned, studio }
+import /backstage { Show }
 import /src/events { Report }
 
+const solo = 1
+const jig = 2
+const hoops = 3
+
+// Opening has just gone on, and Solo could be swapped with Jig or Hoops.
+fn with_ava_missing() -> Show {
+  dances = [pinned(dance([cy])), dance([ava]), dance([bea]), dance([di]), pinned(dance([cy]))]
+  opened(studio(dances, min_change: 120), absent: [ava])
+}
+
 test "a swap that was made and undone isn't proposed again, but the stage manager can make it" {
-  var untouched = with_solo_next()
+  var untouched = with_ava_missing()
   untouched.report(1010, expected(ava, 1240))
   expect untouched.proposal()?.remedy == :swap(trade(solo, jig))
 
-  var show = with_solo_next()
+  var show = with_ava_missing()
   show.decide(1010, :swap(trade(solo, jig)))
   show.decide(1010, :swap(trade(jig, solo)))
   show.report(1010, expected(ava, 1240))
@@ -18,7 +28,7 @@ test "a swap that was made and undone isn't proposed again, but the stage manage
 
 test "whatever the trouble, an announcement is proposed once each swap that helps has been made" {
   (news, length) = each<(Report, u32)>((:tick, 60), (expected(ava, 1160), 70), (arrives(ava), 50))
-  var show = with_solo_next()
+  var show = with_ava_missing()
   show.report(1140, news)
   for other in [jig, hoops] {
     expect show.proposal()?.remedy is some(:swap(_))
@@ -34,7 +44,7 @@ test "whatever the trouble, an announcement is proposed once each swap that help
 }
 
 test "a swap's undoing may still be proposed, even if it was once refused" {
-  var show = with_solo_next()
+  var show = with_ava_missing()
   expect show.decide(1010, :swap(trade(jig, solo))) fails :not_in_that_order
   show.decide(1010, :swap(trade(solo, jig)))
   show.decide(1010, :cut(hoops))

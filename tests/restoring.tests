@@ -1,10 +1,20 @@
-import ./late_show { ava, bea, cy, di, leotard }
-import ./shows { arrives, dress, excuse_from, go_on, line_up, open_show, restore, trade }
-import ./solo_show { finale, hoops, jig, opening, solo, with_solo_next }
+import ./shows { arrives, dress, excuse_from, go_on, line_up, restore, trade }
+import ./studio { ava, bea, cape, cy, dance, di, leotard, opened, pinned, studio }
 import /backstage { Show }
 import /src/forecast { Trouble }
 import /src/refusal { Refusal }
-import /src/samples { blue, dance, red }
+
+const opening = 0
+const solo = 1
+const jig = 2
+const hoops = 3
+const finale = 4
+
+// It's 1000, Opening has just gone on, and Ava is missing from Solo.
+fn with_solo_next() -> Show {
+  dances = [pinned(dance([cy])), dance([ava]), dance([bea]), dance([di]), pinned(dance([cy]))]
+  opened(studio(dances, min_change: 120), absent: [ava])
+}
 
 fn with_solo_cut() -> Show {
   var show = with_solo_next()
@@ -87,11 +97,11 @@ test "a restore that can't be made is refused with its reason, and changes nothi
 }
 
 test "a dance that went on without a child can't be restored, or it'd be in the order twice" {
-  var show = open_show([dance([(ava, red), (bea, red)])], missing: [ava])
-  show.decide(0, excuse_from(ava, 0))
-  show.report(100, :dance_ended(0))
-  show.report(110, arrives(ava, red))
-  expect show.decide(110, restore(0)) fails :not_cut(0)
+  var show = opened(studio([dance([ava, bea])]), absent: [ava])
+  show.decide(1000, excuse_from(ava, 0))
+  show.report(1150, :dance_ended(0))
+  show.report(1160, arrives(ava, leotard))
+  expect show.decide(1160, restore(0)) fails :not_cut(0)
 }
 
 test "a restored dance waits for an announcement or a hold" {
@@ -106,24 +116,24 @@ test "a restored dance waits for an announcement or a hold" {
 }
 
 test "a restore may leave too little changing time, and the stage then waits" {
-  var show = open_show([dance([(ava, red)]), dance([]), dance([(ava, blue)])])
-  show.decide(0, :cut(2))
-  show.decide(0, restore(2, 1))
-  show.report(100, :dance_ended(0))
-  expect show.calls() == [dress(ava, 2, blue, due: 130)]
-  expect forecast_times(show) == [(2, 160), (1, 260)]
+  var show = opened(studio([dance([ava]), dance([]), dance([ava], cape)]))
+  show.decide(1000, :cut(2))
+  show.decide(1000, restore(2, 1))
+  show.report(1150, :dance_ended(0))
+  expect show.calls() == [dress(ava, 2, cape, due: 1180)]
+  expect forecast_times(show) == [(2, 1210), (1, 1360)]
 }
 
 test "a restore may send a dressed child back to change, and that limits later swaps" {
-  var show = open_show([dance([], 10), dance([]), dance([(ava, red)]), dance([(ava, blue)])])
-  show.decide(0, :cut(3))
-  show.decide(0, restore(3, 2))
-  expect show.calls() == [dress(ava, 3, blue, due: 30)]
-  expect show.decide(0, :swap(trade(1, 3))) fails :too_little_changing_time
+  var show = opened(studio([dance([], length: 10), dance([]), dance([ava]), dance([ava], cape)]))
+  show.decide(1000, :cut(3))
+  show.decide(1000, restore(3, 2))
+  expect show.calls() == [dress(ava, 3, cape, due: 1030)]
+  expect show.decide(1000, :swap(trade(1, 3))) fails :too_little_changing_time
 
   // A cut can still bring her dance sooner, and it goes on once she's dressed.
-  show.decide(0, :cut(1))
-  expect forecast_times(show) == [(3, 30), (2, 190)]
+  show.decide(1000, :cut(1))
+  expect forecast_times(show) == [(3, 1030), (2, 1240)]
 }
 
 test "a restored dance keeps its pin" {
@@ -135,13 +145,13 @@ test "a restored dance keeps its pin" {
 
 test "a restored dance keeps its excuses, unless the child checked in while it was cut" {
   has_checked_in = each(false, true)
-  var show = open_show([dance([]), dance([(ava, red), (bea, red)])], missing: [ava])
-  show.decide(0, excuse_from(ava, 1))
-  show.decide(0, :cut(1))
-  if has_checked_in { show.report(10, arrives(ava)) }
-  show.report(20, :went_missing(ava))
-  show.report(100, :dance_ended(0))
-  show.decide(110, restore(1))
+  var show = opened(studio([dance([]), dance([ava, bea])]), absent: [ava])
+  show.decide(1000, excuse_from(ava, 1))
+  show.decide(1000, :cut(1))
+  if has_checked_in { show.report(1060, arrives(ava)) }
+  show.report(1070, :went_missing(ava))
+  show.report(1150, :dance_ended(0))
+  show.decide(1160, restore(1))
   expect show.calls() == [if has_checked_in { line_up(bea, 1) } else { go_on(bea, 1) }]
 }
 
@@ -160,11 +170,11 @@ test "a restored dance keeps its count of postponements" {
 }
 
 test "a restore doesn't start the deadline's 120 seconds again" {
-  var show = open_show([dance([]), dance([(ava, red)])], missing: [ava])
-  show.decide(0, :cut(1))
-  show.report(100, :dance_ended(0))
-  show.decide(219, restore(1))
+  var show = opened(studio([dance([]), dance([ava])]), absent: [ava])
+  show.decide(1000, :cut(1))
+  show.report(1150, :dance_ended(0))
+  show.decide(1269, restore(1))
   expect show.proposal()?.remedy == :announce(60)
-  show.report(220, :tick)
+  show.report(1270, :tick)
   expect show.proposal()?.remedy == :cut(1)
 }

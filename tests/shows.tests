@@ -3,9 +3,8 @@ import /backstage { Show, approval }
 import /src/child { Call, Change }
 import /src/events { Arrival, CheckIn, Decision, Dressed, Report, Restore }
 import /src/proposal { Remedy }
-import /src/recital { Dance, Seconds }
+import /src/recital { Seconds }
 import /src/roster { Absence }
-import /src/samples { studio }
 import /src/swaps { Swap }
 
 pub fn arrives(dancer: Int, wearing: Int? = none) -> Report {
@@ -32,23 +31,6 @@ pub fn go_on(dancer: Int, dance: Int) -> Call { Call { dancer, dance, task: :go_
 pub fn line_up(dancer: Int, dance: Int) -> Call { Call { dancer, dance, task: :line_up } }
 
 pub fn trade(postpone: Int, bring_forward: Int) -> Swap { Swap { postpone, bring_forward } }
-
-// A held show at time 0. Everyone but the missing is here, in her first costume.
-pub fn dressed_show(dances: [Dance], missing: [Int] = []) -> Show {
-  var show = Show.new(studio(dances))
-  for role in dances.flat_map(dance => dance.cast) {
-    if not missing.has(role.dancer) { show.report(0, arrives(role.dancer, role.costume)) }
-  }
-
-  show
-}
-
-// The same, once the stage manager has said go.
-pub fn open_show(dances: [Dance], missing: [Int] = []) -> Show {
-  var show = dressed_show(dances, missing)
-  show.decide(0, :go)
-  show
-}
 
 pub data Playing {
   // When each dance went on, leaving out any that had already.
