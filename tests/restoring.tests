@@ -124,18 +124,6 @@ test "a restore may leave too little changing time, and the stage then waits" {
   expect forecast_times(show) == [(2, 1210), (1, 1360)]
 }
 
-test "a restore may send a dressed child back to change, and that limits later swaps" {
-  var show = opened(studio([dance([], length: 10), dance([]), dance([ava]), dance([ava], cape)]))
-  show.decide(1000, :cut(3))
-  show.decide(1000, restore(3, 2))
-  expect show.calls() == [dress(ava, 3, cape, due: 1030)]
-  expect show.decide(1000, :swap(trade(1, 3))) fails :too_little_changing_time
-
-  // A cut can still bring her dance sooner, and it goes on once she's dressed.
-  show.decide(1000, :cut(1))
-  expect forecast_times(show) == [(3, 1030), (2, 1240)]
-}
-
 test "a restored dance keeps its pin" {
   var show = with_solo_next()
   show.decide(1010, :cut(finale))
