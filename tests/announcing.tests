@@ -1,5 +1,5 @@
 import ./shows { go_on, line_up, trade }
-import ./studio { ava, bea, cape, dance, gathered, opened, studio }
+import ./studio { ava, bea, cape, cy, dance, gathered, opened, pinned, studio }
 
 test "an announcement runs from the end of the dance, and then the next goes on" {
   var show = opened(studio([dance([ava]), dance([bea])]))
@@ -41,4 +41,12 @@ test "an approved announcement counts as changing time" {
   expect show.decide(1000, :swap(trade(1, 2))) fails :too_little_changing_time
   show.decide(1000, :announce(60))
   show.decide(1000, :swap(trade(1, 2)))
+}
+
+test "an announcement of no length stops another from being approved, and takes no time" {
+  var show = opened(studio([pinned(dance([cy])), dance([bea])]))
+  show.decide(1010, :announce(0))
+  expect show.decide(1020, :announce(each(0, 30))) fails :already_announcing
+  show.report(1150, :dance_ended(0))
+  expect show.calls() == [go_on(bea, 1)]
 }

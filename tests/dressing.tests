@@ -1,6 +1,8 @@
 // Calls to dress, and who helps with each.
 import ./shows { arrives, dress, dressed, go_on, line_up }
-import ./studio { ava, bea, cape, dance, gown, opened, pat, sam, studio }
+import ./studio {
+  ava, bea, cape, cy, dance, gown, leotard, opened, pat, pinned, sam, studio, tails,
+}
 
 test "a child is called to change as she comes off, and gets her minimum even if she's quick" {
   var show = opened(studio([dance([ava]), dance([ava], cape)]))
@@ -41,4 +43,17 @@ test "a change can't be finished by a child who's on stage or isn't here" {
   expect show.report(1000, dressed(ava, 5)) fails :no_such_costume(5)
   expect show.report(1000, :helper_checked_in(2)) fails :no_such_helper(2)
   expect show.report(1000, :helper_left(-1)) fails :no_such_helper(-1)
+}
+
+test "a report or a check-in that has a lined-up child out of her costume is believed" {
+  var show = opened(studio([pinned(dance([cy])), dance([ava], tails)]))
+  if each(true, false) {
+    show.report(1140, dressed(ava, leotard))
+  } else {
+    show.report(1130, :went_missing(ava))
+    show.report(1140, arrives(ava))
+  }
+
+  expect show.calls().has(dress(ava, 1, tails, due: 1200))
+  expect show.forecast().starts[0].at == 1200
 }

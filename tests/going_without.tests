@@ -1,5 +1,5 @@
-import ./shows { excuse_from, expected, go_on }
-import ./studio { ava, bea, cy, dance, di, opened, pinned, studio }
+import ./shows { arrives, dress, excuse_from, expected, go_on }
+import ./studio { ava, bea, cy, dance, di, leotard, opened, pinned, studio }
 import ./without_ava { finale, opening, solo, swans, without_ava }
 import /backstage { Show, approval }
 import /src/forecast { Trouble }
@@ -97,4 +97,16 @@ test "it isn't cut while one of its cast is expected within 300 seconds" {
   expect remedy_at(edit show, 1570) == :cut(solo)
   show.report(1570, expected(ava, 1870))
   expect remedy_at(edit show, 1570) == :announce(60)
+}
+
+test "a proposed cut is still accepted once the child has walked in" {
+  var show = opened(studio([pinned(dance([cy])), dance([ava]), pinned(dance([cy]))]), absent: [ava])
+  show.report(1150, :dance_ended(0))
+  remedy = remedy_at(edit show, 1270)
+  expect remedy == :cut(1)
+
+  show.report(1271, arrives(ava))
+  expect show.calls().has(dress(ava, 1, leotard, due: 1331))
+  show.decide(1272, approval(remedy))
+  expect show.calls() == [go_on(cy, 2)]
 }

@@ -1,9 +1,11 @@
-import ./shows { arrives, dressed, go_on, trade }
+import ./shows { arrives, dress, dressed, go_on, trade }
 import ./studio {
-  ava, bea, cape, cy, dance, gown, leotard, mixed_dance, opened, pat, pinned, studio,
+  ava, bea, cape, cy, dance, gathered, gown, leotard, mixed_dance, opened, pat, pinned, studio,
+  tutu,
 }
 import /backstage { Show, approval }
 import /src/forecast { Trouble }
+import /src/proposal { Proposal }
 import /src/swaps { Swap }
 
 test "nothing is proposed while everyone will be ready" {
@@ -177,4 +179,23 @@ test "a swap is proposed if it also frees a later dance that's stuck" {
     dance([cy], gown),
   ]))
   expect show.proposal()?.remedy == :swap(trade(1, 3))
+}
+
+test "a wait for a helper has no deadline, so announcements are proposed until one comes" {
+  var recital = studio([pinned(dance([ava], tutu))])
+  recital.costumes[tutu].needs_helper = true
+  recital.helpers.truncate(1)
+  var show = gathered(recital, absent: [ava])
+  show.report(0, arrives(ava))
+  show.decide(1000, :go)
+
+  trouble = Trouble { dance: 0, dancer: ava, cause: :no_helper }
+  for now in [u32(1000), 1120, 4600] {
+    show.report(now, :tick)
+    expect show.calls().is_empty()
+      and show.proposal() == Proposal { trouble, remedy: :announce(60) }
+  }
+
+  show.report(4600, :helper_checked_in(pat))
+  expect show.calls() == [dress(ava, 0, tutu, due: 4660, helper: pat)]
 }

@@ -1,4 +1,4 @@
-import ./shows { arrives, expected, trade }
+import ./shows { arrives, expected, restore, trade }
 import ./studio { ava, bea, cy, dance, di, opened, pinned, studio }
 import /backstage { Show }
 import /src/events { Report }
@@ -51,4 +51,15 @@ test "a swap's undoing may still be proposed, even if it was once refused" {
   show.report(1020, arrives(ava))
   show.report(1020, :went_missing(bea))
   expect show.proposal()?.remedy == :swap(trade(jig, solo))
+}
+
+test "a swap stays declined when its dance is cut and restored" {
+  dances = [pinned(dance([cy])), dance([ava]), dance([bea]), dance([di])]
+  var show = opened(studio(dances), absent: [ava])
+  show.report(1010, :tick)
+  expect show.proposal()?.remedy == :swap(trade(solo, hoops))
+  show.decide(1010, :decline(trade(solo, hoops)))
+  show.decide(1020, :cut(solo))
+  show.decide(1030, restore(solo, jig))
+  expect show.proposal()?.remedy == :swap(trade(solo, jig))
 }

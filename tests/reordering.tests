@@ -1,5 +1,5 @@
 import ./shows { dress, go_on, line_up, trade }
-import ./studio { ava, bea, cape, cy, dance, di, gathered, gown, opened, pinned, studio }
+import ./studio { ava, bea, cape, cy, dance, di, gathered, gown, opened, pinned, studio, tails }
 
 test "a swap changes who lines up, and approving it again doesn't undo it" {
   var show = gathered(studio([dance([ava]), dance([bea]), dance([cy])]))
@@ -90,4 +90,12 @@ test "a cut calls off a change, unless the child's next dance has the same costu
   expect show.calls() == [dress(ava, 3, cape, due: 1180), go_on(di, 1)]
   show.decide(1170, :cut(3))
   expect show.calls() == [go_on(di, 1)]
+}
+
+test "a dance that went on without an excused child still counts toward her changing time" {
+  dances = [pinned(dance([ava, bea])), dance([di]), dance([ava, cy], tails)]
+  var show = opened(studio(dances), absent: [ava])
+  show.decide(1000, :excuse(ava))
+  expect show.calls().has(go_on(bea, 0)) and show.calls().all(call => call.dancer != ava)
+  expect show.decide(1010, :swap(trade(1, 2))) fails :too_little_changing_time
 }

@@ -1,5 +1,5 @@
-import ./shows { arrives, go_on, line_up }
-import ./studio { ava, bea, cy, dance, gathered, leotard, opened, studio }
+import ./shows { arrives, dress, go_on, line_up }
+import ./studio { ava, bea, cy, dance, gathered, leotard, opened, pinned, studio, tails }
 
 test "two casts stand by, and each goes on as the one before comes off" {
   var show = gathered(studio([dance([ava]), dance([bea]), dance([cy])]))
@@ -51,4 +51,17 @@ test "reports that make no sense are refused, and don't move the clock" {
   expect show.report(1151, :went_missing(-1)) fails :no_such_dancer(-1)
   expect show.decide(1151, :excuse(6)) fails :no_such_dancer(6)
   show.report(1150, :tick)
+}
+
+test "a child who's reported missing in mid-dance comes off then, and the dance carries on" {
+  var recital = studio([dance([ava]), dance([bea]), dance([ava], tails)].map(pinned))
+  recital.dancers[ava].min_change = 300
+  var show = opened(recital)
+  expect show.forecast().starts[1].at == 1450
+
+  show.report(1005, :went_missing(ava))
+  show.report(1010, arrives(ava, leotard))
+  expect show.stage().activity is :dance(on) and on.dance == 0
+  expect show.calls().has(dress(ava, 2, tails, due: 1070))
+  expect show.forecast().starts[1].at == 1305
 }
