@@ -278,10 +278,7 @@ fn Evening.dance_before(self, position: Int, dancer: Int) -> (Int, Int)? {
   order = @show.running_order()
   is_on_stage = @show.calls().any(call => call.dancer == dancer and call.task is :go_on)
   for earlier in reverse (if is_on_stage { @starts.size - 1 } else { @starts.size })..position {
-    if @recital.dances[order[earlier]].cast.first_where(role => role.dancer == dancer)
-        is some(hers) {
-      return (earlier, hers.costume)
-    }
+    if @role_in(order[earlier], dancer) is some(hers) { return (earlier, hers.costume) }
   }
 
   none
@@ -401,7 +398,7 @@ fn Evening.late_for(self, dancer: Int, order: [Int], stage: StageView) -> List<I
   at = @expected_at(dancer) else return []
   times = @timetable(order, stage)
   order[@starts.size..].filter(id => {
-    role = @recital.dances[id].cast.first_where(role => role.dancer == dancer) else return false
+    role = @role_in(id, dancer) else return false
     not @children[dancer].may_miss(id)
       and times[position_in(order, id)].0 - at < @recital.costumes[role.costume].dressing_time
   })
@@ -413,7 +410,7 @@ fn Evening.squeezes_a_change(self, order: [Int]) -> Bool {
   for (from, to), gap in @gaps(order) {
     if present.get((from, to)) is some(was) and was <= gap { continue }
     for on in @recital.dances[to].cast {
-      off = @recital.dances[from].cast.first_where(role => role.dancer == on.dancer) else continue
+      off = @role_in(from, on.dancer) else continue
       if off.costume != on.costume and gap < @time_needed(on.dancer, on.costume) { return true }
     }
   }
@@ -475,23 +472,16 @@ fn Evening.time_needed(self, dancer: Int, costume: Int) -> Int {
 
 // The costume for a child's next dance, and when that dance is due on.
 fn Evening.next_entrance(self, dancer: Int, order: [Int], stage: StageView) -> (Int, Int)? {
-  busy_until = match stage.activity {
-    :empty => @now
-    :dance(on) => @starts[@starts.size - 1].1 + @recital.dances[on.dance].length
-    :announcement(end) => end
-  }
-
-  var due = max(@now, busy_until) + (stage.next_announcement else 0)
-  for id in order[@starts.size..] {
-    dance = @recital.dances[id]
-    if dance.cast.first_where(role => role.dancer == dancer) is some(hers) {
-      return (hers.costume, due)
-    }
-
-    due += dance.length
+  for position in @starts.size..order.size {
+    hers = @role_in(order[position], dancer) else continue
+    return (hers.costume, @timetable(order, stage)[position].0)
   }
 
   none
+}
+
+fn Evening.role_in(self, dance: Int, dancer: Int) -> Role? {
+  @recital.dances[dance].cast.first_where(role => role.dancer == dancer)
 }
 
 fn position_in(order: [Int], dance: Int) -> Int { order.find(dance) else panic("a dance is lost") }
@@ -691,19 +681,31 @@ fn Evening.gather_everyone(edit self) {
   @decide(:go)
 }
 
+fn Evening.play_to_the_end(edit self) {
+  midnight = @now + 20_000
+  while not @show.stage().is_over {
+    expect @now < midnight
+    @approve_everything()
+    @pass_time(35)
+  }
+}
+
+// Takes the forecast, and then repeats a step until its dances have gone on.
+fn expect_forecast_comes_true(take evening: Evening, step: fn(edit Evening)) {
+  started = evening.starts.size
+  expected = evening.show.forecast().starts.map(start => (start.dance, Int(start.at)))
+  evening.pass_time(0)
+  while evening.starts.size < started + expected.size { step(edit evening) }
+  expect evening.starts[started..] == expected
+}
+
 fn chaotic_evening(seed: Int) -> Evening {
   var rng = random.new(seed)
   var evening = Evening.new(edit rng, 1 + rng.below(3))
   for _ in 0..150 { evening.do_anything(edit rng) }
 
   evening.gather_everyone()
-  deadline = evening.now + 20_000
-  while not evening.show.stage().is_over {
-    expect evening.now < deadline
-    evening.approve_everything()
-    evening.pass_time(35)
-  }
-
+  evening.play_to_the_end()
   evening
 }
 
@@ -831,12 +833,7 @@ test "with helpers to spare, a forecast comes true if everything takes its usual
   var rng = random.new(each(0..500))
   var evening = Evening.new(edit rng, 2 * dancer_count)
   evening.gather_everyone()
-
-  started = evening.starts.size
-  expected = evening.show.forecast().starts.map(start => (start.dance, Int(start.at)))
-  evening.pass_time(0)
-  while evening.starts.size < started + expected.size { evening.pass_time(5) }
-  expect evening.starts[started..] == expected
+  expect_forecast_comes_true(evening, (edit later) => later.pass_time(5))
 }
 
 // In a tie, the dance's ending is reported before any change, as the forecast supposes.
@@ -846,16 +843,12 @@ test "with few helpers, a forecast comes true if everything is reported on the s
   evening.gather_everyone()
   for _ in 0..rng.below(60) { evening.pass_time(7) }
 
-  started = evening.starts.size
-  expected = evening.show.forecast().starts.map(start => (start.dance, Int(start.at)))
-  while evening.starts.size < started + expected.size {
+  expect_forecast_comes_true(evening, (edit later) => {
     // A change may take no time.
     is_one_due =
-      evening.show.calls().any(call => call.task is :dress(change) and change.due <= evening.now)
-    evening.pass_time(if is_one_due { 0 } else { 1 })
-  }
-
-  expect evening.starts[started..] == expected
+      later.show.calls().any(call => call.task is :dress(change) and change.due <= later.now)
+    later.pass_time(if is_one_due { 0 } else { 1 })
+  })
 }
 
 test "the rules hold when children are late, and the show ends even if they never come" {
@@ -869,12 +862,7 @@ test "the rules hold when children are late, and the show ends even if they neve
 
   evening.report(:helper_checked_in(0))
   evening.decide(:go)
-  midnight = evening.now + 20_000
-  while not evening.show.stage().is_over {
-    expect evening.now < midnight
-    evening.approve_everything()
-    evening.pass_time(35)
-  }
+  evening.play_to_the_end()
 }
 
 test "the rules hold for each swap that's proposed in turn while children trickle in" {
@@ -914,13 +902,7 @@ test "the rules hold when dances are cut and restored, and in the end each can b
 
   evening.gather_everyone()
   for dance in copy evening.cut { evening.decide(restore(dance)) }
-  midnight = evening.now + 20_000
-  while not evening.show.stage().is_over {
-    expect evening.now < midnight
-    evening.approve_everything()
-    evening.pass_time(35)
-  }
-
+  evening.play_to_the_end()
   expect evening.starts.map(start => start.0) == evening.show.running_order()
   expect evening.starts.size == evening.recital.dances.size
 }
@@ -939,17 +921,12 @@ test "a forecast comes true if each expected child checks in at her time" {
     evening.report(:expected(Arrival { dancer, at }))
   }
 
-  started = evening.starts.size
-  expected = evening.show.forecast().starts.map(start => (start.dance, Int(start.at)))
-  evening.pass_time(0)
-  while evening.starts.size < started + expected.size {
-    evening.now += 5
-    if evening.children.find_where(child => child.expected_at == evening.now) is some(dancer) {
-      evening.report(arrives(dancer))
+  expect_forecast_comes_true(evening, (edit later) => {
+    later.now += 5
+    if later.children.find_where(child => child.expected_at == later.now) is some(dancer) {
+      later.report(arrives(dancer))
     }
 
-    evening.pass_time(0)
-  }
-
-  expect evening.starts[started..] == expected
+    later.pass_time(0)
+  })
 }
