@@ -39,7 +39,13 @@ fn random_dance(edit rng: Rng) -> Dance {
   Dance { title: "", length: u32(20 + rng.below(8) * 20), cast, is_pinned: rng.below(6) == 0 }
 }
 
-data Sighting {
+data Danced { dance: Int, costume: Int, came_off: Int }
+
+// The costume that she was sent back from, and when.
+data Recall { from: Int, at: Int }
+
+// What the observer knows of one child.
+data ChildNotes {
   is_here: Bool = false,
   is_excused: Bool = false,
   excused_from: List<Int> = [],
@@ -47,25 +53,26 @@ data Sighting {
   wearing: Int? = none,
   // The costume that she's called to put on.
   putting_on: Int? = none,
-  // The costume that she last danced in, and the last time that she was seen on stage.
-  danced: (Int, Int)? = none,
-  // The costume that she has been sent back from since then, and when.
-  sent_back: (Int, Int)? = none,
+  // Her last dance. While she's on stage, she counts as coming off whenever she's seen there.
+  danced: Danced? = none,
+  // The last time that she has been sent back since then.
+  sent_back: Recall? = none,
 }
 
-fn Sighting.may_miss(self, dance: Int) -> Bool { @is_excused or @excused_from.has(dance) }
+fn ChildNotes.may_miss(self, dance: Int) -> Bool { @is_excused or @excused_from.has(dance) }
+
+data WentOn { dance: Int, at: Int }
 
 data Evening {
   recital: Recital,
   show: Show,
-  children: List<Sighting>,
+  children: List<ChildNotes>,
   now: Int = 0,
   // The last time that the show was seen to be held.
   last_held: Int = 0,
   helpers_here: Set<Int> = Set(),
   cut: List<Int> = [],
-  // Each dance that has gone on, and when.
-  starts: List<(Int, Int)> = [],
+  starts: List<WentOn> = [],
   endings: List<Int> = [],
   swaps: List<Swap> = [],
   postponements: Map<Int, Int> = Map(),
@@ -81,7 +88,7 @@ fn Evening.of(recital: Recital, edit rng: Rng) -> Evening {
   var evening = Evening {
     recital,
     show: Show.new(recital),
-    children: List.filled(dancer_count, Sighting {}),
+    children: List.filled(dancer_count, ChildNotes {}),
   }
 
   for helper in 0..recital.helpers.size { evening.report(:helper_checked_in(helper)) }
@@ -148,7 +155,7 @@ fn Evening.decide(edit self, decision: Decision) {
   }
 
   for sent in @sent_back_by(before, @show.running_order()) {
-    @children[sent.dancer].sent_back = (sent.from, @now)
+    @children[sent.dancer].sent_back = Recall { from: sent.from, at: @now }
   }
 
   @observe(before)
@@ -157,7 +164,8 @@ fn Evening.decide(edit self, decision: Decision) {
 fn Evening.observe(edit self, before: Show) {
   if before.stage().is_held or @show.stage().is_held { @last_held = @now }
   for call in before.calls().filter(call => call.task is :go_on) {
-    @children[call.dancer].danced = (@children[call.dancer].wearing else panic("undressed"), @now)
+    costume = @children[call.dancer].wearing else panic("undressed")
+    @children[call.dancer].danced = Danced { dance: call.dance, costume, came_off: @now }
   }
 
   if @show.stage().next_position > @starts.size { @observe_entrance() }
@@ -232,21 +240,21 @@ fn Evening.helpers_to_keep(self, before: Int, until: Int) -> Int {
 
   order = @show.running_order()
   times = @timetable(order, @show.stage())
-  var ends = times[..@starts.size].map(time => time.1), stage_free = times[@starts.size].0
+  var ends = times[..@starts.size].map(time => time.end), stage_free = times[@starts.size].start
   var needed = 0
   for position in @starts.size..before {
     dance = @recital.dances[order[position]]
     var start = stage_free
     for role in dance.cast.filter(role => @children[role.dancer].is_here) {
-      some((previous, worn)) = @dance_before(position, role.dancer) else {
+      previous = @dance_before(position, role.dancer) else {
         start = max(start, @could_be_ready(role))
         continue
       }
 
-      if worn == role.costume { continue }
-      start = max(start, ends[previous] + @time_needed(role.dancer, role.costume))
+      if previous.costume == role.costume { continue }
+      start = max(start, ends[previous.position] + @time_needed(role.dancer, role.costume))
       costume = @recital.costumes[role.costume]
-      last_moment = max(ends[previous], stage_free - costume.dressing_time)
+      last_moment = max(ends[previous.position], stage_free - costume.dressing_time)
       if costume.needs_helper and last_moment < until { needed += 1 }
     }
 
@@ -266,19 +274,22 @@ fn Evening.could_be_ready(self, role: Role) -> Int {
     if call.dancer == role.dancer and call.task is :dress(change) { ready = change.due }
   }
 
-  if child.danced is some((costume, came_off)) and costume != role.costume {
-    ready = max(ready, came_off + @recital.dancers[role.dancer].min_change)
+  if child.danced is some(last) and last.costume != role.costume {
+    ready = max(ready, last.came_off + @recital.dancers[role.dancer].min_change)
   }
 
   ready
 }
 
-// The position of the last dance before this one that she has yet to come off, and her costume.
-fn Evening.dance_before(self, position: Int, dancer: Int) -> (Int, Int)? {
+data EarlierRole { position: Int, costume: Int }
+
+// Her last dance before this position, if she has yet to come off it.
+fn Evening.dance_before(self, position: Int, dancer: Int) -> EarlierRole? {
   order = @show.running_order()
   is_on_stage = @show.calls().any(call => call.dancer == dancer and call.task is :go_on)
   for earlier in reverse (if is_on_stage { @starts.size - 1 } else { @starts.size })..position {
-    if @role_in(order[earlier], dancer) is some(hers) { return (earlier, hers.costume) }
+    hers = @role_in(order[earlier], dancer) else continue
+    return EarlierRole { position: earlier, costume: hers.costume }
   }
 
   none
@@ -298,7 +309,7 @@ fn Evening.is_stalled(self) -> Bool {
 
 fn Evening.observe_entrance(edit self) {
   dance = @show.running_order()[@starts.size]
-  @starts.push((dance, @now))
+  @starts.push(WentOn { dance, at: @now })
 
   cast = @recital.dances[dance].cast.filter(role => not @children[role.dancer].may_miss(dance))
   on_stage = @show.calls().filter(call => call.task is :go_on)
@@ -306,8 +317,8 @@ fn Evening.observe_entrance(edit self) {
   for role in cast {
     child = @children[role.dancer]
     expect child.is_here and child.wearing == role.costume
-    if child.danced is some((costume, came_off)) and costume != role.costume {
-      expect @now - came_off >= @recital.dancers[role.dancer].min_change
+    if child.danced is some(last) and last.costume != role.costume {
+      expect @now - last.came_off >= @recital.dancers[role.dancer].min_change
     }
 
     @children[role.dancer].sent_back = none
@@ -400,17 +411,17 @@ fn Evening.late_for(self, dancer: Int, order: [Int], stage: StageView) -> List<I
   order[@starts.size..].filter(id => {
     role = @role_in(id, dancer) else return false
     not @children[dancer].may_miss(id)
-      and times[position_in(order, id)].0 - at < @recital.costumes[role.costume].dressing_time
+      and times[position_in(order, id)].start - at < @recital.costumes[role.costume].dressing_time
   })
 }
 
 // Two of a child's dances in different costumes would be too close, and closer than they are.
 fn Evening.squeezes_a_change(self, order: [Int]) -> Bool {
   present = @gaps(@show.running_order())
-  for (from, to), gap in @gaps(order) {
-    if present.get((from, to)) is some(was) and was <= gap { continue }
-    for on in @recital.dances[to].cast {
-      off = @role_in(from, on.dancer) else continue
+  for pair, gap in @gaps(order) {
+    if present.get(pair) is some(was) and was <= gap { continue }
+    for on in @recital.dances[pair.to].cast {
+      off = @role_in(pair.from, on.dancer) else continue
       if off.costume != on.costume and gap < @time_needed(on.dancer, on.costume) { return true }
     }
   }
@@ -418,13 +429,16 @@ fn Evening.squeezes_a_change(self, order: [Int]) -> Bool {
   false
 }
 
+data DancePair { from: Int, to: Int }
+
 // The seconds from each dance to each coming one after it.
-fn Evening.gaps(self, order: [Int]) -> Map<(Int, Int), Int> {
+fn Evening.gaps(self, order: [Int]) -> Map<DancePair, Int> {
   times = @timetable(order, @show.stage())
-  var gaps = Map<(Int, Int), Int>()
+  var gaps = Map<DancePair, Int>()
   for later in @starts.size..order.size {
     for earlier in 0..later {
-      gaps[(order[earlier], order[later])] = times[later].0 - times[earlier].1
+      pair = DancePair { from: order[earlier], to: order[later] }
+      gaps[pair] = times[later].start - times[earlier].end
     }
   }
 
@@ -440,11 +454,11 @@ fn Evening.sent_back_by(self, before: Show, order: [Int]) -> List<SendingBack> {
     is_on_stage = before.calls().any(call => call.dancer == dancer and call.task is :go_on)
     if not child.is_here or is_on_stage { continue }
 
-    (was, _) = @next_entrance(dancer, before.running_order(), before.stage()) else continue
-    (costume, due) = @next_entrance(dancer, order, before.stage()) else continue
-    if (child.putting_on else child.wearing) == was and costume != was {
-      has_time = due - @now >= @time_needed(dancer, costume)
-      sent.push(SendingBack { dancer, from: was, has_time })
+    was = @next_entrance(dancer, before.running_order(), before.stage()) else continue
+    next = @next_entrance(dancer, order, before.stage()) else continue
+    if (child.putting_on else child.wearing) == was.costume and next.costume != was.costume {
+      has_time = next.due - @now >= @time_needed(dancer, next.costume)
+      sent.push(SendingBack { dancer, from: was.costume, has_time })
     }
   }
 
@@ -455,12 +469,12 @@ fn Evening.sent_back_by(self, before: Show, order: [Int]) -> List<SendingBack> {
 fn Evening.hurries_someone_sent_back(self, before: Show, order: [Int]) -> Bool {
   stage = before.stage()
   for dancer, child in @children {
-    (from, since) = child.sent_back else continue
-    (was, was_due) = @next_entrance(dancer, before.running_order(), stage) else continue
-    (costume, due) = @next_entrance(dancer, order, stage) else panic("a dance is lost")
-    if costume == from and child.wearing == from { continue }
-    if costume == was and due >= was_due { continue }
-    if due - since < @time_needed(dancer, costume) { return true }
+    sent = child.sent_back else continue
+    was = @next_entrance(dancer, before.running_order(), stage) else continue
+    next = @next_entrance(dancer, order, stage) else panic("a dance is lost")
+    if next.costume == sent.from and child.wearing == sent.from { continue }
+    if next.costume == was.costume and next.due >= was.due { continue }
+    if next.due - sent.at < @time_needed(dancer, next.costume) { return true }
   }
 
   false
@@ -471,10 +485,12 @@ fn Evening.time_needed(self, dancer: Int, costume: Int) -> Int {
 }
 
 // The costume for a child's next dance, and when that dance is due on.
-fn Evening.next_entrance(self, dancer: Int, order: [Int], stage: StageView) -> (Int, Int)? {
+data NextEntrance { costume: Int, due: Int }
+
+fn Evening.next_entrance(self, dancer: Int, order: [Int], stage: StageView) -> NextEntrance? {
   for position in @starts.size..order.size {
     hers = @role_in(order[position], dancer) else continue
-    return (hers.costume, @timetable(order, stage)[position].0)
+    return NextEntrance { costume: hers.costume, due: @timetable(order, stage)[position].start }
   }
 
   none
@@ -486,16 +502,18 @@ fn Evening.role_in(self, dance: Int, dancer: Int) -> Role? {
 
 fn position_in(order: [Int], dance: Int) -> Int { order.find(dance) else panic("a dance is lost") }
 
+data Span { start: Int, end: Int }
+
 // When each dance in the order starts and ends, or did.
-fn Evening.timetable(self, order: [Int], stage: StageView) -> List<(Int, Int)> {
-  var times = List<(Int, Int)>()
+fn Evening.timetable(self, order: [Int], stage: StageView) -> List<Span> {
+  var times = List<Span>()
   var clock = if stage.activity is :announcement(end) { max(end, @now) } else { @now }
   for position, id in order {
     if position == @starts.size { clock += stage.next_announcement else 0 }
-    start = @starts.get(position)?.1 else clock
+    start = @starts.get(position)?.at else clock
     end = @endings.get(position) else max(@now, start + @recital.dances[id].length)
     clock = max(clock, end)
-    times.push((start, end))
+    times.push(Span { start, end })
   }
 
   times
@@ -505,19 +523,21 @@ fn Evening.timetable(self, order: [Int], stage: StageView) -> List<(Int, Int)> {
 data Shortfall { role: Role, from: Int, to: Int, seconds: Int }
 
 fn Evening.shortfalls(self, order: [Int], stage: StageView) -> List<Shortfall> {
-  var shortfalls = List<Shortfall>(), last_dances = Map<Int, (Int, Int, Int)>()
-  for position, (start, end) in @timetable(order, stage) {
+  var shortfalls = List<Shortfall>(), last_dances = Map<Int, Danced>()
+  for position, time in @timetable(order, stage) {
     id = order[position]
     for role in @recital.dances[id].cast {
       needed = @time_needed(role.dancer, role.costume)
       if position >= @starts.size
-          and last_dances.get(role.dancer) is some((from, costume, came_off))
-          and costume != role.costume {
-        seconds = came_off + needed - start
-        if seconds > 0 { shortfalls.push(Shortfall { role, from, to: id, seconds }) }
+          and last_dances.get(role.dancer) is some(last)
+          and last.costume != role.costume {
+        seconds = last.came_off + needed - time.start
+        if seconds > 0 {
+          shortfalls.push(Shortfall { role, from: last.dance, to: id, seconds })
+        }
       }
 
-      last_dances[role.dancer] = (id, role.costume, end)
+      last_dances[role.dancer] = Danced { dance: id, costume: role.costume, came_off: time.end }
     }
   }
 
@@ -592,8 +612,8 @@ fn Evening.way_to_go_without(self) -> Remedy? {
   order = @show.running_order()
   id = order[@starts.size]
   times = @timetable(order, @show.stage())
-  var deadline = max(times[@starts.size].0, @last_held + 120)
-  for (_, end) in times[..@starts.size] { deadline = max(deadline, end + 120) }
+  var deadline = max(times[@starts.size].start, @last_held + 120)
+  for time in times[..@starts.size] { deadline = max(deadline, time.end + 120) }
 
   cast = @recital.dances[id].cast.map(role => role.dancer)
   if cast.all(dancer => not @children[dancer].is_here) {
@@ -693,7 +713,8 @@ fn Evening.play_to_the_end(edit self) {
 // Takes the forecast, and then repeats a step until its dances have gone on.
 fn expect_forecast_comes_true(take evening: Evening, step: fn(edit Evening)) {
   started = evening.starts.size
-  expected = evening.show.forecast().starts.map(start => (start.dance, Int(start.at)))
+  expected =
+    evening.show.forecast().starts.map(start => WentOn { dance: start.dance, at: start.at })
   evening.pass_time(0)
   while evening.starts.size < started + expected.size { step(edit evening) }
   expect evening.starts[started..] == expected
@@ -711,7 +732,7 @@ fn chaotic_evening(seed: Int) -> Evening {
 
 test "the rules hold through any evening, and the show can always be finished" {
   evening = chaotic_evening(each(0..1000))
-  expect evening.starts.map(start => start.0) == evening.show.running_order()
+  expect evening.starts.map(start => start.dance) == evening.show.running_order()
 }
 
 test "the random evenings make plenty of swaps" {
@@ -824,8 +845,8 @@ test "if the show stops for long enough, everyone who's here gets dressed for he
 
   order = evening.show.running_order()
   for dancer, child in evening.children {
-    (costume, _) = evening.next_entrance(dancer, order, evening.show.stage()) else continue
-    if child.is_here { expect child.wearing == costume }
+    next = evening.next_entrance(dancer, order, evening.show.stage()) else continue
+    if child.is_here { expect child.wearing == next.costume }
   }
 }
 
@@ -903,7 +924,7 @@ test "the rules hold when dances are cut and restored, and in the end each can b
   evening.gather_everyone()
   for dance in copy evening.cut { evening.decide(restore(dance)) }
   evening.play_to_the_end()
-  expect evening.starts.map(start => start.0) == evening.show.running_order()
+  expect evening.starts.map(start => start.dance) == evening.show.running_order()
   expect evening.starts.size == evening.recital.dances.size
 }
 
