@@ -9,8 +9,8 @@ import ./src/absence_record {
   excuses_only_the_absent, expects_only_the_absent, keeps_arrivals, keeps_excuses,
 }
 import ./src/changing_time {
-  leaves_time_to_change_again, preserves_changing_times, spares_those_expected,
-  spares_those_sent_back,
+  is_noted_if_sent_back, leaves_time_to_change_again, preserves_changing_times,
+  spares_those_expected, spares_those_sent_back,
 }
 import ./src/child { Call, Child }
 import ./src/events { Decision, Report, is_allowed, is_possible }
@@ -26,7 +26,7 @@ import ./src/roster_record { keeps_roster_record }
 import ./src/sighting { place_of }
 import ./src/stage { Activity }
 import ./src/stage_record { keeps_stage_record }
-import ./src/swaps { Swap, is_harmless, is_noted_if_sent_back, leaves_pinned_in_place, trades_only }
+import ./src/swaps { Swap, is_harmless, leaves_pinned_in_place, trades_only }
 
 // One performance of a recital.
 pub type Show { recital: Recital, floor: Floor }

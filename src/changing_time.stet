@@ -2,7 +2,8 @@
 part arriving_in_time, sent_back
 
 import ./child { Child }
-import ./recital { CostumeId, DanceId, DancerId, Planned, Recital, Role, Seconds, Time }
+import ./floor { Floor }
+import ./recital { CostumeId, DanceId, DancerId, Planned, Recital, Role, Time }
 import ./roster { Roster }
 import ./running_order { has_no_repeats }
 import ./stage { Timeline }
@@ -228,7 +229,7 @@ fn rushes_someone(recital: Recital, from: DanceId, to: DanceId, gap: Int) -> Boo
   claim result == not is_enough(recital, from, to, gap)
 
   recital.dances[to].cast.any(on => {
-    gap < time_needed(recital, on)
+    gap < recital.changing_time(on)
       and recital.dances[from].cast.any(
         off => off.dancer == on.dancer and off.costume != on.costume
       )
@@ -251,7 +252,7 @@ fn sends_someone_back_too_late(
   slots = plan_slots(recital, timeline, after)
   for position in timeline.endings.size..after.size {
     for on in recital.dances[after[position]].cast {
-      if slots[position].start - now < time_needed(recital, on)
+      if slots[position].start - now < recital.changing_time(on)
           and next_position(recital, timeline, after, on.dancer) == position
           and must_change_again(recital, timeline, children, before, on) {
         return true
@@ -290,12 +291,6 @@ fn next_position(recital: Recital, timeline: Timeline, order: [DanceId], dancer:
   }
 
   none
-}
-
-fn time_needed(recital: Recital, on: Role) -> Seconds {
-  proved require recital.is_known(on)
-
-  max(recital.dancers[on.dancer].min_change, recital.costumes[on.costume].dressing_time)
 }
 
 // Only `end` means anything for a dance that has gone on.

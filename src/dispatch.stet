@@ -154,10 +154,9 @@ fn plan_entrances(
 fn ready_at(recital: Recital, child: Child, role: Role, after: PlannedExit?, now: Time) -> Int {
   proved require recital.is_known(role)
 
-  dressing_time = recital.costumes[role.costume].dressing_time
   if after is some(exit) {
     if exit.costume == role.costume { return exit.at }
-    return exit.at + max(dressing_time, recital.dancers[role.dancer].min_change)
+    return exit.at + recital.changing_time(role)
   }
 
   dressed_at = if child.wearing == role.costume {
@@ -165,7 +164,7 @@ fn ready_at(recital: Recital, child: Child, role: Role, after: PlannedExit?, now
   } else if child.change() is some(change) and change.costume == role.costume {
     change.due
   } else {
-    now + dressing_time
+    now + recital.costumes[role.costume].dressing_time
   }
 
   max(dressed_at, child.earliest_entrance(recital, role) else now)

@@ -1,4 +1,5 @@
 // What the backstage program can report and the stage manager can decide, and what each does.
+import ./changing_time { note_who_is_sent_back }
 import ./floor { Floor }
 import ./recital { CostumeId, DanceId, DancerId, HelperId, Recital, Seconds, Time }
 import ./refusal { Refusal }
@@ -229,7 +230,7 @@ pub fn apply_decision(edit floor: Floor, recital: Recital, now: Time, decision: 
     }
   }
 
-  if floor.order.dances != before { swaps.note_who_is_sent_back(edit floor, recital, before) }
+  if floor.order.dances != before { note_who_is_sent_back(edit floor, recital, before) }
   floor.advance(recital)
 }
 

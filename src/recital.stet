@@ -90,6 +90,13 @@ pub fn Recital.has_helper(self, helper: HelperId) -> Bool { 0 <= helper < @helpe
 pub fn Recital.has_costume(self, costume: CostumeId) -> Bool { 0 <= costume < @costumes.size }
 pub fn Recital.has_dance(self, dance: DanceId) -> Bool { 0 <= dance < @dances.size }
 
+// The time that a child needs to get into this role from another costume.
+pub fn Recital.changing_time(self, role: Role) -> Seconds {
+  proved require @is_known(role)
+
+  max(@dancers[role.dancer].min_change, @costumes[role.costume].dressing_time)
+}
+
 // Every dance has a length and a proper cast, and someone can help with each costume that needs it.
 pub spec fn Recital.is_valid(self) -> Bool {
   @dances.size <= 1_000_000

@@ -7,7 +7,7 @@ pub data SentBack { at: Time, from: CostumeId }
 
 // She's in or getting into this costume for her next dance, and the new order gives her a next
 // dance in another.
-pub spec fn is_sent_back(
+spec fn is_sent_back(
   recital: Recital,
   timeline: Timeline,
   children: [Child],
@@ -78,8 +78,59 @@ spec fn is_due_by(
   }
 }
 
+// A child's record is new if the change of order sends her back, and otherwise is as it was.
+pub spec fn is_noted_if_sent_back(
+  floor: Floor,
+  recital: Recital,
+  before: [DanceId],
+  after: [DanceId],
+  dancer: DancerId,
+  record: SentBack?,
+) -> Bool {
+  timeline = floor.stage.timeline(floor.now)
+  children = floor.roster.children
+  if any costume: CostumeId {
+    is_sent_back(recital, timeline, children, before, after, Role { dancer, costume })
+  } {
+    record is some(sent)
+      and sent.at == floor.now
+      and is_sent_back(recital, timeline, children, before, after, Role {
+        dancer,
+        costume: sent.from,
+      })
+  } else {
+    record == floor.sent_back.get(dancer)
+  }
+}
+
+// Call this with the order as it was, and before the calls are brought up to date.
+pub fn note_who_is_sent_back(edit floor: Floor, recital: Recital, before: [DanceId]) {
+  proved require recital.is_valid() and floor.roster.children.size == recital.dancers.size
+  proved require recital.has_dances(before) and recital.has_dances(floor.order.dances)
+  claim every dancer in 0..floor.roster.children.size {
+    is_noted_if_sent_back(
+      old floor,
+      recital,
+      before,
+      floor.order.dances,
+      dancer,
+      floor.sent_back.get(dancer),
+    )
+  }
+
+  timeline = floor.stage.timeline(floor.now)
+  costumes = sent_back_from(recital, timeline, floor.roster.children, before, floor.order.dances)
+  for dancer, costume in costumes {
+    invariant every other in dancer..floor.roster.children.size {
+      floor.sent_back.get(other) == (old floor.sent_back).get(other)
+    }
+
+    if costume is some(from) { floor.sent_back[dancer] = SentBack { at: floor.now, from } }
+  }
+}
+
 // For each child, the costume that a new order sends her back from, if it does.
-pub fn sent_back_from(
+fn sent_back_from(
   recital: Recital,
   timeline: Timeline,
   children: [Child],
@@ -182,7 +233,7 @@ fn hurries_someone_sent_back(
     due = slots[position].start
     for on in recital.dances[after[position]].cast {
       sent = sent_back.get(on.dancer) else continue
-      if due - sent.at < time_needed(recital, on)
+      if due - sent.at < recital.changing_time(on)
           and next_position(recital, timeline, after, on.dancer) == position
           and (on.costume != sent.from or children[on.dancer].wearing != sent.from) {
         was_due = due_if_next(recital, timeline, before, on) else return true

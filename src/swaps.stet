@@ -1,10 +1,10 @@
 // Which swaps are allowed. The same check is made when one is proposed and when it's approved.
 import ./changing_time {
-  SentBack, allows_swap, child_made_late, is_sent_back, leaves_time_to_change_again,
-  preserves_changing_times, sent_back_from, spares_those_expected, spares_those_sent_back,
+  allows_swap, child_made_late, leaves_time_to_change_again, preserves_changing_times,
+  spares_those_expected, spares_those_sent_back,
 }
 import ./floor { Floor }
-import ./recital { CostumeId, DanceId, DancerId, Recital, Role }
+import ./recital { DanceId, Recital }
 import ./refusal { Refusal }
 
 // Two dances trade places. Since it names which goes later, approving it twice can't undo it.
@@ -52,31 +52,6 @@ pub spec fn is_harmless(swap: Swap, floor: Floor, recital: Recital) -> Bool {
     )
 }
 
-// A child's record is new if the change of order sends her back, and otherwise is as it was.
-pub spec fn is_noted_if_sent_back(
-  floor: Floor,
-  recital: Recital,
-  before: [DanceId],
-  after: [DanceId],
-  dancer: DancerId,
-  record: SentBack?,
-) -> Bool {
-  timeline = floor.stage.timeline(floor.now)
-  children = floor.roster.children
-  if any costume: CostumeId {
-    is_sent_back(recital, timeline, children, before, after, Role { dancer, costume })
-  } {
-    record is some(sent)
-      and sent.at == floor.now
-      and is_sent_back(recital, timeline, children, before, after, Role {
-        dancer,
-        costume: sent.from,
-      })
-  } else {
-    record == floor.sent_back.get(dancer)
-  }
-}
-
 // Returns the two dances' positions.
 pub fn check_swap(swap: Swap, floor: Floor, recital: Recital) -> (Int, Int) fails Refusal {
   proved require floor.is_sound(recital)
@@ -101,30 +76,4 @@ pub fn check_swap(swap: Swap, floor: Floor, recital: Recital) -> (Int, Int) fail
   if late is some(dancer) { fail :not_in_time(dancer) }
 
   (first, second)
-}
-
-// Call this with the order as it was, and before the calls are brought up to date.
-pub fn note_who_is_sent_back(edit floor: Floor, recital: Recital, before: [DanceId]) {
-  proved require recital.is_valid() and floor.roster.children.size == recital.dancers.size
-  proved require recital.has_dances(before) and recital.has_dances(floor.order.dances)
-  claim every dancer in 0..floor.roster.children.size {
-    is_noted_if_sent_back(
-      old floor,
-      recital,
-      before,
-      floor.order.dances,
-      dancer,
-      floor.sent_back.get(dancer),
-    )
-  }
-
-  timeline = floor.stage.timeline(floor.now)
-  costumes = sent_back_from(recital, timeline, floor.roster.children, before, floor.order.dances)
-  for dancer, costume in costumes {
-    invariant every other in dancer..floor.roster.children.size {
-      floor.sent_back.get(other) == (old floor.sent_back).get(other)
-    }
-
-    if costume is some(from) { floor.sent_back[dancer] = SentBack { at: floor.now, from } }
-  }
 }
