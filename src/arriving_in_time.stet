@@ -68,47 +68,35 @@ spec fn is_late_for(
     and due - at < costume.dressing_time
 }
 
-// The lowest-numbered expected child who'd be late, if the dances at two positions traded places,
-// for the one that's brought forward or for one that she was in time for.
-pub fn child_made_late(
-  recital: Recital,
-  timeline: Timeline,
-  roster: Roster,
-  now: Time,
-  before: [DanceId],
-  first: Int,
-  second: Int,
-) -> DancerId? {
-  require timeline.endings.size <= first < second < before.size
-  proved require has_no_repeats(before)
-  proved require recital.is_valid() and recital.has_dances(before)
-  proved require roster.children.size == recital.dancers.size
-  spec swapped = before.swapped(first, second)
+// The lowest-numbered expected child whom a swap would leave late for the dance that it brings
+// forward, or for one that she was in time for.
+pub fn child_made_late(plan: SwapPlan, floor: Floor, recital: Recital) -> DancerId? {
+  spec forward = plan.before[plan.second]
 
-  claim (result is none)
-    == spares_those_expected(recital, timeline, roster, now, before[second], before, swapped)
+  proved require plan.is_sound(recital) and floor.roster.children.size == recital.dancers.size
+  claim (result is none) == spares_those_expected(
+    recital, plan.timeline, floor.roster, floor.now, forward, plan.before, plan.after,
+  )
 
-  var after = copy before
-  after.swap(first, second)
-  old_slots = plan_slots(recital, timeline, before)
-  slots = plan_slots(recital, timeline, after)
-
+  roster = floor.roster
+  now = floor.now
   var late = List<DancerId>()
-  for position in timeline.endings.size..after.size {
-    invariant late.is_empty() == every at in timeline.endings.size..position {
-      spares_cast_at(recital, timeline, roster, now, before[second], before, after, at)
+  for position in plan.timeline.endings.size..plan.after.size {
+    invariant late.is_empty() == every at in plan.timeline.endings.size..position {
+      spares_cast_at(recital, plan.timeline, roster, now, forward, plan.before, plan.after, at)
     }
 
-    dance = after[position]
-    was = position_before_swap(position, first, second)
+    dance = plan.after[position]
+    due = plan.slots_after[position].start
+    was_due = plan.slots_before[plan.position_before(position)].start
     made_late = recital.dances[dance].cast.filter(role => {
-      is_late(recital, roster, now, dance, role, slots[position].start)
-        and (position == first
-          or not is_late(recital, roster, now, dance, role, old_slots[was].start))
+      is_late(recital, roster, now, dance, role, due)
+        and (position == plan.first or not is_late(recital, roster, now, dance, role, was_due))
     })
 
-    prove made_late.is_empty()
-      == spares_cast_at(recital, timeline, roster, now, before[second], before, after, position)
+    prove made_late.is_empty() == spares_cast_at(
+      recital, plan.timeline, roster, now, forward, plan.before, plan.after, position,
+    )
     late.append(made_late.map(role => role.dancer))
   }
 

@@ -1,5 +1,5 @@
 // Whether a swap leaves every child the time that she needs to change.
-part arriving_in_time, sent_back
+part arriving_in_time, sent_back, swap_plan
 
 import ./child { Child }
 import ./floor { Floor }
@@ -166,62 +166,57 @@ spec fn cast_of(recital: Recital, id: DanceId) -> [Role] {
   if recital.dances.get(id) is some(dance) { dance.cast } else { [] }
 }
 
-// Whether the dances at two positions can trade places without rushing a child.
-pub fn allows_swap(
-  recital: Recital,
-  timeline: Timeline,
-  children: [Child],
-  sent_back: Map<DancerId, SentBack>,
-  now: Time,
-  before: [DanceId],
-  first: Int,
-  second: Int,
-) -> Bool {
-  require timeline.endings.size <= first < second < before.size
-  proved require has_no_repeats(before)
-  proved require recital.is_valid() and recital.has_dances(before)
-  proved require children.size == recital.dancers.size
-  spec swapped = before.swapped(first, second)
+// Whether a swap leaves every child her changing time, between dances and when she's sent back.
+pub fn leaves_changing_time(plan: SwapPlan, floor: Floor, recital: Recital) -> Bool {
+  spec children = floor.roster.children
 
+  proved require plan.is_sound(recital) and children.size == recital.dancers.size
   claim result
-    == (preserves_changing_times(recital, timeline, before, swapped)
-      and leaves_time_to_change_again(recital, timeline, children, now, before, swapped)
-      and spares_those_sent_back(recital, timeline, children, sent_back, before, swapped))
+    == (preserves_changing_times(recital, plan.timeline, plan.before, plan.after)
+      and leaves_time_to_change_again(
+        recital, plan.timeline, children, floor.now, plan.before, plan.after,
+      )
+      and spares_those_sent_back(
+        recital, plan.timeline, children, floor.sent_back, plan.before, plan.after,
+      ))
 
-  var after = copy before
-  after.swap(first, second)
-  old_slots = plan_slots(recital, timeline, before)
-  slots = plan_slots(recital, timeline, after)
+  not squeezes_a_change(plan, recital)
+    and not sends_someone_back_too_late(plan, floor, recital)
+    and not hurries_someone_sent_back(plan, floor, recital)
+}
 
-  for later in timeline.endings.size..after.size {
-    invariant every on in timeline.endings.size..later {
-      every off in 0..on { is_preserved(recital, timeline, before, after, off, on) }
+// Whether a swap leaves two of a child's dances too close, and closer than they were.
+fn squeezes_a_change(plan: SwapPlan, recital: Recital) -> Bool {
+  proved require plan.is_sound(recital)
+  claim result == not preserves_changing_times(recital, plan.timeline, plan.before, plan.after)
+
+  after = plan.after
+  for later in plan.timeline.endings.size..after.size {
+    invariant every on in plan.timeline.endings.size..later {
+      every off in 0..on {
+        is_preserved(recital, plan.timeline, plan.before, after, off, on)
+      }
     }
 
     for earlier in 0..later {
       invariant every off in 0..earlier {
-        is_preserved(recital, timeline, before, after, off, later)
+        is_preserved(recital, plan.timeline, plan.before, after, off, later)
       }
 
-      gap = slots[later].start - slots[earlier].end
-      was_earlier = position_before_swap(earlier, first, second)
-      was_later = position_before_swap(later, first, second)
-      is_no_shorter =
-        was_earlier < was_later and gap >= old_slots[was_later].start - old_slots[was_earlier].end
+      gap = plan.slots_after[later].start - plan.slots_after[earlier].end
+      was_earlier = plan.position_before(earlier)
+      was_later = plan.position_before(later)
+      is_no_shorter = was_earlier < was_later
+        and gap >= plan.slots_before[was_later].start - plan.slots_before[was_earlier].end
       prove is_no_shorter
-        == had_no_more(recital, timeline, before, after[earlier], after[later], gap)
+        == had_no_more(recital, plan.timeline, plan.before, after[earlier], after[later], gap)
       if not is_no_shorter and rushes_someone(recital, after[earlier], after[later], gap) {
-        return false
+        return true
       }
     }
   }
 
-  not sends_someone_back_too_late(recital, timeline, children, now, before, after)
-    and not hurries_someone_sent_back(recital, timeline, children, sent_back, before, after)
-}
-
-fn position_before_swap(position: Int, first: Int, second: Int) -> Int {
-  if position == first { second } else if position == second { first } else { position }
+  false
 }
 
 fn rushes_someone(recital: Recital, from: DanceId, to: DanceId, gap: Int) -> Bool {
@@ -237,24 +232,17 @@ fn rushes_someone(recital: Recital, from: DanceId, to: DanceId, gap: Int) -> Boo
 }
 
 // Whether a new order sends a child who's dressed, or dressing, back to change in too little time.
-fn sends_someone_back_too_late(
-  recital: Recital,
-  timeline: Timeline,
-  children: [Child],
-  now: Time,
-  before: [DanceId],
-  after: [DanceId],
-) -> Bool {
-  proved require recital.is_valid() and recital.has_dances(before) and recital.has_dances(after)
-  proved require children.size == recital.dancers.size
-  claim result == not leaves_time_to_change_again(recital, timeline, children, now, before, after)
+fn sends_someone_back_too_late(plan: SwapPlan, floor: Floor, recital: Recital) -> Bool {
+  proved require plan.is_sound(recital) and floor.roster.children.size == recital.dancers.size
+  claim result == not leaves_time_to_change_again(
+    recital, plan.timeline, floor.roster.children, floor.now, plan.before, plan.after,
+  )
 
-  slots = plan_slots(recital, timeline, after)
-  for position in timeline.endings.size..after.size {
-    for on in recital.dances[after[position]].cast {
-      if slots[position].start - now < recital.changing_time(on)
-          and next_position(recital, timeline, after, on.dancer) == position
-          and must_change_again(recital, timeline, children, before, on) {
+  for position in plan.timeline.endings.size..plan.after.size {
+    for on in recital.dances[plan.after[position]].cast {
+      if plan.slots_after[position].start - floor.now < recital.changing_time(on)
+          and next_position(recital, plan.timeline, plan.after, on.dancer) == position
+          and must_change_again(recital, plan.timeline, floor.roster.children, plan.before, on) {
         return true
       }
     }
@@ -291,43 +279,4 @@ fn next_position(recital: Recital, timeline: Timeline, order: [DanceId], dancer:
   }
 
   none
-}
-
-// Only `end` means anything for a dance that has gone on.
-data Slot { start: Planned, end: Planned }
-
-// The times of each position in the order, if the stage never waits.
-fn plan_slots(recital: Recital, timeline: Timeline, order: [DanceId]) -> List<Slot> {
-  proved require recital.has_dances(order)
-  claim result.size == order.size
-  claim every at, slot in result { is_slot_at(recital, timeline, order, at, slot) }
-
-  var slots = List<Slot>(), start: Planned = timeline.free_at
-  for position, dance in order {
-    invariant slots.size == position and start == start_of(recital, timeline, order, position)
-
-    // With max_dances, this is why the sum fits.
-    invariant start <= timeline.free_at + position * u32.max_value()
-
-    if timeline.endings.get(position) is some(end) {
-      slots.push(Slot { start, end })
-    } else {
-      end = start + recital.dances[dance].length
-      slots.push(Slot { start, end })
-      start = end
-    }
-  }
-
-  slots
-}
-
-spec fn is_slot_at(
-  recital: Recital,
-  timeline: Timeline,
-  order: [DanceId],
-  at: Int,
-  slot: Slot,
-) -> Bool {
-  slot.start == start_of(recital, timeline, order, at)
-    and slot.end == (timeline.endings.get(at) else start_of(recital, timeline, order, at + 1))
 }

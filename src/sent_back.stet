@@ -216,44 +216,25 @@ pub fn forget_those_on_stage(edit sent_back: Map<DancerId, SentBack>, children: 
 }
 
 // Whether a new order takes time that she needs from a child who has already been sent back.
-fn hurries_someone_sent_back(
-  recital: Recital,
-  timeline: Timeline,
-  children: [Child],
-  sent_back: Map<DancerId, SentBack>,
-  before: [DanceId],
-  after: [DanceId],
-) -> Bool {
-  proved require recital.is_valid() and recital.has_dances(before) and recital.has_dances(after)
-  proved require children.size == recital.dancers.size
-  claim result == not spares_those_sent_back(recital, timeline, children, sent_back, before, after)
+fn hurries_someone_sent_back(plan: SwapPlan, floor: Floor, recital: Recital) -> Bool {
+  proved require plan.is_sound(recital) and floor.roster.children.size == recital.dancers.size
+  claim result == not spares_those_sent_back(
+    recital, plan.timeline, floor.roster.children, floor.sent_back, plan.before, plan.after,
+  )
 
-  slots = plan_slots(recital, timeline, after)
-  for position in timeline.endings.size..after.size {
-    due = slots[position].start
-    for on in recital.dances[after[position]].cast {
-      sent = sent_back.get(on.dancer) else continue
+  for position in plan.timeline.endings.size..plan.after.size {
+    due = plan.slots_after[position].start
+    for on in recital.dances[plan.after[position]].cast {
+      sent = floor.sent_back.get(on.dancer) else continue
       if due - sent.at < recital.changing_time(on)
-          and next_position(recital, timeline, after, on.dancer) == position
-          and (on.costume != sent.from or children[on.dancer].wearing != sent.from) {
-        was_due = due_if_next(recital, timeline, before, on) else return true
-        if due < was_due { return true }
+          and next_position(recital, plan.timeline, plan.after, on.dancer) == position
+          and (on.costume != sent.from or floor.roster.children[on.dancer].wearing != sent.from) {
+        was = next_position(recital, plan.timeline, plan.before, on.dancer) else return true
+        if not recital.dances[plan.before[was]].cast.has(on) { return true }
+        if due < plan.slots_before[was].start { return true }
       }
     }
   }
 
   false
-}
-
-// When a child's next dance is due on, if this is her role in it.
-fn due_if_next(recital: Recital, timeline: Timeline, order: [DanceId], role: Role) -> Planned? {
-  proved require recital.has_dances(order)
-  claim (result is not none) == is_her_next_role(recital, timeline, order, role)
-  claim every limit: Int {
-    is_due_by(recital, timeline, order, role, limit) == (result is some(due) and due <= limit)
-  }
-
-  position = try next_position(recital, timeline, order, role.dancer)
-  if not recital.dances[order[position]].cast.has(role) { return none }
-  plan_slots(recital, timeline, order)[position].start
 }

@@ -1,7 +1,7 @@
 // Which swaps are allowed. The same check is made when one is proposed and when it's approved.
 import ./changing_time {
-  allows_swap, child_made_late, leaves_time_to_change_again, preserves_changing_times,
-  spares_those_expected, spares_those_sent_back,
+  SwapPlan, child_made_late, leaves_changing_time, leaves_time_to_change_again,
+  preserves_changing_times, spares_those_expected, spares_those_sent_back,
 }
 import ./floor { Floor }
 import ./recital { DanceId, Recital }
@@ -63,17 +63,9 @@ pub fn check_swap(swap: Swap, floor: Floor, recital: Recital) -> (Int, Int) fail
   if recital.dances[swap.postpone].is_pinned { fail :pinned(swap.postpone) }
   if recital.dances[swap.bring_forward].is_pinned { fail :pinned(swap.bring_forward) }
 
-  timeline = floor.stage.timeline(floor.now)
-  children = floor.roster.children
-  order = floor.order.dances
-  if not allows_swap(
-    recital, timeline, children, floor.sent_back, floor.now, order, first, second,
-  ) {
-    fail :too_little_changing_time
-  }
-
-  late = child_made_late(recital, timeline, floor.roster, floor.now, order, first, second)
-  if late is some(dancer) { fail :not_in_time(dancer) }
+  plan = SwapPlan.new(floor, recital, first, second)
+  if not leaves_changing_time(plan, floor, recital) { fail :too_little_changing_time }
+  if child_made_late(plan, floor, recital) is some(dancer) { fail :not_in_time(dancer) }
 
   (first, second)
 }
