@@ -1,5 +1,5 @@
 // Whether a swap leaves every child the time that she needs to change.
-part arriving_in_time, sent_back, swap_plan
+part arriving_in_time, next_role, sent_back, swap_plan
 
 import ./child { Child }
 import ./floor { Floor }
@@ -21,74 +21,6 @@ pub spec fn preserves_changing_times(
       is_preserved(recital, timeline, before, after, earlier, later)
     }
   }
-}
-
-// A child who's dressed or dressing for her next dance in `before`, and whose next dance in `after`
-// has another costume, has her whole changing time between now and that dance.
-pub spec fn leaves_time_to_change_again(
-  recital: Recital,
-  timeline: Timeline,
-  children: [Child],
-  now: Time,
-  before: [DanceId],
-  after: [DanceId],
-) -> Bool {
-  every position in timeline.endings.size..after.size {
-    every on in cast_of(recital, after[position]) {
-      if is_her_next(recital, timeline, after, position, on.dancer)
-          and is_in_another_costume(recital, timeline, children, before, on) {
-        is_enough_for(recital, on, start_of(recital, timeline, after, position) - now)
-      }
-    }
-  }
-}
-
-// She's backstage, and is in or getting into her next dance's costume, which isn't this role's.
-spec fn is_in_another_costume(
-  recital: Recital,
-  timeline: Timeline,
-  children: [Child],
-  order: [DanceId],
-  on: Role,
-) -> Bool {
-  child = children.get(on.dancer) else return false
-  any position in timeline.endings.size..order.size {
-    is_her_next(recital, timeline, order, position, on.dancer)
-      and any off in cast_of(recital, order[position]) {
-        off.dancer == on.dancer
-          and off.costume != on.costume
-          and is_backstage_in(child, off.costume)
-      }
-  }
-}
-
-spec fn is_backstage_in(child: Child, costume: CostumeId) -> Bool {
-  match child.status {
-    :missing | :excused => false
-    :waiting => child.wearing == costume
-    :called(call) => match call.task {
-      :go_on => false
-      :line_up => child.wearing == costume
-      :dress(change) => child.wearing == costume or change.costume == costume
-    }
-  }
-}
-
-// The dance at this position is the first of hers that hasn't gone on.
-spec fn is_her_next(
-  recital: Recital,
-  timeline: Timeline,
-  order: [DanceId],
-  position: Int,
-  dancer: DancerId,
-) -> Bool {
-  dances_at(recital, order, position, dancer) and every sooner in timeline.endings.size..position {
-    not dances_at(recital, order, sooner, dancer)
-  }
-}
-
-spec fn dances_at(recital: Recital, order: [DanceId], position: Int, dancer: DancerId) -> Bool {
-  order.get(position) is some(id) and any role in cast_of(recital, id) { role.dancer == dancer }
 }
 
 spec fn is_preserved(
@@ -180,9 +112,10 @@ pub fn leaves_changing_time(plan: SwapPlan, floor: Floor, recital: Recital) -> B
         recital, plan.timeline, children, floor.sent_back, plan.before, plan.after,
       ))
 
-  not squeezes_a_change(plan, recital)
-    and not sends_someone_back_too_late(plan, floor, recital)
-    and not hurries_someone_sent_back(plan, floor, recital)
+  if squeezes_a_change(plan, recital) { return false }
+  roles = NextRoles.new(recital, plan.timeline, plan.before, plan.after)
+  not sends_someone_back_too_late(plan, roles, floor, recital)
+    and not hurries_someone_sent_back(plan, roles, floor, recital)
 }
 
 // Whether a swap leaves two of a child's dances too close, and closer than they were.
@@ -229,54 +162,4 @@ fn rushes_someone(recital: Recital, from: DanceId, to: DanceId, gap: Int) -> Boo
         off => off.dancer == on.dancer and off.costume != on.costume
       )
   })
-}
-
-// Whether a new order sends a child who's dressed, or dressing, back to change in too little time.
-fn sends_someone_back_too_late(plan: SwapPlan, floor: Floor, recital: Recital) -> Bool {
-  proved require plan.is_sound(recital) and floor.roster.children.size == recital.dancers.size
-  claim result == not leaves_time_to_change_again(
-    recital, plan.timeline, floor.roster.children, floor.now, plan.before, plan.after,
-  )
-
-  for position in plan.timeline.endings.size..plan.after.size {
-    for on in recital.dances[plan.after[position]].cast {
-      if plan.slots_after[position].start - floor.now < recital.changing_time(on)
-          and next_position(recital, plan.timeline, plan.after, on.dancer) == position
-          and must_change_again(recital, plan.timeline, floor.roster.children, plan.before, on) {
-        return true
-      }
-    }
-  }
-
-  false
-}
-
-// Whether she's dressed or dressing for her next dance in `order`, and `on` needs another costume.
-fn must_change_again(
-  recital: Recital,
-  timeline: Timeline,
-  children: [Child],
-  order: [DanceId],
-  on: Role,
-) -> Bool {
-  proved require recital.has_dances(order) and 0 <= on.dancer < children.size
-  claim result == is_in_another_costume(recital, timeline, children, order, on)
-
-  position = next_position(recital, timeline, order, on.dancer) else return false
-  recital.dances[order[position]].cast.any(off => {
-    off.dancer == on.dancer
-      and off.costume != on.costume
-      and children[on.dancer].is_dressed_or_dressing(off.costume)
-  })
-}
-
-// The position of a child's first dance that hasn't gone on.
-fn next_position(recital: Recital, timeline: Timeline, order: [DanceId], dancer: DancerId) -> Int? {
-  proved require recital.has_dances(order)
-
-  for position in timeline.endings.size..order.size {
-    if recital.dances[order[position]].cast.any(role => role.dancer == dancer) { return position }
-  }
-
-  none
 }

@@ -1,5 +1,4 @@
-// Remembers whom a swap, a cut or a restore has sent back to change, so that no later swap takes
-// her time away.
+// Whom a swap, a cut or a restore sends back to change, and the time that swaps have to leave her.
 part of changing_time
 
 // When a child was last sent back, and the costume that she was in or getting into.
@@ -22,6 +21,57 @@ spec fn is_sent_back(
     and any position in timeline.endings.size..after.size {
       is_her_next(recital, timeline, after, position, role.dancer)
     }
+}
+
+// A child who's dressed or dressing for her next dance in `before`, and whose next dance in `after`
+// has another costume, has her whole changing time between now and that dance.
+pub spec fn leaves_time_to_change_again(
+  recital: Recital,
+  timeline: Timeline,
+  children: [Child],
+  now: Time,
+  before: [DanceId],
+  after: [DanceId],
+) -> Bool {
+  every position in timeline.endings.size..after.size {
+    every on in cast_of(recital, after[position]) {
+      if is_her_next(recital, timeline, after, position, on.dancer)
+          and is_in_another_costume(recital, timeline, children, before, on) {
+        is_enough_for(recital, on, start_of(recital, timeline, after, position) - now)
+      }
+    }
+  }
+}
+
+// She's backstage, and is in or getting into her next dance's costume, which isn't this role's.
+spec fn is_in_another_costume(
+  recital: Recital,
+  timeline: Timeline,
+  children: [Child],
+  order: [DanceId],
+  on: Role,
+) -> Bool {
+  child = children.get(on.dancer) else return false
+  any position in timeline.endings.size..order.size {
+    is_her_next(recital, timeline, order, position, on.dancer)
+      and any off in cast_of(recital, order[position]) {
+        off.dancer == on.dancer
+          and off.costume != on.costume
+          and is_backstage_in(child, off.costume)
+      }
+  }
+}
+
+spec fn is_backstage_in(child: Child, costume: CostumeId) -> Bool {
+  match child.status {
+    :missing | :excused => false
+    :waiting => child.wearing == costume
+    :called(call) => match call.task {
+      :go_on => false
+      :line_up => child.wearing == costume
+      :dress(change) => child.wearing == costume or change.costume == costume
+    }
+  }
 }
 
 // A child who has been sent back has her whole changing time between then and her next dance in
@@ -103,6 +153,13 @@ pub spec fn is_noted_if_sent_back(
   }
 }
 
+// The costume that a change of order sends a child back from, if it does.
+fn sent_back_from(child: Child, was: NextRole?, next: NextRole?) -> CostumeId? {
+  from = try was?.costume
+  to = try next?.costume
+  if from != to and child.is_dressed_or_dressing(from) { from } else { none }
+}
+
 // Call this with the order as it was, and before the calls are brought up to date.
 pub fn note_who_is_sent_back(edit floor: Floor, recital: Recital, before: [DanceId]) {
   proved require recital.is_valid() and floor.roster.children.size == recital.dancers.size
@@ -118,91 +175,14 @@ pub fn note_who_is_sent_back(edit floor: Floor, recital: Recital, before: [Dance
     )
   }
 
-  timeline = floor.stage.timeline(floor.now)
-  costumes = sent_back_from(recital, timeline, floor.roster.children, before, floor.order.dances)
-  for dancer, costume in costumes {
+  roles = NextRoles.new(recital, floor.stage.timeline(floor.now), before, floor.order.dances)
+  for dancer, child in floor.roster.children {
     invariant every other in dancer..floor.roster.children.size {
       floor.sent_back.get(other) == (old floor.sent_back).get(other)
     }
 
-    if costume is some(from) { floor.sent_back[dancer] = SentBack { at: floor.now, from } }
-  }
-}
-
-// For each child, the costume that a new order sends her back from, if it does.
-fn sent_back_from(
-  recital: Recital,
-  timeline: Timeline,
-  children: [Child],
-  before: [DanceId],
-  after: [DanceId],
-) -> List<CostumeId?> {
-  proved require recital.is_valid() and recital.has_dances(before) and recital.has_dances(after)
-  proved require children.size == recital.dancers.size
-  claim result.size == children.size
-  claim every dancer, from in result {
-    every costume: CostumeId {
-      (from == costume)
-        == is_sent_back(recital, timeline, children, before, after, Role { dancer, costume })
-    }
-  }
-
-  old_roles = next_roles(recital, timeline, before)
-  new_roles = next_roles(recital, timeline, after)
-  List.filled_by(children.size, dancer => {
-    from = try old_roles[dancer]?.costume
-    to = try new_roles[dancer]?.costume
-    if from != to and children[dancer].is_dressed_or_dressing(from) { from } else { none }
-  })
-}
-
-// Where a child's next dance is in the order, and her costume for it.
-data NextRole { position: Int, costume: CostumeId }
-
-// Indexed by DancerId, with none for a child who has no dance to come.
-fn next_roles(recital: Recital, timeline: Timeline, order: [DanceId]) -> List<NextRole?> {
-  proved require recital.is_valid() and recital.has_dances(order)
-  claim result.size == recital.dancers.size
-  claim every dancer, next in result {
-    is_first_before(recital, timeline, order, order.size, dancer, next)
-  }
-
-  var roles: List<NextRole?> = List.filled(recital.dancers.size, none)
-  for position in timeline.endings.size..order.size {
-    invariant every dancer, next in roles {
-      is_first_before(recital, timeline, order, position, dancer, next)
-    }
-
-    cast = recital.dances[order[position]].cast
-    for at, role in cast {
-      invariant every earlier in 0..at { roles[cast[earlier].dancer] is not none }
-
-      if roles[role.dancer] is none {
-        roles[role.dancer] = NextRole { position, costume: role.costume }
-      }
-    }
-  }
-
-  roles
-}
-
-// It's her next role, or else she's in none of the coming dances before `limit`.
-spec fn is_first_before(
-  recital: Recital,
-  timeline: Timeline,
-  order: [DanceId],
-  limit: Int,
-  dancer: DancerId,
-  next: NextRole?,
-) -> Bool {
-  if next is some(NextRole { position, costume }) {
-    timeline.endings.size <= position < order.size
-      and is_her_next(recital, timeline, order, position, dancer)
-      and cast_of(recital, order[position]).has(Role { dancer, costume })
-  } else {
-    every position in timeline.endings.size..limit {
-      not dances_at(recital, order, position, dancer)
-    }
+    from = sent_back_from(child, roles.before[dancer], roles.after[dancer]) else continue
+    floor.sent_back[dancer] = SentBack { at: floor.now, from }
   }
 }
 
@@ -215,25 +195,56 @@ pub fn forget_those_on_stage(edit sent_back: Map<DancerId, SentBack>, children: 
   sent_back.retain((dancer, _) => children.get(dancer) is some(child) and not child.is_on_stage())
 }
 
-// Whether a new order takes time that she needs from a child who has already been sent back.
-fn hurries_someone_sent_back(plan: SwapPlan, floor: Floor, recital: Recital) -> Bool {
-  proved require plan.is_sound(recital) and floor.roster.children.size == recital.dancers.size
+// Whether a swap sends a child back with less than her changing time from now.
+fn sends_someone_back_too_late(
+  plan: SwapPlan,
+  roles: NextRoles,
+  floor: Floor,
+  recital: Recital,
+) -> Bool {
+  proved require plan.is_sound(recital) and roles.are_for(plan, recital)
+  proved require floor.roster.children.size == recital.dancers.size
+  claim result == not leaves_time_to_change_again(
+    recital, plan.timeline, floor.roster.children, floor.now, plan.before, plan.after,
+  )
+
+  for dancer, child in floor.roster.children {
+    next = roles.after[dancer] else continue
+    if sent_back_from(child, roles.before[dancer], next) is none { continue }
+
+    due = plan.slots_after[next.position].start
+    if due - floor.now < recital.changing_time(Role { dancer, costume: next.costume }) {
+      return true
+    }
+  }
+
+  false
+}
+
+// Whether a swap takes time that she needs from a child who has already been sent back.
+fn hurries_someone_sent_back(
+  plan: SwapPlan,
+  roles: NextRoles,
+  floor: Floor,
+  recital: Recital,
+) -> Bool {
+  proved require plan.is_sound(recital) and roles.are_for(plan, recital)
+  proved require floor.roster.children.size == recital.dancers.size
   claim result == not spares_those_sent_back(
     recital, plan.timeline, floor.roster.children, floor.sent_back, plan.before, plan.after,
   )
 
-  for position in plan.timeline.endings.size..plan.after.size {
-    due = plan.slots_after[position].start
-    for on in recital.dances[plan.after[position]].cast {
-      sent = floor.sent_back.get(on.dancer) else continue
-      if due - sent.at < recital.changing_time(on)
-          and next_position(recital, plan.timeline, plan.after, on.dancer) == position
-          and (on.costume != sent.from or floor.roster.children[on.dancer].wearing != sent.from) {
-        was = next_position(recital, plan.timeline, plan.before, on.dancer) else return true
-        if not recital.dances[plan.before[was]].cast.has(on) { return true }
-        if due < plan.slots_before[was].start { return true }
-      }
-    }
+  for dancer, child in floor.roster.children {
+    sent = floor.sent_back.get(dancer) else continue
+    next = roles.after[dancer] else continue
+    if next.costume == sent.from and child.wearing == sent.from { continue }
+
+    due = plan.slots_after[next.position].start
+    is_no_sooner = roles.before[dancer] is some(was)
+      and was.costume == next.costume
+      and plan.slots_before[was.position].start <= due
+    needed = recital.changing_time(Role { dancer, costume: next.costume })
+    if due - sent.at < needed and not is_no_sooner { return true }
   }
 
   false
