@@ -1,8 +1,8 @@
 // Chooses what to propose when a dance won't be ready.
-part going_without
+part choosing_swaps, going_without
 
 import ./floor { Floor }
-import ./forecast { Cause, Forecast, Start, Trouble, forecast_dances, play_forward }
+import ./forecast { Cause, Forecast, Trouble, forecast_dances, play_forward }
 import ./recital { DanceId, DancerId, Recital, Seconds }
 import ./roster { Absence }
 import ./stage { deadline_of }
@@ -10,9 +10,6 @@ import ./swaps { Swap, check_swap, is_harmless }
 
 // Trouble further off than this many dances may well sort itself out.
 const watched_dances = 3
-
-// The most places that a proposal moves a dance.
-const swap_reach = 3
 
 // A dance that has been put off this often isn't moved again for a child who may never come.
 const most_postponements = 3
@@ -37,13 +34,14 @@ pub spec fn is_nearby_and_new(swap: Swap, floor: Floor) -> Bool {
 pub fn propose(floor: Floor, recital: Recital) -> Proposal? {
   proved require floor.is_sound(recital)
 
-  outlook = play_forward(floor, recital)
+  forecast = play_forward(floor, recital)
   for ahead in 0..watched_dances {
-    trouble = trouble_at(outlook, ahead) else continue
-    if is_worth_a_swap(trouble.cause)
-        and not has_slid_enough(trouble, floor)
-        and best_swap(floor, recital, outlook, ahead) is some(swap) {
-      return Proposal { trouble, remedy: :swap(swap) }
+    trouble = trouble_at(forecast, ahead) else continue
+    if is_worth_a_swap(trouble.cause) and not has_slid_enough(trouble, floor) {
+      goal = Goal.new(trouble.cause, ahead, floor, recital)
+      if best_swap(goal, forecast, floor, recital) is some(swap) {
+        return Proposal { trouble, remedy: :swap(swap) }
+      }
     }
 
     if ahead == 0 and not floor.stage.has_announcement() {
@@ -55,8 +53,10 @@ pub fn propose(floor: Floor, recital: Recital) -> Proposal? {
   none
 }
 
-fn trouble_at(outlook: Forecast, ahead: Int) -> Trouble? {
-  if ahead == outlook.starts.size { outlook.stuck } else { (try outlook.starts.get(ahead)).trouble }
+// The trouble for the dance that this many others go on before, whether it waits or is stopped.
+fn trouble_at(forecast: Forecast, ahead: Int) -> Trouble? {
+  if ahead == forecast.starts.size { return forecast.stuck }
+  (try forecast.starts.get(ahead)).trouble
 }
 
 fn is_worth_a_swap(cause: Cause) -> Bool {
@@ -78,109 +78,4 @@ fn announcement_for(cause: Cause) -> Seconds {
     :missing | :no_helper => announcement_while_searching
     :changing(wait) | :late(wait) => u32(wait.clamp(shortest_announcement, longest_announcement))
   }
-}
-
-data Candidate { swap: Swap, distance: Int, total_wait: Int, dances_reached: Int }
-
-// Tries moving each dance up to the troubled one, since that one may be pinned. The best swap
-// leaves the stage empty least, then gives someone who's missing longest to turn up, and then is
-// nearest.
-fn best_swap(floor: Floor, recital: Recital, current: Forecast, troubled: Int) -> Swap? {
-  require 0 <= troubled < watched_dances and troubled <= current.starts.size
-  proved require floor.is_sound(recital)
-  claim if result is some(swap) { is_harmless(swap, floor, recital) }
-  claim if result is some(swap) { is_nearby_and_new(swap, floor) }
-
-  upcoming = floor.upcoming()
-  counted = dances_that_count(floor, recital, current, troubled)
-  var candidates = List<Candidate>()
-  for first in reverse 0..=troubled {
-    invariant every candidate in candidates { is_harmless(candidate.swap, floor, recital) }
-    invariant every candidate in candidates { is_nearby_and_new(candidate.swap, floor) }
-
-    for second in first + 1..min(first + swap_reach + 1, upcoming.size) {
-      swap = Swap { postpone: upcoming[first], bring_forward: upcoming[second] }
-      if floor.declined.has(swap) or floor.accepted.has(swap) { continue }
-      outlook = forecast_after(swap, floor, recital) else continue
-      if adds_waiting_before_a_stop(swap, outlook, current) { continue }
-
-      starts = outlook.starts.first_items(counted)
-      if is_improvement(starts, current.starts.first_items(counted), troubled) {
-        candidates.push(Candidate {
-          swap,
-          distance: second - first,
-          total_wait: total_wait(starts),
-          dances_reached: starts.size,
-        })
-      }
-    }
-  }
-
-  candidates.min_by(option => (option.total_wait, -option.dances_reached, option.distance))?.swap
-}
-
-// How many dances of a forecast a swap is judged by. The time that it saves on a change would seem
-// to be lost again in waiting for a late child, though one who's out of its reach can have a swap
-// of her own later. So those dances end before hers.
-fn dances_that_count(floor: Floor, recital: Recital, current: Forecast, troubled: Int) -> Size {
-  require 0 <= troubled < watched_dances
-  proved require floor.is_sound(recital)
-  claim result > troubled
-
-  if trouble_at(current, troubled)?.cause is not some(:changing(_)) { return forecast_dances }
-
-  upcoming = floor.upcoming()
-  for ahead in troubled + swap_reach + 1..min(forecast_dances, upcoming.size) {
-    dance = upcoming[ahead]
-    needs_a_late_child = recital.dances[dance].cast.any(role => {
-      floor.roster.expected_at(role.dancer, floor.now) is not none
-        and floor.roster.is_missing_from(role.dancer, dance)
-    })
-
-    if needs_a_late_child { return ahead }
-  }
-
-  forecast_dances
-}
-
-// Returns none if the swap isn't allowed.
-fn forecast_after(swap: Swap, floor: Floor, recital: Recital) -> Forecast? {
-  proved require floor.is_sound(recital)
-  claim if result is not none { is_harmless(swap, floor, recital) }
-
-  (first, second) = check_swap(swap, floor, recital) catch _ { return none }
-  var swapped = floor
-  swapped.order.swap(first, second)
-
-  // A swap's calls are made at once, so they may take a helper who'd be kept once the hold ended.
-  if swapped.stage.is_held { swapped.advance(recital) }
-  play_forward(swapped, recital)
-}
-
-// Waiting moves a stopped dance's deadline, so a swap that only empties the stage can seem to get
-// the forecast further. That's so whichever trouble the swap is for.
-fn adds_waiting_before_a_stop(swap: Swap, outlook: Forecast, current: Forecast) -> Bool {
-  stopped = current.stuck?.dance else return false
-  if stopped == swap.postpone or stopped == swap.bring_forward { return false }
-  total_wait(outlook.starts.first_items(current.starts.size)) > total_wait(current.starts)
-}
-
-// A swap has to ease the trouble at hand, and not just move it to a later dance. For a late child,
-// what happens after her dance's present place doesn't count.
-fn is_improvement(outlook: [Start], current: [Start], troubled: Int) -> Bool {
-  require 0 <= troubled <= current.size
-  require outlook.size <= forecast_dances and current.size <= forecast_dances
-
-  if outlook.size <= troubled { return false }
-  if current.size == troubled { return true }
-  if total_wait(outlook[..troubled + 1]) >= total_wait(current[..troubled + 1]) { return false }
-  if current[troubled].trouble?.cause is some(:late(_)) { return true }
-  if outlook.size != current.size { return outlook.size > current.size }
-  total_wait(outlook) < total_wait(current)
-}
-
-fn total_wait(starts: [Start]) -> Int {
-  require starts.size <= forecast_dances
-
-  starts.sum(start => start.wait())
 }
