@@ -185,53 +185,84 @@ pub fn apply_decision(edit floor: Floor, recital: Recital, now: Time, decision: 
   }
 
   set_clock(edit floor, now)
-  before = floor.order.dances
   match decision {
     :go => floor.stage.end_hold(now)
     :hold => floor.stage.hold()
-    :excuse(dancer) => {
-      check_dancer(recital, dancer)
-      floor.roster.excuse(dancer, now)
-    }
-    :swap(swap) => {
-      (first, second) = swaps.check_swap(swap, floor, recital)
-      floor.order.swap(first, second)
-      floor.accepted.push(swap)
-    }
-    :decline(swap) => {
-      _ = floor.upcoming_position(swap.postpone)
-      _ = floor.upcoming_position(swap.bring_forward)
-      floor.declined.add(swap)
-    }
-    :announce(length) => {
-      if floor.stage.has_announcement() { fail :already_announcing }
-      floor.stage.queue_announcement(length)
-    }
+    :announce(length) => queue_announcement(edit floor, length)
     :end_announcement => floor.stage.drop_announcement()
-    :cut(dance) => floor.order.cut(floor.upcoming_position(dance))
-    :excuse_from(Absence { dancer, dance }) => {
-      check_dancer(recital, dancer)
-      if floor.roster.children[dancer].is_here() { fail :already_here(dancer) }
-      _ = floor.upcoming_position(dance)
-      cast = recital.dances[dance].cast
-      if not cast.any(role => role.dancer == dancer) { fail :not_in_cast(dancer) }
-      floor.roster.excuse_from(Absence { dancer, dance })
-    }
-    :restore(Restore { dance, ahead_of }) => {
-      if not recital.has_dance(dance) { fail :no_such_dance(dance) }
-      if not floor.order.is_cut[dance] { fail :not_cut(dance) }
-      position = if ahead_of is some(next) {
-        floor.upcoming_position(next)
-      } else {
-        floor.order.dances.size
-      }
-
-      floor.order.restore(dance, position)
-    }
+    :excuse(dancer) => excuse_altogether(edit floor, recital, dancer)
+    :excuse_from(absence) => excuse_from_dance(edit floor, recital, absence)
+    :decline(swap) => decline_swap(edit floor, swap)
+    :swap(swap) => swap_dances(edit floor, recital, swap)
+    :cut(dance) => cut_dance(edit floor, recital, dance)
+    :restore(restore) => restore_dance(edit floor, recital, restore)
   }
 
-  if floor.order.dances != before { note_who_is_sent_back(edit floor, recital, before) }
   floor.advance(recital)
+}
+
+fn queue_announcement(edit floor: Floor, length: Seconds) fails Refusal {
+  if floor.stage.has_announcement() { fail :already_announcing }
+  floor.stage.queue_announcement(length)
+}
+
+fn excuse_altogether(edit floor: Floor, recital: Recital, dancer: DancerId) fails Refusal {
+  proved require floor.is_sound(recital)
+
+  check_dancer(recital, dancer)
+  floor.roster.excuse(dancer, floor.now)
+}
+
+fn excuse_from_dance(edit floor: Floor, recital: Recital, absence: Absence) fails Refusal {
+  proved require floor.is_sound(recital)
+
+  Absence { dancer, dance } = absence
+  check_dancer(recital, dancer)
+  if floor.roster.children[dancer].is_here() { fail :already_here(dancer) }
+  check_upcoming(floor, dance)
+  if not recital.dances[dance].cast.any(role => role.dancer == dancer) { fail :not_in_cast(dancer) }
+  floor.roster.excuse_from(absence)
+}
+
+fn decline_swap(edit floor: Floor, swap: Swap) fails Refusal {
+  proved require floor.stage.started() <= floor.order.dances.size
+
+  check_upcoming(floor, swap.postpone)
+  check_upcoming(floor, swap.bring_forward)
+  floor.declined.add(swap)
+}
+
+// This and the next two change the order, which can give a dressed child a next dance in another
+// costume. So each notes whom it sends back, for later swaps to leave her the time.
+fn swap_dances(edit floor: Floor, recital: Recital, swap: Swap) fails Refusal {
+  proved require floor.is_sound(recital)
+
+  (first, second) = swaps.check_swap(swap, floor, recital)
+  before = floor.order.dances
+  floor.order.swap(first, second)
+  floor.accepted.push(swap)
+  note_who_is_sent_back(edit floor, recital, before)
+}
+
+fn cut_dance(edit floor: Floor, recital: Recital, dance: DanceId) fails Refusal {
+  proved require floor.is_sound(recital)
+
+  position = floor.upcoming_position(dance)
+  before = floor.order.dances
+  floor.order.cut(position)
+  note_who_is_sent_back(edit floor, recital, before)
+}
+
+fn restore_dance(edit floor: Floor, recital: Recital, restore: Restore) fails Refusal {
+  proved require floor.is_sound(recital)
+
+  Restore { dance, ahead_of } = restore
+  if not recital.has_dance(dance) { fail :no_such_dance(dance) }
+  if not floor.order.is_cut[dance] { fail :not_cut(dance) }
+  before = floor.order.dances
+  position = if ahead_of is some(next) { floor.upcoming_position(next) } else { before.size }
+  floor.order.restore(dance, position)
+  note_who_is_sent_back(edit floor, recital, before)
 }
 
 fn set_clock(edit floor: Floor, now: Time) fails Refusal {
@@ -249,4 +280,10 @@ fn check_helper(recital: Recital, helper: HelperId) fails Refusal {
 
 fn check_costume(recital: Recital, costume: CostumeId) fails Refusal {
   if not recital.has_costume(costume) { fail :no_such_costume(costume) }
+}
+
+fn check_upcoming(floor: Floor, dance: DanceId) fails Refusal {
+  proved require floor.stage.started() <= floor.order.dances.size
+
+  if not floor.upcoming().has(dance) { fail :not_upcoming(dance) }
 }
