@@ -114,12 +114,22 @@ export fn Show.report(edit self, now: Seconds, report: Report) fails Refusal {
 // Carries out the stage manager's decision, and updates the calls. `now` may never go back.
 export fn Show.decide(edit self, now: Seconds, decision: Decision) fails Refusal {
   spec before = old @floor.order
+  spec timeline = (old @floor.stage).timeline(now)
 
+  // --- Every decision ---
+
+  // It's accepted just when the clock hasn't gone back and it's allowed. A refusal changes nothing.
   claim succeeds
     == (now >= old @floor.now and is_allowed(decision, Floor { ..old @floor, now }, @recital))
   claim if fails { identical(self, old self) }
+
+  // The recital never changes.
   claim identical(@recital, old @recital)
+
+  // If a dance goes on, it has its whole unexcused cast, and each of them is fit to go on.
   claim if succeeds { @floor.has_sent_on_whole_cast(@recital, old @floor) }
+
+  // The records of the stage, the people, the expected times and the excuses follow from it.
   claim if succeeds {
     keeps_stage_record(@recital, old @floor, @floor, now, :decision(decision))
   }
@@ -134,98 +144,6 @@ export fn Show.decide(edit self, now: Seconds, decision: Decision) fails Refusal
 
   claim if succeeds {
     keeps_excuses(old @floor.roster, @floor.roster, :decision(decision))
-  }
-
-  claim if decision is not :swap(_) | :cut(_) | :restore(_) { identical(@floor.order, before) }
-  claim every dance, is_cut in @floor.order.is_cut {
-    if succeeds and decision is :restore(restore) and restore.dance == dance {
-      not is_cut
-    } else {
-      is_cut == (before.is_cut[dance] or (succeeds and decision == :cut(dance)))
-    }
-  }
-
-  // A swap trades just the two dances that it names.
-  claim if succeeds and decision is :swap(swap) {
-    trades_only(swap, before.dances, @floor.order.dances)
-  }
-
-  // A cut drops just the dance that it names, and leaves the others in their order.
-  claim if succeeds and decision is :cut(dance) {
-    before.dances.find(dance) is some(position)
-      and position >= (old @floor.stage).started()
-      and @floor.order.dances == before.dances[..position] + before.dances[position + 1..]
-  }
-
-  // A restore adds just the dance that it names, where it says, and leaves the others in sequence.
-  claim if succeeds and decision is :restore(restore) {
-    (if restore.ahead_of is some(next) {
-      before.dances.find(next)
-    } else {
-      some(before.dances.size)
-    }) is some(position)
-      and position >= (old @floor.stage).started()
-      and @floor.order.dances
-        == before.dances[..position] + [restore.dance] + before.dances[position..]
-  }
-
-  // A restore stops no dance or announcement, and takes no child off the stage.
-  claim if decision is :restore(_) {
-    activity = old @floor.stage.activity
-    if activity is :dance(_) or (activity is :announcement(end) and now < end) {
-      @floor.stage.activity == activity
-    }
-  }
-
-  claim if decision is :restore(_) {
-    every dancer, child in old @floor.roster.children {
-      if place_of(child) is :on_stage(_) {
-        place_of(@floor.roster.children[dancer]) == place_of(child)
-      }
-    }
-  }
-
-  claim if succeeds and decision is :swap(_) {
-    leaves_pinned_in_place(@recital, before.dances, @floor.order.dances)
-      and preserves_changing_times(
-        @recital,
-        (old @floor.stage).timeline(now),
-        before.dances,
-        @floor.order.dances,
-      )
-      and leaves_time_to_change_again(
-        @recital,
-        (old @floor.stage).timeline(now),
-        old @floor.roster.children,
-        now,
-        before.dances,
-        @floor.order.dances,
-      )
-  }
-
-  // No swap, whoever thought of it, takes her time from a child who has been sent back.
-  claim if succeeds and decision is :swap(_) {
-    spares_those_sent_back(
-      @recital,
-      (old @floor.stage).timeline(now),
-      old @floor.roster.children,
-      old @floor.sent_back,
-      before.dances,
-      @floor.order.dances,
-    )
-  }
-
-  // No swap brings forward a dance that an expected child can't be in time for, or makes her late.
-  claim if succeeds and decision is :swap(swap) {
-    spares_those_expected(
-      @recital,
-      (old @floor.stage).timeline(now),
-      old @floor.roster,
-      now,
-      swap.bring_forward,
-      before.dances,
-      @floor.order.dances,
-    )
   }
 
   // A child counts as sent back from the last decision of any kind that sent her back, until she
@@ -247,6 +165,63 @@ export fn Show.decide(edit self, now: Seconds, decision: Decision) fails Refusal
     }
   }
 
+  // Only a swap, a cut or a restore changes the running order.
+  claim if decision is not :swap(_) | :cut(_) | :restore(_) { identical(@floor.order, before) }
+
+  // --- Swaps ---
+
+  // A swap trades just the two dances that it names.
+  claim if succeeds and decision is :swap(swap) {
+    trades_only(swap, before.dances, @floor.order.dances)
+  }
+
+  // It leaves every pinned number in its place.
+  claim if succeeds and decision is :swap(_) {
+    leaves_pinned_in_place(@recital, before.dances, @floor.order.dances)
+  }
+
+  // It leaves each child her changing time between dances, or at least what she had.
+  claim if succeeds and decision is :swap(_) {
+    preserves_changing_times(@recital, timeline, before.dances, @floor.order.dances)
+  }
+
+  // If it sends a child back, she has her whole changing time from now.
+  claim if succeeds and decision is :swap(_) {
+    leaves_time_to_change_again(
+      @recital,
+      timeline,
+      old @floor.roster.children,
+      now,
+      before.dances,
+      @floor.order.dances,
+    )
+  }
+
+  // No swap, whoever thought of it, takes her time from a child who has been sent back.
+  claim if succeeds and decision is :swap(_) {
+    spares_those_sent_back(
+      @recital,
+      timeline,
+      old @floor.roster.children,
+      old @floor.sent_back,
+      before.dances,
+      @floor.order.dances,
+    )
+  }
+
+  // No swap brings forward a dance that an expected child can't be in time for, or makes her late.
+  claim if succeeds and decision is :swap(swap) {
+    spares_those_expected(
+      @recital,
+      timeline,
+      old @floor.roster,
+      now,
+      swap.bring_forward,
+      before.dances,
+      @floor.order.dances,
+    )
+  }
+
   // An accepted swap is remembered for good, and no other counts as accepted.
   claim @floor.accepted
     == old @floor.accepted + (if succeeds and decision is :swap(swap) { [swap] } else { [] })
@@ -255,6 +230,53 @@ export fn Show.decide(edit self, now: Seconds, decision: Decision) fails Refusal
   claim every swap: Swap {
     @floor.declined.has(swap)
       == ((old @floor.declined).has(swap) or (succeeds and decision == :decline(swap)))
+  }
+
+  // --- Cuts and restores ---
+
+  // A dance counts as cut from when the stage manager cuts it until she restores it.
+  claim every dance, is_cut in @floor.order.is_cut {
+    if succeeds and decision is :restore(restore) and restore.dance == dance {
+      not is_cut
+    } else {
+      is_cut == (before.is_cut[dance] or (succeeds and decision == :cut(dance)))
+    }
+  }
+
+  // A cut drops just the dance that it names, and leaves the others in their order.
+  claim if succeeds and decision is :cut(dance) {
+    before.dances.find(dance) is some(position)
+      and position >= (old @floor.stage).started()
+      and @floor.order.dances == before.dances[..position] + before.dances[position + 1..]
+  }
+
+  // A restore adds just the dance that it names, where it says, and leaves the others in sequence.
+  claim if succeeds and decision is :restore(restore) {
+    (if restore.ahead_of is some(next) {
+      before.dances.find(next)
+    } else {
+      some(before.dances.size)
+    }) is some(position)
+      and position >= (old @floor.stage).started()
+      and @floor.order.dances
+        == before.dances[..position] + [restore.dance] + before.dances[position..]
+  }
+
+  // A restore stops no dance or announcement.
+  claim if decision is :restore(_) {
+    activity = old @floor.stage.activity
+    if activity is :dance(_) or (activity is :announcement(end) and now < end) {
+      @floor.stage.activity == activity
+    }
+  }
+
+  // Nor does it take a child off the stage.
+  claim if decision is :restore(_) {
+    every dancer, child in old @floor.roster.children {
+      if place_of(child) is :on_stage(_) {
+        place_of(@floor.roster.children[dancer]) == place_of(child)
+      }
+    }
   }
 
   var draft = @floor
