@@ -58,7 +58,9 @@ spec fn is_planned_right(entrance: Entrance, recital: Recital, upcoming: [DanceI
       and is_next_role(recital, upcoming, entrance.ahead, entrance.role))
 }
 
-// While the show is stalled no quick change gets any nearer, so no helper is kept back for one.
+// Withdraws the calls that no longer fit the order, and then calls each child who's free to dress
+// or to line up, earliest dance first. A free helper may be kept back for a quick change, but not
+// while the show is stalled, since no quick change then gets any nearer.
 pub fn update_calls(
   edit roster: Roster,
   recital: Recital,
@@ -213,7 +215,7 @@ fn withdraw_outdated_calls(edit roster: Roster, entrances: [Entrance]) {
     if child.change() is some(change)
         and next is some(entrance)
         and entrance.role.costume == change.costume {
-      // After a swap or a cut, the same costume may be for another dance.
+      // After a swap, a cut or a restore, the same costume may be for another dance.
       roster.issue(Call { dancer, dance: entrance.dance, task: :dress(change) })
     } else if not child.is_on_stage() {
       roster.withdraw_call(dancer)

@@ -83,7 +83,7 @@ pub fn Stage.deadline(self, now: Time) -> Int {
   claim result == deadline_of(self, now)
 
   hold_ends = if @is_held { now } else { @last_hold_ended }
-  dance_ends = if @activity is :dance(on) { some(max(now, on.due)) } else { @endings.last() }
+  dance_ends = if @activity is :dance(_) { some(@activity_ends(now)) } else { @endings.last() }
   max(max(hold_ends, dance_ends else hold_ends) + grace_period, @free_at(now))
 }
 
@@ -92,7 +92,7 @@ pub fn Stage.timeline(self, now: Time) -> Timeline {
   claim result.endings.size == @started()
 
   var endings = @endings
-  if @activity is :dance(performance) { endings.push(max(now, performance.due)) }
+  if @activity is :dance(_) { endings.push(@activity_ends(now)) }
   Timeline { endings, free_at: @free_at(now) }
 }
 
