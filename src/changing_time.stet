@@ -123,26 +123,25 @@ fn squeezes_a_change(plan: SwapPlan, recital: Recital) -> Bool {
   proved require plan.is_sound(recital)
   claim result == not preserves_changing_times(recital, plan.timeline, plan.before, plan.after)
 
-  after = plan.after
-  for later in plan.timeline.endings.size..after.size {
-    invariant every on in plan.timeline.endings.size..later {
-      every off in 0..on {
-        is_preserved(recital, plan.timeline, plan.before, after, off, on)
-      }
+  SwapPlan { timeline, before, after, slots_before, slots_after, .. } = plan
+  for later in timeline.endings.size..after.size {
+    invariant every on in timeline.endings.size..later {
+      every off in 0..on { is_preserved(recital, timeline, before, after, off, on) }
     }
 
+    was_later = plan.position_before(later)
+    due = slots_after[later].start
+    was_due = slots_before[was_later].start
     for earlier in 0..later {
       invariant every off in 0..earlier {
-        is_preserved(recital, plan.timeline, plan.before, after, off, later)
+        is_preserved(recital, timeline, before, after, off, later)
       }
 
-      gap = plan.slots_after[later].start - plan.slots_after[earlier].end
+      gap = due - slots_after[earlier].end
       was_earlier = plan.position_before(earlier)
-      was_later = plan.position_before(later)
-      is_no_shorter = was_earlier < was_later
-        and gap >= plan.slots_before[was_later].start - plan.slots_before[was_earlier].end
+      is_no_shorter = was_earlier < was_later and gap >= was_due - slots_before[was_earlier].end
       prove is_no_shorter
-        == had_no_more(recital, plan.timeline, plan.before, after[earlier], after[later], gap)
+        == had_no_more(recital, timeline, before, after[earlier], after[later], gap)
       if not is_no_shorter and rushes_someone(recital, after[earlier], after[later], gap) {
         return true
       }

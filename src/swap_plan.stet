@@ -11,6 +11,9 @@ pub data SwapPlan {
   slots_before: List<Slot>,
   slots_after: List<Slot>,
 }
+  where 0 <= first < second < after.size
+    and slots_before.size == after.size
+    and slots_after.size == after.size
 
 // Only `end` means anything for a dance that has gone on.
 pub data Slot { start: Planned, end: Planned }
