@@ -16,6 +16,14 @@ compile caller
 dist/caller > dist/caller.actual
 diff hosts/c/caller.expected dist/caller.actual
 
+# README.md's example is built by the commands that it shows, and prints what it shows.
+readme_block() { sed -n "/^\`\`\`$1\$/,/^\`\`\`\$/p" README.md | sed '1d;$d'; }
+
+readme_block c > dist/example.c
+readme_block sh | sh -e > dist/example.actual
+[ -s dist/example.actual ]
+readme_block text | diff - dist/example.actual
+
 # Builds the sample caller as README.md says, with one of its texts replaced, and runs it.
 run_caller_with() {
   sed "s/TEXT(\"$1\")/TEXT(\"$2\")/" hosts/c/caller.c > dist/edited.c
